@@ -1,0 +1,106 @@
+// One lead's status changes, laid end to end as stays.
+import json { Json }
+import ./workweek { Time, Workweek }
+
+pub data Change { status: Text, at: Time }
+
+// A lead whose latest status has an ending is no longer waiting for anyone.
+pub type Ending = won | lost
+pub Ending is Json
+
+// The time that a lead spent in one status. It includes `from`, but not `to`.
+pub data Stay { status: Text, from: Time, to: Time, worked: Int }
+
+pub type History {
+  pub readonly lead: Text,
+  pub readonly stays: List<Stay>,
+  pub readonly ending: Ending?,
+}
+  claim @stays.size > 0
+  claim every stay in @stays { stay.from <= stay.to }
+  claim every i in 1..@stays.size { @stays[i - 1].to == @stays[i].from }
+
+// Returns the history as it stood at `as_of`, or none if the lead hadn't appeared by then. The
+// changes may come in any order, and those with the same time keep theirs.
+pub fn History.of(
+  lead: Str,
+  changes: [Change],
+  as_of: Time,
+  week: Workweek,
+  endings: Map<Text, Ending>,
+) -> History? {
+  claim (result is none) == every change in changes { change.at > as_of }
+  claim if result is some(history) {
+    every change in changes {
+      change.at > as_of or history.start() <= change.at <= history.end()
+    }
+      and (history.ending is not none or history.end() == as_of)
+      and history.stays.sum(stay => stay.worked) == week.between(history.start(), history.end())
+  }
+
+  // Each stay begins with a real change, and no other change interrupts it.
+  claim if result is some(history) {
+    every stay in history.stays {
+      (any change in changes { change.status == stay.status and change.at == stay.from })
+        and (every change in changes { not stay.from < change.at < stay.to })
+        and stay.worked == week.between(stay.from, stay.to)
+    }
+  }
+
+  known = changes.filter(change => change.at <= as_of).sorted_by(change => change.at)
+  latest = try known.last()
+  ending = endings.get(latest.status)
+  end = if ending is none { as_of } else { latest.at }
+  History { lead, stays: lay_end_to_end(known, end, week), ending }
+}
+
+fn lay_end_to_end(changes: [Change], end: Time, week: Workweek) -> List<Stay> {
+  require changes.size > 0
+  claim result.size == changes.size
+  claim every i, stay in result {
+    stay.status == changes[i].status
+      and stay.from == changes[i].at
+      and stay.to == (if i + 1 < changes.size { changes[i + 1].at } else { end })
+      and stay.worked == week.between(stay.from, stay.to)
+  }
+
+  claim result.sum(stay => stay.worked) == week.between(changes[0].at, end)
+
+  var stays = List<Stay>()
+  for i, change in changes {
+    invariant stays.sum(stay => stay.worked)
+      == week.between(changes[0].at, changes.get(i)?.at else end)
+
+    to = changes.get(i + 1)?.at else end
+    stays.push(Stay {
+      status: change.status,
+      from: change.at,
+      to,
+      worked: week.between(change.at, to),
+    })
+  }
+
+  stays
+}
+
+pub fn History.start(self) -> Time { @stays[0].from }
+
+pub fn History.end(self) -> Time { @stays[@stays.size - 1].to }
+
+// Every second of a lead's history belongs to exactly one stay, and so to exactly one status.
+pub proof fn each_second_has_one_status(history: History, at: Time) {
+  require history.start() <= at < history.end()
+  claim history.stays.count(stay => stay.from <= at < stay.to) == 1
+
+  covers_up_to(history, history.stays.size, at)
+}
+
+proof fn covers_up_to(history: History, count: Int, at: Time) {
+  require 1 <= count <= history.stays.size
+  claim history.start() <= history.stays[count - 1].to
+  claim history.stays[..count].count(stay => stay.from <= at < stay.to)
+    == Int(history.start() <= at < history.stays[count - 1].to)
+  decreases count
+
+  if count > 1 { covers_up_to(history, count - 1, at) }
+}

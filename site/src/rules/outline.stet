@@ -1,0 +1,137 @@
+// How statuses are nested under stages and teams. From top to bottom, it's also the order in which
+// a lead is meant to pass through them.
+import json { Json }
+
+pub table Kind | level: Int | title: Str {
+  team         | 0          | "Team"
+  stage        | 1          | "Stage"
+  status       | 2          | "Status"
+}
+
+pub Kind is Json
+
+pub data Node { key id: Text, name: Text, kind: Kind, parent: Text? = none }
+pub Node is Json
+
+pub type Outline { pub readonly nodes: Map<Text, Node> = Map(), order: List<Text> = [] }
+  claim every id, node in @nodes { node.id == id }
+  // A node's parent exists and is of a higher kind, so nothing is adrift or inside itself.
+  claim every _, node in @nodes { fits_under(@nodes, node.kind, node.parent) }
+
+pub Outline is Json
+
+fn fits_under(nodes: Map<Text, Node>, kind: Kind, parent: Text?) -> Bool {
+  id = parent else return true
+  nodes.get(id) is some(above) and above.kind.level < kind.level
+}
+
+pub fn Outline.new() -> Outline { Outline {} }
+
+pub fn Outline.parent_of(self, id: Str) -> Text? { (try @nodes.get(id)).parent }
+
+// Whether `id` is the branch itself, or anywhere below it.
+pub fn Outline.holds(self, branch: Str, id: Str) -> Bool {
+  if id == branch { return true }
+  parent = @parent_of(id) else return false
+  parent == branch or @parent_of(parent) == branch
+}
+
+// Returns the node of this kind that holds `id`, such as a status's team.
+pub fn Outline.holder(self, id: Str, kind: Kind) -> Node? {
+  claim if result is some(found) { @nodes.get(found.id) == found }
+  claim every other, node in @nodes {
+    (result == node) == (node.kind == kind and @holds(other, id))
+  }
+
+  node = try @nodes.get(id)
+  if node.kind == kind { return node }
+  parent = try @nodes.get(try node.parent)
+  if parent.kind == kind { return parent }
+  grandparent = try @nodes.get(try parent.parent)
+  if grandparent.kind == kind { grandparent } else { none }
+}
+
+// Returns the nodes from the top of the outline down to `id`.
+pub fn Outline.path(self, id: Str) -> List<Node> { Kind.all.filter_map(kind => @holder(id, kind)) }
+
+pub fn Outline.statuses_in(self, branch: Str) -> Set<Text> {
+  claim every id, node in @nodes {
+    result.has(id) == (node.kind == :status and @holds(branch, id))
+  }
+
+  var statuses = Set<Text>()
+  for id, node in @nodes {
+    if node.kind == :status and @holds(branch, id) { statuses.add(id) }
+  }
+
+  statuses
+}
+
+// With no parent, this returns the top of the outline.
+pub fn Outline.children(self, parent: Text?) -> List<Node> {
+  @nodes.values()
+    .filter(node => node.parent == parent)
+    .sorted_by(node => @order.find(node.id) else @order.size)
+}
+
+// Returns everything below `parent`, from top to bottom.
+pub fn Outline.below(self, parent: Text?) -> List<Node> {
+  var nodes = List<Node>()
+  for child in @children(parent) {
+    nodes.push(child)
+    if child.kind != :status { nodes.append(@below(child.id)) }
+  }
+
+  nodes
+}
+
+// Adds a node after its siblings. Returns false if its id is taken, or its parent can't hold it.
+pub fn Outline.add(edit self, node: Node) -> ignorable Bool {
+  if @nodes.has(node.id) or not fits_under(@nodes, node.kind, node.parent) { return false }
+  @nodes[node.id] = node
+  @order.push(node.id)
+  true
+}
+
+pub fn Outline.rename(edit self, id: Str, name: Str) {
+  if edit @nodes.get(id) is some(node) { node.name = name }
+}
+
+// Puts a node under `parent`, ahead of the sibling `before` or else last. Returns false if it can't
+// go there, as a team can't go inside a stage.
+pub fn Outline.move(edit self, id: Str, parent: Text?, before: Text?) -> Bool {
+  claim result == (old @nodes.get(id) is some(node) and fits_under(old @nodes, node.kind, parent))
+  claim if result { @parent_of(id) == parent } else { identical(self, old self) }
+  claim @nodes.size == old @nodes.size
+  claim every other, node in old @nodes {
+    @nodes.has(other) and (other == id or @nodes.get(other) == node)
+  }
+
+  moved = Node { ..(@nodes.get(id) else return false), parent }
+  if not fits_under(@nodes, moved.kind, parent) { return false }
+  @nodes[id] = moved
+  @order.retain(other => other != id)
+  @order.insert(@order.find_where(other => before == other) else @order.size, id)
+  true
+}
+
+// Removes one node. Whatever it held takes its place, so no status goes with a team or a stage.
+pub fn Outline.dissolve(edit self, id: Str) {
+  claim every other, _ in old @nodes { @nodes.has(other) == (other != id) }
+
+  heir = @parent_of(id)
+  @order = @below(none).map(node => node.id).filter(other => other != id)
+  for _, edit node in @nodes {
+    if node.parent == id { node.parent = heir }
+  }
+
+  _ = @nodes.swap_remove(id)
+}
+
+// Returns the sibling that a node should go ahead of when it joins `parent`. It enters at the end
+// that's nearer to it, which disturbs the order of the pipeline least.
+pub fn Outline.nearest_place(self, id: Str, parent: Text?) -> Text? {
+  ids = @below(none).map(node => node.id)
+  position = try ids.find(id)
+  @children(parent).first_where(child => ids[position + 1..].has(child.id))?.id
+}

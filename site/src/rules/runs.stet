@@ -1,0 +1,56 @@
+// Joins a lead's consecutive stays inside a branch.
+import ./history { Stay }
+
+// The stays from position `first` up to, but not including, `end`.
+pub data Run { first: Size, end: Size, worked: Int }
+
+// `inside` has the branch's statuses.
+pub fn runs_in(stays: [Stay], inside: Set<Text>) -> List<Run> {
+  // A run has only stays that are inside the branch, and its time is theirs.
+  claim every run in result {
+    run.first < run.end <= stays.size
+      and (every i in run.first..run.end { inside.has(stays[i].status) })
+      and run.worked == stays[run.first..run.end].sum(stay => stay.worked)
+  }
+
+  // Moving between two statuses inside the branch never ends a run, or starts one.
+  claim every run in result {
+    (run.first == 0 or not inside.has(stays[run.first - 1].status))
+      and (run.end == stays.size or not inside.has(stays[run.end].status))
+  }
+
+  // No stay inside the branch is left out, or counted twice.
+  claim every i in 1..result.size { result[i - 1].end < result[i].first }
+  claim result.sum(run => run.end - run.first) == stays.count(stay => inside.has(stay.status))
+  claim result.sum(run => run.worked)
+    == stays.sum(stay => if inside.has(stay.status) { stay.worked } else { 0 })
+
+  var runs = List<Run>(), first = 0, worked = 0
+  for i, stay in stays {
+    // The stays from `first` up to this one are the run so far.
+    invariant 0 <= first <= i and worked == stays[first..i].sum(it => it.worked)
+    invariant every k in first..i { inside.has(stays[k].status) }
+    invariant first == i or (i < stays.size and inside.has(stays[i].status))
+    invariant first == 0
+      or first == stays.size
+      or not (inside.has(stays[first - 1].status) and inside.has(stays[first].status))
+    invariant every run in runs { run.end <= first }
+    invariant runs.sum(run => run.end - run.first) + i - first
+      == stays[..i].count(it => inside.has(it.status))
+    invariant runs.sum(run => run.worked) + worked
+      == stays[..i].sum(it => if inside.has(it.status) { it.worked } else { 0 })
+
+    if not inside.has(stay.status) {
+      first = i + 1
+      continue
+    }
+
+    worked += stay.worked
+    if i + 1 == stays.size or not inside.has(stays[i + 1].status) {
+      runs.push(Run { first, end: i + 1, worked })
+      (first, worked) = (i + 1, 0)
+    }
+  }
+
+  runs
+}

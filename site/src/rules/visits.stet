@@ -9,7 +9,7 @@ import ./workweek { Time }
 pub table Outcome   | label: Str          | is_complete: Bool {
   onward            | "Went on"           | true
   won               | "Won"               | true
-  back              | "Sent back"         | true
+  back              | "Bounced back"      | true
   lost              | "Lost"              | true
   waiting           | "Still waiting"     | false
   closed_on_arrival | "Closed on arrival" | false

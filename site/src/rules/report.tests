@@ -1,0 +1,58 @@
+import ./fixtures { endings, lead, pipeline }
+import ./workweek { hour }
+
+fn four_leads() -> List<History> {
+  [
+    lead("A", "new 0, scored 1, called 10, won 12"),
+    lead("B", "new 0, scored 9, called 10, queued 14, called 20, lost 50"),
+    lead("C", "new 0, scored 1, lost 2"),
+    lead("D", "new 20"),
+  ]
+}
+
+test "a stage's median isn't the sum of its statuses', and leaves out who is still waiting" {
+  branches = measure(pipeline(), four_leads(), endings())
+  expect branches["new"].summary.median == hour and branches["scored"].summary.median == hour
+  expect branches["capture"].summary.median == 10 * hour
+  expect branches["capture"].summary.longest_wait == 80 * hour
+}
+
+test "a team's figures" {
+  expect measure(pipeline(), four_leads(), endings())["sales"].summary == Summary {
+    complete: 3,
+    median: 4 * hour,
+    slow: 30 * hour,
+    onward: 1,
+    bounced: 1,
+    lost: 1,
+    returns: 1,
+    arrival_age: 10 * hour,
+    waiting: 0,
+    longest_wait: none,
+    closed_here: 1,
+    total: 36 * hour,
+  }
+}
+
+test "handoffs are counted in each direction, and closing a lead isn't one" {
+  branches = measure(pipeline(), four_leads(), endings())
+  expect handoffs(pipeline(), branches, pipeline().children(none))
+    == [Handoff { from: 0, to: 1, count: 3 }, Handoff { from: 1, to: 0, count: 1 }]
+}
+
+test "however statuses are regrouped, the top of the outline has all of a lead's hours" (
+  moves: List<(u8, u8)>,
+  steps: List<(u8, u8)>,
+) {
+  var outline = pipeline()
+  ids = outline.nodes.keys()
+  for (id, parent) in moves { _ = outline.move(ids[id % 9], ids.get(parent % 10), none) }
+  statuses = ids.filter(id => outline.nodes[id].kind == :status)
+  story = steps.map(((status, at)) => ", {statuses[status % 6]} {at % 100}").join("")
+  history = lead("A", "new 0{story}")
+
+  branches = measure(outline, [history], endings())
+  expect outline.children(none).sum(node => branches[node.id].summary.total) == history.end()
+  expect outline.children(none).sum(node => branches[node.id].summary.waiting)
+    == Int(history.ending is none)
+}

@@ -1,0 +1,88 @@
+// The figures for one branch, which come from its own visits and from nothing else.
+import ./visits { Visit }
+
+pub data Summary {
+  complete: Int,
+  median: Int?,
+  slow: Int?,  // Nine in ten complete visits took no longer than this.
+  onward: Int,
+  bounced: Int,
+  lost: Int,
+  returns: Int,
+  arrival_age: Int?,  // This is the median age of leads at their first visit.
+  waiting: Int,
+  longest_wait: Int?,
+  closed_here: Int,
+  total: Int,  // This is all the time spent here, including that of leads still waiting.
+}
+
+pub fn summarize(visits: [Visit]) -> Summary {
+  // The median is that of the complete visits, so no lead that's still waiting can move it.
+  claim result.median == median(
+    visits
+      .filter(visit => visit.outcome is not (:waiting | :closed_on_arrival))
+      .map(visit => visit.worked)
+  )
+  claim result.waiting == visits.count(visit => visit.outcome == :waiting)
+
+  // Every visit is counted in just one way.
+  claim result.complete == result.onward + result.bounced + result.lost
+  claim visits.size
+    == result.complete + result.waiting + visits.count(visit => visit.outcome == :closed_on_arrival)
+
+  proof each_visit_has_one_outcome(visits)
+  proof filter_same(
+    visits,
+    visit => visit.outcome.is_complete,
+    visit => visit.outcome is not (:waiting | :closed_on_arrival),
+  )
+
+  times = visits.filter(visit => visit.outcome.is_complete).map(visit => visit.worked)
+  waits = visits.filter(visit => visit.outcome == :waiting).map(visit => visit.worked)
+  timed = visits.filter(visit => visit.outcome != :closed_on_arrival)
+  Summary {
+    complete: times.size,
+    median: median(times),
+    slow: ninetieth_percentile(times),
+    onward: visits.count(visit => visit.outcome is :onward | :won),
+    bounced: visits.count(visit => visit.outcome == :back),
+    lost: visits.count(visit => visit.outcome == :lost),
+    returns: timed.count(visit => visit.number > 1),
+    arrival_age: median(timed.filter(visit => visit.number == 1).map(visit => visit.age)),
+    waiting: waits.size,
+    longest_wait: waits.max(),
+    closed_here: visits.count(visit => visit.next_status is none and visit.outcome != :waiting),
+    total: visits.sum(visit => visit.worked),
+  }
+}
+
+proof fn each_visit_has_one_outcome(visits: [Visit]) {
+  spec complete = visits.count(visit => visit.outcome.is_complete)
+  claim complete
+    == visits.count(visit => visit.outcome is :onward | :won)
+      + visits.count(visit => visit.outcome == :back)
+      + visits.count(visit => visit.outcome == :lost)
+  claim visits.size
+    == complete
+      + visits.count(visit => visit.outcome == :waiting)
+      + visits.count(visit => visit.outcome == :closed_on_arrival)
+
+  if visits.size > 0 { each_visit_has_one_outcome(visits[..visits.size - 1]) }
+}
+
+// For an even number of times, this is halfway between the middle two, to the second.
+pub fn median(times: [Int]) -> Int? {
+  claim (result is none) == times.is_empty()
+  claim if result is some(middle) {
+    2 * times.count(time => time < middle) <= times.size
+      and 2 * times.count(time => time > middle) <= times.size
+  }
+
+  if times.is_empty() { return none }
+  sorted = times.sorted()
+  (sorted[(sorted.size - 1) / 2] + sorted[sorted.size / 2]) / 2
+}
+
+fn ninetieth_percentile(times: [Int]) -> Int? {
+  times.sorted().get((times.size * 9).ceil_div(10) - 1)
+}

@@ -1,0 +1,7 @@
+expect median([]) is none
+expect median([9, 1, 2]) == 2
+expect median([10, 1, 2, 40]) == 6
+
+expect ninetieth_percentile([]) is none
+expect ninetieth_percentile([7]) == 7
+expect ninetieth_percentile([10, 9, 8, 7, 6, 5, 4, 3, 2, 1]) == 9

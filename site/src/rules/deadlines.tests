@@ -1,0 +1,32 @@
+import ./fixtures { endings, lead, pipeline }
+import ./report { measure }
+import ./workweek { hour }
+
+fn misses() -> List<Miss> {
+  leads = [
+    lead("On the dot", "queued 0, called 4"),
+    lead("Late", "new 0, queued 9, queued 12, called 15"),
+    lead("Overdue", "queued 90"),
+    lead("Has time", "queued 99"),
+  ]
+  branches = measure(pipeline(), leads, endings())
+  ["new", "queued"].flat_map(status => misses_at(status, 4 * hour, branches[status].visits))
+}
+
+test "a deadline is missed once it has passed, and repeating a status doesn't restart it" {
+  expect misses().map(miss => "{miss.visit.lead}, {miss.status}, {miss.late_by() / hour}")
+    == ["Late, new, 5", "Late, queued, 2", "Overdue, queued, 6"]
+}
+
+test "misses change hands when their status changes team, or leaves every team" {
+  parents: List<Text?> = ["sales", none]
+  var after = pipeline()
+  expect after.move("queued", parents[each(0, 1)], none)
+  expect changing_hands(misses(), pipeline(), after) == misses()[1..]
+}
+
+test "nothing changes hands inside a team" {
+  var after = pipeline()
+  expect after.move("queued", "capture", none)
+  expect changing_hands(misses(), pipeline(), after).is_empty()
+}

@@ -1,0 +1,65 @@
+// Reads dates and times as CRMs and spreadsheets write them.
+import json { Json }
+import locale
+import zone
+import ../rules/workweek { Time, hour, start_of }
+
+// How to read a date such as 3/4/2026.
+pub table DateOrder | label: Str {
+  month_first       | "Month first"
+  day_first         | "Day first"
+}
+
+pub DateOrder is Json
+
+const plain_dates: List<Text> = [
+  "%Y %m %d", "%d %b %Y", "%b %d %Y", "%d %B %Y", "%B %d %Y", "%d %b %y",
+]
+
+const month_first_dates: List<Text> = ["%m %d %Y", "%m %d %y"]
+const day_first_dates: List<Text> = ["%d %m %Y", "%d %m %y"]
+const times: List<Text> = ["%H:%M", "%H:%M:%S%.f", "%H:%M %p", "%H:%M:%S %p"]
+
+// A date with no time stands for the start of that day.
+pub fn read(text: Str, order: DateOrder) -> Time? {
+  // Without the dash, a lead's number such as 2026104 would pass for an ISO date.
+  if text.has('-') and zone.parse_iso8601(text.replace(" UTC", "Z")) is some(parsed) {
+    if parsed.offset is not none { return on_this_clock(try parsed.moment()) }
+    return start_of(parsed.local_time().date) + seconds_of(parsed)
+  }
+
+  words = text.replace("\u{202f}", " ").split(' ').list()
+  cut = words.find_where(word => word.has(':')) else words.size
+  midnight = try read_date(words[..cut].join(" "), order)
+  if cut == words.size { return midnight }
+  midnight + seconds_of(try first_match(times, words[cut..].join(" ")))
+}
+
+fn read_date(text: Str, order: DateOrder) -> Time? {
+  spaced = text.replace("/", " ").replace(".", " ").replace("-", " ").replace(",", " ")
+  numeric = if order == :month_first { month_first_dates } else { day_first_dates }
+  parsed = first_match(numeric, spaced.trim()) else try first_match(plain_dates, spaced.trim())
+  start_of(parsed.local_time().date)
+}
+
+fn first_match(patterns: [Text], text: Str) -> zone.ParsedTime? {
+  for pattern in patterns {
+    if zone.parse(pattern, text) is some(parsed) { return parsed }
+  }
+
+  none
+}
+
+fn seconds_of(parsed: zone.ParsedTime) -> Int {
+  parsed.local_time().time.ms_since_midnight() / 1000
+}
+
+// A time that names its zone is moved to this device's zone, where working hours are counted.
+fn on_this_clock(moment: Moment) -> Time? {
+  offset = try locale.utc_offset(moment)
+  wall = (moment + offset).ms().floor_div(1000)
+
+  // When the clocks go back, this one waits out the repeated hour, so that changes stay in order.
+  is_repeated = try locale.utc_offset(moment - 1h) > offset
+  Time.of(if is_repeated { (wall.floor_div(hour) + 1) * hour } else { wall })
+}

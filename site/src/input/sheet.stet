@@ -1,0 +1,83 @@
+// Splits pasted text into cells, and guesses what its columns are.
+import csv
+import json { Json }
+import unicode
+import ./dates { DateOrder }
+
+pub data Row { line: Int, cells: List<Text> }
+
+pub fn Row.cell(self, column: Int) -> Str { @cells.get(column) else "" }
+
+// Says which column has what.
+pub data Layout { lead: Int, date: Int, status: Int, order: DateOrder }
+pub Layout is Json
+
+pub fn rows_of(text: Str) -> List<Row> {
+  separator = csv.guess_separator(text)
+  repaired =
+    csv.repair(text, separator, csv.Leniency { quotes: :allow_stray, trim_around_quotes: true })
+  var reader = csv.reader(repaired, separator), rows = List<Row>()
+  while reader.next() {
+    cells: List<Text> = reader.row.map(cell => unicode.trim(cell))
+    if cells.any(cell => not cell.is_empty()) { rows.push(Row { line: reader.line, cells }) }
+  }
+
+  rows
+}
+
+// Earlier hints win. Salesforce calls a status's column "New Value".
+const date_hints: List<Text> = ["change", "edit", "enter", "modif", "updat"]
+const status_hints: List<Text> = ["new ", "new_", "to st", "to_st", "status", "stage"]
+const lead_hints: List<Text> = [" id", "_id", "email", "lead", "company", "name"]
+
+pub fn guess_layout(rows: [Row]) -> Layout {
+  top = rows[..min(rows.size, 200)]
+  columns = List.filled_by(max(3, top.map(row => row.cells.size).max() else 0), i => i)
+  dated = columns.filter(column => top.any(row => is_date(row.cell(column))))
+  header = top.first()?.cells else []
+  names = if header.any(cell => is_date(cell)) {
+    []
+  } else {
+    header.map(name => " {name.lower_ascii()}")
+  }
+
+  date = named(names, dated, date_hints) else dated.first() else 1
+  others = columns.filter(column => column != date).sorted_by(column => variety(top, column))
+  status = named(names, others, status_hints) else likeliest_status(top, others)
+  rest = others.filter(column => column != status)
+  lead = named(names, rest.reversed(), lead_hints) else rest[rest.size - 1]
+  Layout { lead, date, status, order: likelier_order(rows, date) }
+}
+
+fn is_date(cell: Str) -> Bool {
+  DateOrder.all.any(order => dates.read(cell, order) is not none)
+}
+
+fn named(names: [Text], columns: [Int], hints: [Text]) -> Int? {
+  hints
+    .filter_map(hint => columns.first_where(column => (names.get(column) else "").contains(hint)))
+    .first()
+}
+
+fn variety(rows: [Row], column: Int) -> Int { Set.of(rows.map(row => "{row.cell(column)}")).size }
+
+// A long list has fewer statuses than leads. In a short one, all that we can go by is that the lead
+// usually comes first. `columns` begins with the least varied.
+fn likeliest_status(rows: [Row], columns: [Int]) -> Int {
+  if rows.size >= 100 {
+    columns[0]
+  } else {
+    columns.max() else panic("there are three columns or more")
+  }
+}
+
+// Only a date that reads in just one order tells us anything.
+fn likelier_order(rows: [Row], column: Int) -> DateOrder {
+  for row in rows {
+    if DateOrder.all.filter(order => dates.read(row.cell(column), order) is not none) is [only] {
+      return only
+    }
+  }
+
+  :month_first
+}

@@ -1,0 +1,136 @@
+// Everything that someone has pasted and arranged. It's one value, which is saved and undone whole.
+import json { Json }
+import time
+import unicode
+import ./input/log { ChangeLog }
+import ./input/sheet { Layout }
+import ./rules/deadlines { owner }
+import ./rules/history { Ending }
+import ./rules/outline { Kind, Node, Outline }
+import ./rules/workweek { Workweek }
+
+pub data Source { text: Text, layout: Layout }
+
+pub data Workspace {
+  source: Source,
+  is_example: Bool = false,
+  outline: Outline = Outline(),
+  // While a regrouping that hands over a deadline is being tried, this is the outline as it was.
+  baseline: Outline? = none,
+  endings: Map<Text, Ending> = Map(),
+  deadlines: Map<Text, Int> = Map(),  // These are working seconds, by status.
+  week: Workweek = Workweek {},
+  as_of: time.Date? = none,  // Without a date, the report stops at the latest change.
+}
+
+pub Workspace is Json
+
+pub fn Workspace.move(edit self, id: Str, parent: Text?, before: Text?) -> Bool {
+  earlier = copy @outline
+  if not @outline.move(id, parent, before) { return false }
+  @compare_with(earlier)
+  true
+}
+
+pub fn Workspace.dissolve(edit self, id: Str) {
+  earlier = copy @outline
+  @outline.dissolve(id)
+  _ = @deadlines.swap_remove(id)
+  _ = @endings.swap_remove(id)
+  @compare_with(earlier)
+}
+
+// Several moves make one trial, so the baseline is the outline from before the first of them.
+fn Workspace.compare_with(edit self, earlier: Outline) {
+  if @baseline is none { @baseline = earlier }
+  @settle()
+}
+
+// A trial is over once every deadline is with the team that had it before.
+fn Workspace.settle(edit self) {
+  before = @baseline else return
+  if @deadlines.all((status, _) => owner(before, status) == owner(@outline, status)) {
+    @baseline = none
+  }
+}
+
+pub fn Workspace.keep(edit self) { @baseline = none }
+
+pub fn Workspace.put_back(edit self) {
+  if @baseline.take() is some(before) { @outline = before }
+}
+
+// Returns the new group's id. Like a new name, a new group outlasts a trial that's put back.
+pub fn Workspace.add_group(edit self, kind: Kind, name: Str, parent: Text?) -> Text {
+  var number = 1
+  while @has_used("group:{number}") { number += 1 }
+
+  node = Node { id: "group:{number}", name, kind, parent }
+  @outline.add(node)
+  if edit @baseline is some(before) { before.add(node) }
+  node.id
+}
+
+fn Workspace.has_used(self, id: Str) -> Bool {
+  @outline.nodes.has(id) or (@baseline is some(before) and before.nodes.has(id))
+}
+
+pub fn Workspace.rename(edit self, id: Str, name: Str) {
+  if unicode.trim(name).is_empty() { return }
+  @outline.rename(id, unicode.trim(name))
+  if edit @baseline is some(before) { before.rename(id, unicode.trim(name)) }
+}
+
+pub fn Workspace.set_deadline(edit self, status: Str, deadline: Int?) {
+  if deadline is some(seconds) {
+    @deadlines[status] = seconds
+  } else {
+    _ = @deadlines.swap_remove(status)
+  }
+
+  @settle()
+}
+
+// Nobody owes a closed lead a response, so a status that closes leads loses its deadline.
+pub fn Workspace.set_ending(edit self, status: Str, ending: Ending?) {
+  if ending is some(it) {
+    @endings[status] = it
+    @set_deadline(status, none)
+  } else {
+    _ = @endings.swap_remove(status)
+  }
+}
+
+// Replaces the histories. The outline is kept for them, unless it's the example's and they have
+// statuses of their own.
+pub fn Workspace.load(edit self, source: Source, log: ChangeLog) {
+  if @is_example and not log.names.all((id, _) => @outline.nodes.has(id)) {
+    self = Workspace { source, week: @week }
+    for name in ["Marketing", "Sales"] { _ = @add_group(:team, name, none) }
+  }
+
+  @is_example = @is_example and source == @source
+  (@source, @baseline, @as_of) = (source, none, none)
+  @adopt_statuses(log)
+}
+
+fn Workspace.adopt_statuses(edit self, log: ChangeLog) {
+  for id in log.usual_order().sorted_by(status => likely_ending(log.names[status]) is not none) {
+    name = log.names[id]
+    if @outline.add(Node { id, name, kind: :status }) { @set_ending(id, likely_ending(name)) }
+  }
+}
+
+fn likely_ending(name: Str) -> Ending? {
+  words = name.lower_ascii().replace("-", " ").replace("_", " ")
+  if words.contains("not converted") { return :lost }
+  for word in words.split(' ') {
+    match word {
+      "won" | "closedwon" | "converted" => return :won
+      "lost" | "closedlost" | "disqualified" | "unqualified" | "junk" => return :lost
+      else => {}
+    }
+  }
+
+  none
+}

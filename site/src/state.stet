@@ -1,0 +1,54 @@
+// What the page knows, and everything that follows from it.
+import storage
+import ./example { example }
+import ./input/log { ChangeLog }
+import ./input/sheet
+import ./rules/deadlines { Miss, misses_at }
+import ./rules/history { History }
+import ./rules/report { measure }
+import ./rules/workweek { Time, day, start_of }
+import ./workspace { Source, Workspace }
+
+live saved = storage.slot("workspace", example())
+pub live current: Workspace = @saved.value
+
+// Each part has its own live value, so that moving a status doesn't read the paste again.
+pub live source = @current.source
+pub live outline = @current.outline
+pub live endings = @current.endings
+pub live week = @current.week
+
+pub live changes = read_source(@source)
+live latest_change: Time = @changes.times().max() else 0
+
+pub live as_of: Time = if @current.as_of is some(date) {
+  start_of(date) + day - 1
+} else {
+  @latest_change
+}
+
+pub live histories = @changes.leads
+  .map((lead, its) => History.of(lead, its, @as_of, @week, @endings))
+  .filter_map(it => it)
+
+pub live branches = measure(@outline, @histories, @endings)
+
+pub live misses = @current.deadlines.keys()
+  .flat_map(status => misses_at(status, @current.deadlines[status], @branches[status].visits))
+
+fn read_source(pasted: Source) -> ChangeLog {
+  rows = sheet.rows_of(pasted.text) catch _ { panic("only text that could be read is saved") }
+  log.read(rows, pasted.layout)
+}
+
+pub fn misses_in(branch: Str) -> List<Miss> {
+  inside = @outline.statuses_in(branch)
+  @misses.filter(miss => inside.has(miss.status))
+}
+
+// Returns the number of the color that a node's team has, which is 0 outside every team.
+pub fn color_of(id: Str) -> Int {
+  team = @outline.holder(id, :team) else return 0
+  teams = @outline.nodes.values().filter(node => node.kind == :team)
+  1 + (teams.find(team) else panic("a holder is in the outline")) % 5
+}

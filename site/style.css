@@ -33,3 +33,10 @@ body { background: var(--paper); }
 .outline .tree-row { height: 32px; padding-inline-end: 0; }
 .outline .tree-text { display: block; flex: 1; min-width: 0; }
 .outline .tree-row:has(.is-team) { border-top: 1px solid var(--border); border-radius: 0; }
+
+dialog.roomy { width: min(52rem, 100vw - 1.5rem); max-width: none; }
+dialog.roomy form { max-width: none; }
+dialog.roomy textarea { field-sizing: fixed; width: 100%; height: 11rem; font-family: ui-monospace, monospace; white-space: pre; }
+.fields { display: grid; grid-template-columns: repeat(auto-fit, minmax(8rem, 1fr)); gap: 0.75rem; align-items: start; }
+.fields :is(input, select) { width: 100%; min-width: 0; }
+.problems p { margin: 0; }

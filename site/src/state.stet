@@ -1,5 +1,6 @@
 // What the page knows, and everything that follows from it.
 import storage
+import extra/undo
 import ./example { example }
 import ./input/log { ChangeLog }
 import ./input/sheet
@@ -9,7 +10,8 @@ import ./rules/report { measure }
 import ./rules/workweek { Time, day, start_of }
 import ./workspace { Source, Workspace }
 
-live saved = storage.slot("workspace", example())
+live saved = storage.slot("workspace", example(), on.outside_change: @past.clear())
+pub var past = undo.History<Workspace>.new(max_steps: 100)
 pub live current: Workspace = @saved.value
 
 // Each part has its own live value, so that moving a status doesn't read the paste again.
@@ -52,3 +54,24 @@ pub fn color_of(id: Str) -> Int {
   teams = @outline.nodes.values().filter(node => node.kind == :team)
   1 + (teams.find(team) else panic("a holder is in the outline")) % 5
 }
+
+// Every change to the workspace comes through here, and is one step for Undo.
+pub fn change(make: fn(edit Workspace)) {
+  var draft = copy @current
+  make(edit draft)
+  if draft == @current { return }
+  @past.record(@current)
+  @saved.set(draft)
+}
+
+pub fn step_back() {
+  var draft = copy @current
+  if @past.undo(edit draft) { @saved.set(draft) }
+}
+
+pub fn step_forward() {
+  var draft = copy @current
+  if @past.redo(edit draft) { @saved.set(draft) }
+}
+
+pub fn load(pasted: Source, found: ChangeLog) { change(it => it.load(pasted, found)) }

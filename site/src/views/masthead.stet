@@ -1,0 +1,41 @@
+// The page's title, and the buttons that act on the whole workspace.
+import icons { Icon }
+import ../state
+import ../words
+import ./paste_dialog { PasteDialog }
+
+pub view Masthead() {
+  var is_pasting = false
+
+  <header class="masthead">
+    <h1><Icon name={icons.hourglass}/>"Where Leads Sit Waiting"</h1>
+    <p class="dataset">
+      if state.current.is_example { <span class="badge warning">"Invented example"</span> " " }
+      "{state.histories.size.with_noun("lead", "leads")}, as of {words.date(state.as_of)}"
+    </p>
+    <div class="row">
+      <button
+        class="ghost icon"
+        aria-label="Undo"
+        data-tip="Undo"
+        disabled={not state.past.can_undo()}
+        on.click={state.step_back()}
+      >
+        <Icon name={icons.undo_2}/>
+      </button>
+      <button
+        class="ghost icon"
+        aria-label="Redo"
+        data-tip="Redo"
+        disabled={not state.past.can_redo()}
+        on.click={state.step_forward()}
+      >
+        <Icon name={icons.redo_2}/>
+      </button>
+      <button class="primary" on.click={@is_pasting = true}>
+        <Icon name={icons.clipboard_paste}/>"Paste histories"
+      </button>
+    </div>
+  </header>
+  if @is_pasting { <PasteDialog on.close={@is_pasting = false}/> }
+}

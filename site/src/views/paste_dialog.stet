@@ -1,0 +1,158 @@
+// Takes pasted histories, and shows how they'll be read before they replace what's there.
+import uploads
+import widgets/dialog
+import ../input/dates { DateOrder }
+import ../input/log { ChangeLog }
+import ../input/sheet { Layout, Row }
+import ../state
+import ../words
+import ../workspace { Source }
+
+const placeholder =
+  "Lead,Changed,Status\nAcme,2026-11-02 09:15,New\nAcme,2026-11-03 14:00,Contacted"
+
+const problems_listed = 5
+
+data Split { rows: List<Row> = [], problem: Text = "" }
+
+fn split(text: Str) -> Split {
+  rows = sheet.rows_of(text) catch e {
+    return Split { problem: "That can't be split into rows: {e}" }
+  }
+
+  Split { rows }
+}
+
+pub view PasteDialog(on.close) {
+  var text: Text = if state.current.is_example { "" } else { state.source.text }
+  var chosen: Layout? = if state.current.is_example { none } else { state.source.layout }
+  var file_problem = ""
+  live cells = split(@text)
+  live layout: Layout = @chosen else sheet.guess_layout(@cells.rows)
+  live found = log.read(@cells.rows, @layout)
+
+  // The chosen columns hold for as long as the first line does.
+  fn set_text(typed: Str) {
+    if typed.cut('\n').0.trim() != @text.cut('\n').0.trim() { @chosen = none }
+    @text = typed
+    @file_problem = ""
+  }
+
+  action open(files: List<File>) {
+    restart if running
+
+    file = files.first() else return
+    if await Files.read_text(file) is some(contents) {
+      set_text(contents)
+    } else {
+      @file_problem =
+        "That file isn't UTF-8 text. Save it as CSV, or copy its cells and paste them here."
+    }
+  }
+
+  fn submit() {
+    state.load(Source { text: @text, layout: @layout }, @found)
+    on.close()
+  }
+
+  <dialog.AlertDialog class="roomy" aria-label="Paste histories" on.close={on.close()}>
+    <form on.submit={submit()}>
+      <h2>"Paste histories"</h2>
+      <p class="muted">
+        "One row for each change: the lead, the date and the status that it entered. Nothing leaves this browser."
+      </p>
+      <textarea
+        aria-label="Status changes"
+        placeholder={placeholder}
+        autofocus
+        value={@text}
+        on.input={set_text(value)}
+      ></textarea>
+      <uploads.DropZone class="row" on.files={open(value)}>
+        <uploads.FileButton
+          class="small"
+          accept=".csv,.tsv,.txt"
+          multiple={false}
+          on.files={open(value)}
+        >
+          "Open a CSV file"
+        </uploads.FileButton>
+        <span class="muted">"or drop one here"</span>
+      </uploads.DropZone>
+      for i, problem in [@file_problem, @cells.problem] key i {
+        if not problem.is_empty() { <p class="alert danger" role="alert">{problem}</p> }
+      }
+      if @cells.rows.first() is some(top) {
+        <LayoutFields top={top} layout={@layout} on.choose={@chosen = value}/>
+        <Preview found={@found}/>
+      }
+      <footer>
+        <button type="button" on.click={on.close()}>"Cancel"</button>
+        <button class="primary" disabled={@found.leads.is_empty()}>"Use these histories"</button>
+      </footer>
+    </form>
+  </dialog.AlertDialog>
+}
+
+view LayoutFields(top: Row, layout: Layout, on.choose: Layout) {
+  <div class="fields">
+    <ColumnField
+      label="Lead column"
+      top={top}
+      column={layout.lead}
+      on.choose={on.choose(Layout { ..layout, lead: value })}
+    />
+    <ColumnField
+      label="Date column"
+      top={top}
+      column={layout.date}
+      on.choose={on.choose(Layout { ..layout, date: value })}
+    />
+    <ColumnField
+      label="Status column"
+      top={top}
+      column={layout.status}
+      on.choose={on.choose(Layout { ..layout, status: value })}
+    />
+    <label>
+      "Dates like 3/4/26"
+      <select value={layout.order} on.change={on.choose(Layout { ..layout, order: value })}>
+        for order in DateOrder.all { <option value={order.name}>{order.label}</option> }
+      </select>
+    </label>
+  </div>
+}
+
+view ColumnField(label: Str, top: Row, column: Int, on.choose: Int) {
+  <label>
+    {label}
+    <select value={column} on.change={on.choose(value)}>
+      for i in 0..max(top.cells.size, column + 1) {
+        <option value="{i}">"{i + 1}: {top.cell(i)}"</option>
+      }
+    </select>
+  </label>
+}
+
+view Preview(found: ChangeLog) {
+  live times = found.times()
+
+  if @times.min() is some(first) and @times.max() is some(last) {
+    <p class="alert success" role="status">
+      "{@times.size.with_noun("change", "changes")} to {found.leads.size.with_noun("lead", "leads")} "
+      "in {found.names.size.with_noun("status", "statuses")}, from {words.date(first)} to {words.date(last)}."
+    </p>
+  } else {
+    <p class="alert" role="status">"No row has a lead, a date and a status yet."</p>
+  }
+  if not found.problems.is_empty() {
+    <div class="alert warning problems">
+      <div>
+        <strong>"{found.problems.size.with_noun("row", "rows")} will be left out"</strong>
+        for problem in found.problems[..min(found.problems.size, problems_listed)] {
+          <p>"Line {problem.line} {problem.reason}."</p>
+        }
+      </div>
+    </div>
+  }
+}

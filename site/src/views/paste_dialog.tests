@@ -1,0 +1,60 @@
+import test_tabs { css, open_blank_tab, open_tab, role }
+import ../office { figures, four_leads, paste, pasted }
+
+with test_tabs
+
+test "pasted histories replace the example, and outlast a reload" {
+  tab = pasted()
+  tab.reload()
+  expect tab.texts(css(".is-status .name")) == ["New", "Queue", "Called", "Won", "Lost"]
+  expect figures(tab, "New") == "3 | 2 h | 100% | 0 | 0 | 0 | 1"
+  expect figures(tab, "Queue") == "3 | 5 h | 100% | 0 | 1 | 0 | 1"
+  expect figures(tab, "Called") == "3 | 3 h | 33% | 1 | 1 | 0 | 0"
+  expect figures(tab, "Sales") == "0 | – | – | 0 | 0 | 0 | 0"
+  expect tab.is_visible("1 lead closed as won")
+}
+
+test "a paste can be undone and redone" {
+  tab = pasted()
+  tab.press("control+z")
+  expect tab.is_visible("Invented example") and tab.is_disabled("Undo")
+  tab.click("Redo")
+  expect tab.texts(css(".dataset")) == ["4 leads, as of 9 Nov 2026"]
+}
+
+test "mistakes are pointed out before anything is replaced" {
+  tab = open_tab("/")
+  tab.click("Paste histories")
+  tab.type("Status changes", "A,\"2026-11-02,New")
+  expect tab.has_text(role(:alert), "can't be split") and tab.is_disabled("Use these histories")
+  tab.type("Status changes", "A,3/4/2026,New\nA,soon,Called")
+  expect tab.texts(css(".problems p")) == ["Line 2 has “soon” for a date."]
+  tab.type("Dates like 3/4/26", "Day first")
+  expect tab.is_visible("1 change to 1 lead in 1 status, from 3 Apr 2026 to 3 Apr 2026.")
+  tab.click("Cancel")
+  expect tab.is_visible("Invented example")
+}
+
+test "a file can be dropped, and is used even if the browser has no room to save it" {
+  tab = open_tab("/")
+  tab.set_storage_full(true)
+  tab.click("Paste histories")
+  tab.add_file("leads.csv", "text/csv", four_leads.bytes)
+  tab.drop_files(css(".drop-zone"), ["leads.csv"])
+  tab.click("Use these histories")
+  expect tab.texts(css(".dataset")) == ["4 leads, as of 9 Nov 2026"]
+}
+
+test "times in UTC are moved to this device's zone, and keep their order as the clocks go back" {
+  tab = open_blank_tab()
+  tab.set_time_zone("America/New_York")
+  tab.visit("/")
+  paste(tab, "A,2026-11-01T05:50Z,New\nA,2026-11-01T06:10Z,Queue\nA,2026-11-02T16:00Z,Won")
+  expect figures(tab, "Queue") == "1 | 2 h | 100% | 0 | 0 | 0 | 0"
+}
+
+test "Undo can't erase what another tab has done" {
+  first = pasted()
+  paste(open_tab("/"), "Z,2026-12-01,New")
+  expect first.texts(css(".dataset")) == ["1 lead, as of 1 Dec 2026"] and first.is_disabled("Undo")
+}

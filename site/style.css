@@ -40,3 +40,15 @@ dialog.roomy textarea { field-sizing: fixed; width: 100%; height: 11rem; font-fa
 .fields { display: grid; grid-template-columns: repeat(auto-fit, minmax(8rem, 1fr)); gap: 0.75rem; align-items: start; }
 .fields :is(input, select) { width: 100%; min-width: 0; }
 .problems p { margin: 0; }
+
+.workbench { display: grid; grid-template-columns: minmax(0, 1fr) 22rem; gap: 1rem; align-items: start; }
+.workbench > aside { display: grid; grid-template-columns: minmax(0, 1fr); gap: 1rem; position: sticky; top: 1rem; }
+.hint { flex: 1 1 14rem; font-size: 0.85rem; }
+.inspector { --gap: 0.75rem; border-top: 3px solid var(--team); }
+.inspector .row { --gap: 0.4rem; }
+.inspector select { width: 100%; }
+
+@media (width < 60rem) {
+  .workbench { grid-template-columns: minmax(0, 1fr); }
+  .workbench > aside { position: static; }
+}

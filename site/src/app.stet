@@ -1,6 +1,8 @@
 import widgets/shortcuts
+import widgets/toasts
 import widgets/tooltips
 import ./state
+import ./views/inspector { Inspector }
 import ./views/masthead { Masthead }
 import ./views/outline_view { OutlineView }
 
@@ -24,7 +26,15 @@ view Page() {
 
   <div class="page" on.keydown={press(event)}>
     <Masthead/>
-    <main><OutlineView/></main>
+    <main>
+      <div class="workbench">
+        <OutlineView/>
+        <aside>
+          if state.selected is some(branch) { <Inspector key={branch.node.id} node={branch.node}/> }
+        </aside>
+      </div>
+    </main>
+    <toasts.ToastList/>
     <tooltips.Tooltips/>
   </div>
 }

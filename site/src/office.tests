@@ -40,3 +40,21 @@ pub fn pasted() -> BrowserTab {
 pub fn figures(tab: BrowserTab, name: Str) -> Text {
   tab.texts(css("[data-name=\"{name}\"] b")).join(" | ")
 }
+
+pub fn row(name: Str) -> Text { css("[data-name=\"{name}\"] .name") }
+
+pub fn move(tab: BrowserTab, name: Str, home: Str) {
+  tab.click(row(name))
+  tab.type("Belongs to", home)
+}
+
+// Marketing has New and Queue, and Sales has Called. Queue has a deadline of 5 hours.
+pub fn arranged() -> BrowserTab {
+  tab = pasted()
+  move(tab, "Called", "Sales")
+  move(tab, "New", "Marketing")
+  move(tab, "Queue", "Marketing")
+  tab.type("Deadline in hours", "5")
+  tab.press("enter")
+  tab
+}

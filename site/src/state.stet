@@ -1,12 +1,14 @@
 // What the page knows, and everything that follows from it.
 import storage
+import widgets/toasts
 import extra/undo
 import ./example { example }
 import ./input/log { ChangeLog }
 import ./input/sheet
 import ./rules/deadlines { Miss, misses_at }
 import ./rules/history { History }
-import ./rules/report { measure }
+import ./rules/outline { Kind }
+import ./rules/report { Branch, measure }
 import ./rules/workweek { Time, day, start_of }
 import ./workspace { Source, Workspace }
 
@@ -37,6 +39,12 @@ pub live branches = measure(@outline, @histories, @endings)
 
 pub live misses = @current.deadlines.keys()
   .flat_map(status => misses_at(status, @current.deadlines[status], @branches[status].visits))
+
+// Until someone picks a branch, or if theirs has gone, the status with the most time is selected.
+var picked = ""
+pub live selected: Branch? = @branches.get(@picked) else @slowest_status
+pub live slowest_status: Branch? = @open_statuses.max_by(branch => branch.summary.total)
+pub live open_statuses: List<Branch> = @outline.below(none).filter(node => node.kind == :status and not @endings.has(node.id)).map(node => @branches[node.id])
 
 fn read_source(pasted: Source) -> ChangeLog {
   rows = sheet.rows_of(pasted.text) catch _ { panic("only text that could be read is saved") }
@@ -75,3 +83,22 @@ pub fn step_forward() {
 }
 
 pub fn load(pasted: Source, found: ChangeLog) { change(it => it.load(pasted, found)) }
+
+pub fn select(id: Str) { @picked = id }
+
+pub fn move(id: Str, parent: Text?, before: Text?) {
+  select(id)
+  change(it => {
+    if not it.move(id, parent, before) {
+      toasts.show("Only a team can hold a stage, and nothing can hold a team.", kind: :warning)
+    }
+  })
+}
+
+// The new group is selected, with its name ready to be typed over.
+pub fn add_group(kind: Kind, parent: Text?) {
+  var id = ""
+  change(it => id = it.add_group(kind, "New {kind.name}", parent))
+  select(id)
+  Window.focus("name")
+}

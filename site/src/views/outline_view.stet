@@ -1,5 +1,7 @@
 // The outline, with each branch's figures beside its name.
 import extra/tree_view
+import extra/tree_view/movable
+import icons { Icon }
 import extra/viewers/trees
 import ../rules/report { Branch }
 import ../rules/summary { Summary }
@@ -18,19 +20,21 @@ pub view OutlineView() {
     },
     node => node.parent,
   )
-  live tree = tree_view.tree(@content)
+  live tree = tree_view.tree(@content, selected: state.selected?.node.id, selects_branches: true, on.select: state.select(value))
   live scale = max(1, @nodes.filter_map(node => state.branches[node.id].summary.slow).max() else 1)
 
   <section class="outline panel">
-    <header><h2>"The outline"</h2></header>
+    <header>
+      <h2>"The outline"</h2>
+      <p class="muted hint">"Drag a status under a stage or a team, and every figure is counted again."</p>
+      <button class="small" on.click={state.add_group(:team, none)}><Icon name={icons.plus}/>"Add a team"</button>
+    </header>
     <ColumnTitles/>
-    <tree_view.Rows tree={@tree} label="Teams, stages and statuses">
-      view row(it) {
-        <tree_view.TreeRow tree={@tree} row={it}>
-          if state.branches.get(it.id) is some(branch) { <Line branch={branch} scale={@scale}/> }
-        </tree_view.TreeRow>
+    <movable.Movable tree={@tree} label="Teams, stages and statuses" on.move={state.move(value.id, value.parent, value.before)}>
+      view text(row) {
+        if state.branches.get(row.id) is some(branch) { <Line branch={branch} scale={@scale}/> }
       }
-    </tree_view.Rows>
+    </movable.Movable>
   </section>
 }
 

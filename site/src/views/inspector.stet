@@ -1,0 +1,116 @@
+// The selected branch: its name, its place in the outline and its deadline.
+import icons { Icon }
+import ../rules/history { Ending }
+import ../rules/outline { Node }
+import ../rules/workweek { hour }
+import ../state
+
+type Hours = F64 where 0.01 <= it <= 100_000.0, "Enter from 0.01 to 100,000 hours, or nothing."
+
+pub view Inspector(node: Node) {
+  <section
+    class="inspector panel stack team-{state.color_of(node.id)}"
+    aria-label="Selected branch"
+  >
+    <header><h2>{node.name}</h2><span class="badge">{node.kind.title}</span></header>
+    if node.kind != :status {
+      <label>
+        "Name"
+        <input
+          id="name"
+          value={node.name}
+          on.change={state.change(it => it.rename(node.id, value))}
+        />
+      </label>
+    }
+    if node.kind != :team { <ParentField node={node}/> }
+    if node.kind == :status { <StatusFields status={node.id}/> }
+    <Buttons node={node}/>
+  </section>
+}
+
+view ParentField(node: Node) {
+  live homes = state.outline.below(none).filter(other => other.kind.level < node.kind.level)
+
+  <label>
+    "Belongs to"
+    <select
+      value={node.parent}
+      on.change={state.move(node.id, value, state.outline.nearest_place(node.id, value))}
+    >
+      for home in @homes {
+        <option value={home.id}>
+          {state.outline.path(home.id).map(it => it.name).join(" › ")}
+        </option>
+      }
+      <option value="">"No team"</option>
+    </select>
+  </label>
+}
+
+view StatusFields(status: Text) {
+  live deadline: Hours? = Hours.of(F64(state.current.deadlines.get(status) else 0) / F64(hour))
+  live ending: Ending? = state.endings.get(status)
+
+  fn set_deadline(hours: Hours?) {
+    seconds = hours.map(it => (it * F64(hour)).round().to_int() else panic("Hours is bounded"))
+    state.change(it => it.set_deadline(status, seconds))
+  }
+
+  <div class="fields">
+    <label>
+      "Deadline in hours"
+      <input
+        inputmode="decimal"
+        placeholder="None"
+        disabled={@ending is not none}
+        value={@deadline}
+        on.change={set_deadline(value)}
+      />
+    </label>
+    <label>
+      "A lead here is"
+      <select value={@ending} on.change={state.change(it => it.set_ending(status, value))}>
+        <option value="">"waiting"</option>
+        for choice in Ending.all { <option value={choice.name}>{choice.name}</option> }
+      </select>
+    </label>
+  </div>
+}
+
+view Buttons(node: Node) {
+  live siblings = state.outline.children(node.parent)
+  live position = @siblings.find_where(it => it.id == node.id) else 0
+
+  fn go_ahead_of(sibling: Int) { state.move(node.id, node.parent, @siblings.get(sibling)?.id) }
+
+  <div class="row">
+    <button
+      class="small icon"
+      aria-label="Move up"
+      data-tip="Move up"
+      disabled={@position == 0}
+      on.click={go_ahead_of(@position - 1)}
+    >
+      <Icon name={icons.arrow_up}/>
+    </button>
+    <button
+      class="small icon"
+      aria-label="Move down"
+      data-tip="Move down"
+      disabled={@position + 1 >= @siblings.size}
+      on.click={go_ahead_of(@position + 2)}
+    >
+      <Icon name={icons.arrow_down}/>
+    </button>
+    if node.kind == :team {
+      <button class="small" on.click={state.add_group(:stage, node.id)}>"Add a stage"</button>
+    }
+    // A status that's in a history has to stay, or its hours would belong to nothing.
+    if not state.changes.names.has(node.id) {
+      <button class="small ghost end" on.click={state.change(it => it.dissolve(node.id))}>
+        if node.kind == :status { "Remove unused status" } else { "Ungroup" }
+      </button>
+    }
+  </div>
+}

@@ -1,0 +1,50 @@
+import test_tabs { css }
+import ../office { arranged, figures, move, pasted, row }
+
+with test_tabs
+
+test "a team's visits join its statuses' stays" {
+  // Its complete visits took 10, 7 and 5 hours. Acme and Cog are over the deadline.
+  tab = arranged()
+  expect figures(tab, "Marketing") == "3 | 7 h | 100% | 0 | 1 | 2 | 2"
+  expect figures(tab, "Sales") == "3 | 3 h | 33% | 1 | 1 | 0 | 0"
+  expect tab.attribute(css("[data-name=Marketing] .bar"), "style") == "width: 70%;"
+  tab.type("Deadline in hours", "")
+  tab.press("enter")
+  expect figures(tab, "Marketing") == "3 | 7 h | 100% | 0 | 1 | 0 | 2"
+}
+
+test "a status can be dragged into a team, but a team can't" {
+  tab = pasted()
+  tab.drag(row("Queue"), row("Marketing"))
+  tab.drag(row("Called"), row("Sales"))
+  expect figures(tab, "Sales") == "3 | 3 h | 33% | 1 | 1 | 0 | 0"
+  tab.drag(row("Sales"), row("Marketing"))
+  expect tab.has_text(css(".toast"), "nothing can hold a team")
+  expect figures(tab, "Marketing") == "3 | 5 h | 100% | 0 | 1 | 0 | 1"
+}
+
+test "a stage is added, named, filled and ungrouped" {
+  tab = arranged()
+  tab.click(row("Marketing"))
+  tab.click("Add a stage")
+  expect tab.is_focused("Name")
+  tab.type("Name", "Routing")
+  move(tab, "Queue", "Marketing › Routing")
+  expect figures(tab, "Routing") == "3 | 5 h | 100% | 0 | 1 | 2 | 1"
+  tab.click(row("Routing"))
+  tab.click("Ungroup")
+  expect tab.texts(css("[data-name] .name"))
+    == ["Marketing", "New", "Queue", "Sales", "Called", "Won", "Lost"]
+}
+
+test "the order decides what's a bounce, and an ending decides who is waiting" {
+  tab = arranged()
+  tab.click("Move up")
+  expect figures(tab, "New") == "3 | 2 h | 0% | 3 | 0 | 0 | 1"
+  tab.click("Move down")
+  expect figures(tab, "New") == "3 | 2 h | 100% | 0 | 0 | 0 | 1"
+  tab.click(row("Won"))
+  tab.type("A lead here is", "waiting")
+  expect figures(tab, "Won") == "0 | – | – | 0 | 0 | 0 | 1"
+}

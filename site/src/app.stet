@@ -5,6 +5,7 @@ import ./state
 import ./views/inspector { Inspector }
 import ./views/masthead { Masthead }
 import ./views/outline_view { OutlineView }
+import ./views/overview { Overview }
 
 type Action = undo | redo
 
@@ -27,6 +28,7 @@ view Page() {
   <div class="page" on.keydown={press(event)}>
     <Masthead/>
     <main>
+      <Overview/>
       <div class="workbench">
         <OutlineView/>
         <aside>

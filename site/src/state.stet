@@ -40,11 +40,15 @@ pub live branches = measure(@outline, @histories, @endings)
 pub live misses = @current.deadlines.keys()
   .flat_map(status => misses_at(status, @current.deadlines[status], @branches[status].visits))
 
+// A hoisted branch stands in for the whole pipeline, until it's lowered or ungrouped.
+var raised: Text? = none
+pub live hoisted: Text? = if @raised is some(id) and @outline.nodes.has(id) { id } else { none }
+
 // Until someone picks a branch, or if theirs has gone, the status with the most time is selected.
 var picked = ""
 pub live selected: Branch? = @branches.get(@picked) else @slowest_status
 pub live slowest_status: Branch? = @open_statuses.max_by(branch => branch.summary.total)
-pub live open_statuses: List<Branch> = @outline.below(none).filter(node => node.kind == :status and not @endings.has(node.id)).map(node => @branches[node.id])
+pub live open_statuses: List<Branch> = @outline.below(@hoisted).filter(node => node.kind == :status and not @endings.has(node.id)).map(node => @branches[node.id])
 
 fn read_source(pasted: Source) -> ChangeLog {
   rows = sheet.rows_of(pasted.text) catch _ { panic("only text that could be read is saved") }
@@ -86,6 +90,11 @@ pub fn load(pasted: Source, found: ChangeLog) { change(it => it.load(pasted, fou
 
 pub fn select(id: Str) { @picked = id }
 
+pub fn hoist(id: Text?) {
+  @raised = id
+  @picked = id else ""
+}
+
 pub fn move(id: Str, parent: Text?, before: Text?) {
   select(id)
   change(it => {
@@ -99,6 +108,7 @@ pub fn move(id: Str, parent: Text?, before: Text?) {
 pub fn add_group(kind: Kind, parent: Text?) {
   var id = ""
   change(it => id = it.add_group(kind, "New {kind.name}", parent))
+  if @hoisted != parent { hoist(none) }
   select(id)
   Window.focus("name")
 }

@@ -37,3 +37,8 @@ expect [0, 29, 1800, 3590, 5400, 360_000].map(it => hours(it))
   == ["0 min", "<1 min", "30 min", "1 h", "1.5 h", "100 h"]
 
 expect [0, 1, 200, 299, 300].map(it => percent(it, 300)) == ["0%", "<1%", "67%", ">99%", "100%"]
+
+pub fn working_days(seconds: Int, day_length: Int) -> Text {
+  days = tenths(seconds, day_length)
+  if days == "1" { "1 working day" } else { "{days} working days" }
+}

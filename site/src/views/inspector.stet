@@ -103,6 +103,9 @@ view Buttons(node: Node) {
     >
       <Icon name={icons.arrow_down}/>
     </button>
+    if node.kind != :status and state.hoisted != node.id {
+      <button class="small" on.click={state.hoist(node.id)}>"Hoist"</button>
+    }
     if node.kind == :team {
       <button class="small" on.click={state.add_group(:stage, node.id)}>"Add a stage"</button>
     }

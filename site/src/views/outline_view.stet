@@ -3,13 +3,14 @@ import extra/tree_view
 import extra/tree_view/movable
 import icons { Icon }
 import extra/viewers/trees
+import widgets/toasts
 import ../rules/report { Branch }
 import ../rules/summary { Summary }
 import ../state
 import ../words { hours_or_dash, percent }
 
 pub view OutlineView() {
-  live nodes = state.outline.below(none)
+  live nodes = state.outline.below(none).filter(node => state.outline.holds(state.hoisted else node.id, node.id))
   live content = trees.from_records(
     @nodes,
     node => trees.Item {
@@ -30,12 +31,21 @@ pub view OutlineView() {
       <button class="small" on.click={state.add_group(:team, none)}><Icon name={icons.plus}/>"Add a team"</button>
     </header>
     <ColumnTitles/>
-    <movable.Movable tree={@tree} label="Teams, stages and statuses" on.move={state.move(value.id, value.parent, value.before)}>
+    <movable.Movable tree={@tree} label="Teams, stages and statuses" on.move={drop(value)}>
       view text(row) {
         if state.branches.get(row.id) is some(branch) { <Line branch={branch} scale={@scale}/> }
       }
     </movable.Movable>
   </section>
+}
+
+fn drop(move: movable.Move) {
+  // Beside a hoisted branch isn't the top of the whole outline, and the row would just vanish.
+  if state.hoisted is not none and move.parent is none {
+    return toasts.show("To move it out of the hoisted branch, use “Belongs to”.")
+  }
+
+  state.move(move.id, move.parent, move.before)
 }
 
 // Screen readers get these words in each row instead.

@@ -1,0 +1,59 @@
+// Sibling branches side by side. Handoffs arch over them, and bounces hang below.
+import icons { Icon }
+import ../rules/report { Branch, Handoff, handoffs }
+import ../state
+import ../words { hours_or_dash }
+
+const column_width = 280
+
+pub view HandoffMap(parts: List<Branch>) {
+  live all = handoffs(state.outline, state.branches, parts.map(part => part.node))
+  live busiest = @all.map(handoff => handoff.count).max() else 1
+
+  <div class="map">
+    <div style.min-width="{parts.size * 12}rem" style.max-width="{parts.size * 20}rem">
+      <Arcs arcs={@all.filter(it => it.to > it.from)} parts={parts} busiest={@busiest} is_back={false}/>
+      <div class="parts">for part in parts key part.node.id { <Part part={part}/> }</div>
+      <Arcs arcs={@all.filter(it => it.to < it.from)} parts={parts} busiest={@busiest} is_back={true}/>
+    </div>
+  </div>
+}
+
+view Part(part: Branch) {
+  (node, figures) = (part.node, part.summary)
+  <article class="part team-{state.color_of(node.id)}">
+    <header>
+      <button class="plain title" on.click={state.select(node.id)}>{node.name}</button>
+      if node.kind != :status {
+        <button class="small ghost" aria-label="Hoist {node.name}" data-tip="Look inside" on.click={state.hoist(node.id)}><Icon name={icons.zoom_in}/><span>"Hoist"</span></button>
+      }
+    </header>
+    <p><b>{hours_or_dash(figures.median)}</b> " median visit"</p>
+    <p>"Age on arrival " <strong>{hours_or_dash(figures.arrival_age)}</strong></p>
+    <p class.waiting={figures.waiting > 0}>"{figures.waiting.with_commas()} still waiting"</p>
+  </article>
+}
+
+fn reach(arc: Handoff) -> Int { (Int(arc.to) - Int(arc.from)).abs() }
+
+// A longer arc rises higher and lands nearer the middle of its card, so that arcs nest.
+fn rise(arc: Handoff) -> Int { 150 * reach(arc) / (reach(arc) + 4) + 8 * min(reach(arc) - 1, 4) }
+
+view Arcs(arcs: List<Handoff>, parts: List<Branch>, busiest: Int, is_back: Bool) {
+  height = 24 + (arcs.map(arc => rise(arc)).max() else 0)
+  (base, outward, verb) = if is_back { (0, 1, "bounced back") } else { (height, -1, "handed on") }
+  <svg viewBox="0 0 {parts.size * column_width} {height}" class.back={is_back} role="group" aria-label="Leads {verb}">
+    for arc in arcs key (arc.from, arc.to) {
+      inset = outward * 80 / reach(arc)
+      start = arc.from * column_width + column_width / 2 - inset
+      end = arc.to * column_width + column_width / 2 + inset
+      (pull, neck) = (base + outward * rise(arc) * 4 / 3, base + outward * 10)
+      thickness = 1.5 + 6.0 * F64(arc.count) / F64(busiest)
+      <g role="img" aria-label="{arc.count} {verb} from {parts.get(arc.from)?.node.name else ""} to {parts.get(arc.to)?.node.name else ""}">
+        <path class="arc" d="M {start} {base} C {start} {pull} {end} {pull} {end} {neck}" stroke-width={thickness}/>
+        <path d="M {end - 7} {neck} H {end + 7} L {end} {base} Z"/>
+        <text x={(start + end) / 2} y={base + outward * (rise(arc) + 14)}>"{arc.count.with_commas()} {verb}"</text>
+      </g>
+    }
+  </svg>
+}

@@ -1,0 +1,43 @@
+import test_tabs { css, role }
+import ../office { arranged, figures }
+
+with test_tabs
+
+test "the overview says where the time goes, and who hands leads to whom" {
+  // Queue has 27 of the 51 hours. Acme reached Sales after 10 hours, and Bolt after 7.
+  tab = arranged()
+  expect tab.texts(css(".finding :is(h2, p)")) == [
+    "Leads sit longest in Queue",
+    "It has 53% of all the working hours that open leads have spent. A typical visit to Marketing takes 7 h, and leads reach Sales 8.5 h old, which is 1.1 working days.",
+  ]
+  expect tab.texts(css(".part p")) == [
+    "7 h median visit",
+    "Age on arrival 0 min",
+    "2 still waiting",
+    "3 h median visit",
+    "Age on arrival 8.5 h",
+    "0 still waiting",
+  ]
+  expect tab.texts(css(".map text")) == ["3 handed on", "1 bounced back"]
+  expect tab.is_visible(role(:img, "1 bounced back from Sales to Marketing"))
+  expect tab.attribute(css(".back .arc"), "d") == "M 340 0 C 340 40 220 40 220 10"
+}
+
+test "hoisting a team shows the delays inside it, and changes none of its figures" {
+  tab = arranged()
+  tab.click("Hoist Marketing")
+  expect tab.texts(css("[data-name] .name")) == ["Marketing", "New", "Queue"]
+  expect tab.texts(css(".part :is(.title, b)")) == ["New", "2 h", "Queue", "5 h"]
+  expect tab.texts(css(".map text")) == ["3 handed on"]
+  expect tab.has_text(css(".finding p"), "It has 75% of all")
+  expect figures(tab, "Marketing") == "3 | 7 h | 100% | 0 | 1 | 2 | 2"
+  tab.click("Whole pipeline")
+  expect tab.texts(css(".part .title")) == ["Marketing", "Sales"]
+}
+
+test "ungrouping the hoisted team goes back to the whole pipeline" {
+  tab = arranged()
+  tab.click("Hoist Marketing")
+  tab.click("Ungroup")
+  expect tab.texts(css(".part .title")) == ["New", "Queue", "Sales"]
+}

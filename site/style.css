@@ -7,6 +7,7 @@
   --paper: light-dark(#f6f3ec, #141311);
 }
 
+h2 { font-family: var(--font-heading); }
 body { background: var(--paper); }
 
 /* Each team has a color, which everything inside it shares. */

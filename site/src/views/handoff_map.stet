@@ -39,6 +39,9 @@ fn reach(arc: Handoff) -> Int { (Int(arc.to) - Int(arc.from)).abs() }
 // A longer arc rises higher and lands nearer the middle of its card, so that arcs nest.
 fn rise(arc: Handoff) -> Int { 150 * reach(arc) / (reach(arc) + 4) + 8 * min(reach(arc) - 1, 4) }
 
+// A short arc's label goes inside it, where no longer arc can cross it.
+fn label_rise(arc: Handoff) -> Int { if reach(arc) == 1 { 13 } else { rise(arc) + 14 } }
+
 view Arcs(arcs: List<Handoff>, parts: List<Branch>, busiest: Int, is_back: Bool) {
   height = 24 + (arcs.map(arc => rise(arc)).max() else 0)
   (base, outward, verb) = if is_back { (0, 1, "bounced back") } else { (height, -1, "handed on") }
@@ -52,7 +55,7 @@ view Arcs(arcs: List<Handoff>, parts: List<Branch>, busiest: Int, is_back: Bool)
       <g role="img" aria-label="{arc.count} {verb} from {parts.get(arc.from)?.node.name else ""} to {parts.get(arc.to)?.node.name else ""}">
         <path class="arc" d="M {start} {base} C {start} {pull} {end} {pull} {end} {neck}" stroke-width={thickness}/>
         <path d="M {end - 7} {neck} H {end + 7} L {end} {base} Z"/>
-        <text x={(start + end) / 2} y={base + outward * (rise(arc) + 14)}>"{arc.count.with_commas()} {verb}"</text>
+        <text x={(start + end) / 2} y={base + outward * label_rise(arc)}>"{arc.count.with_commas()} {verb}"</text>
       </g>
     }
   </svg>

@@ -8,7 +8,7 @@ test "the overview says where the time goes, and who hands leads to whom" {
   tab = arranged()
   expect tab.texts(css(".finding :is(h2, p)")) == [
     "Leads sit longest in Queue",
-    "It has 53% of all the working hours that open leads have spent. A typical visit to Marketing takes 7 h, and leads reach Sales 8.5 h old, which is 1.1 working days.",
+    "It has 53% of all the working hours that leads have waited. A typical visit to Marketing takes 7 h, and leads reach Sales 8.5 h old, which is 1.1 working days.",
   ]
   expect tab.texts(css(".part p")) == [
     "7 h median visit",

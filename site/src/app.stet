@@ -3,6 +3,7 @@ import widgets/toasts
 import widgets/tooltips
 import ./state
 import ./views/inspector { Inspector }
+import ./views/lead_lists { LeadLists }
 import ./views/masthead { Masthead }
 import ./views/outline_view { OutlineView }
 import ./views/overview { Overview }
@@ -35,6 +36,7 @@ view Page() {
           if state.selected is some(branch) { <Inspector key={branch.node.id} node={branch.node}/> }
         </aside>
       </div>
+      if state.selected is some(branch) { <LeadLists branch={branch}/> }
     </main>
     <toasts.ToastList/>
     <tooltips.Tooltips/>

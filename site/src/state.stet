@@ -112,3 +112,5 @@ pub fn add_group(kind: Kind, parent: Text?) {
   select(id)
   Window.focus("name")
 }
+
+pub fn name_of(id: Str) -> Text { @outline.nodes[id].name }

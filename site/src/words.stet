@@ -29,6 +29,8 @@ pub fn percent(part: Int, whole: Int) -> Text {
 
 pub fn date(at: Time) -> Text { zone.format("%-d %b %Y", moment(at)) }
 
+pub fn date_and_time(at: Time) -> Text { zone.format("%a %-d %b %Y, %H:%M", moment(at)) }
+
 fn moment(at: Time) -> Moment {
   Moment.checked_from_ms(at * 1000) else panic("a Time is within a Moment's range")
 }

@@ -53,7 +53,7 @@ view Trail() {
 
 fn share_sentence(slowest: Branch) -> Text {
   share = percent(slowest.summary.total, state.open_statuses.sum(it => it.summary.total))
-  scope = if state.hoisted is some(id) { " inside {state.outline.nodes[id].name}" } else { "" }
+  scope = if state.hoisted is some(id) { " inside {state.name_of(id)}" } else { "" }
   "It has {share} of all the working hours that leads have waited{scope}."
 }
 

@@ -53,3 +53,13 @@ dialog.roomy textarea { field-sizing: fixed; width: 100%; height: 11rem; font-fa
   .workbench { grid-template-columns: minmax(0, 1fr); }
   .workbench > aside { position: static; }
 }
+
+dialog.wide { width: min(68rem, 100vw - 1.5rem); }
+dialog .row > h2 { margin: 0; }
+
+.trial { --gap: 0.6rem; border-color: var(--warning-mark); background: var(--warning-soft); }
+.trial > p strong { display: block; }
+.team-changes { display: grid; gap: 0.4rem; margin: 0; }
+.team-changes > div { display: flex; flex-wrap: wrap; justify-content: space-between; gap: 0 0.5rem; padding: 0.4rem 0.6rem; border-radius: 0.5rem; background: var(--card); }
+.team-changes dt { width: 100%; color: var(--team); font-weight: 700; }
+.team-changes dd { margin: 0; font-size: 0.8rem; }

@@ -7,6 +7,7 @@ import ./views/lead_lists { LeadLists }
 import ./views/masthead { Masthead }
 import ./views/outline_view { OutlineView }
 import ./views/overview { Overview }
+import ./views/trial { Trial }
 
 type Action = undo | redo
 
@@ -34,6 +35,7 @@ view Page() {
         <OutlineView/>
         <aside>
           if state.selected is some(branch) { <Inspector key={branch.node.id} node={branch.node}/> }
+          if state.current.baseline is some(before) { <Trial before={before}/> }
         </aside>
       </div>
       if state.selected is some(branch) { <LeadLists branch={branch}/> }

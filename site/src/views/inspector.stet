@@ -25,6 +25,7 @@ pub view Inspector(node: Node) {
     }
     if node.kind != :team { <ParentField node={node}/> }
     if node.kind == :status { <StatusFields status={node.id}/> }
+    if node.kind != :team and not state.misses_in(node.id).is_empty() { <WhatIf id={node.id}/> }
     <Buttons node={node}/>
   </section>
 }
@@ -76,6 +77,19 @@ view StatusFields(status: Text) {
       </select>
     </label>
   </div>
+}
+
+view WhatIf(id: Text) {
+  live others = state.outline.children(none).filter(it => it.kind == :team and not state.outline.holds(it.id, id))
+
+  if not @others.is_empty() {
+    <div class="row">
+      <span class="muted">"Try it under"</span>
+      for team in @others {
+        <button class="small" aria-label="Try it under {team.name}" on.click={state.move(id, team.id, state.outline.nearest_place(id, team.id))}>{team.name}</button>
+      }
+    </div>
+  }
 }
 
 view Buttons(node: Node) {

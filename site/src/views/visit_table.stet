@@ -35,14 +35,14 @@ pub fn row_for(branch: Str, visit: Visit, late_by: Int = 0) -> VisitRow {
   }
 }
 
-pub view VisitTable(rows: List<VisitRow>, label: Str, shows_lateness: Bool) {
+pub view VisitTable(rows: List<VisitRow>, label: Str, shows_lateness: Bool, outcome_title: Str = "Outcome") {
   live columns = [
     column("lead", "Lead"),
     column("arrived", "Arrived", searchable: false),
     column("worked", "Working time", numeric: true, searchable: false),
     column("late_by", "Late by", numeric: true, searchable: false),
     column("place", "Last status here"),
-    column("outcome", "Outcome"),
+    column("outcome", outcome_title),
   ].filter(it => shows_lateness or it.field != "late_by")
   var query = data_table.Query { page_size: 10 }
   live table = data_table.table(

@@ -1,0 +1,98 @@
+// What a regrouping would do to the missed deadlines, until it's kept or put back.
+import widgets/dialog
+import ../rules/deadlines { Miss, changing_hands, owner }
+import ../rules/outline { Outline }
+import ../rules/report { measure }
+import ../state
+import ../words { hours_or_dash }
+import ./visit_table { VisitRow, VisitTable, row_for }
+
+fn team_name(outline: Outline, status: Str) -> Text {
+  outline.holder(status, :team)?.name else "No team"
+}
+
+fn handover(before: Outline, status: Str) -> Text {
+  "{team_name(before, status)} → {team_name(state.outline, status)}"
+}
+
+pub view Trial(before: Outline) {
+  var is_listing = false
+  live moved = changing_hands(state.misses, before, state.outline)
+
+  <section class="trial panel stack" aria-label="Trial regrouping">
+    <h2 aria-live="polite">
+      if @moved.is_empty() {
+        "No missed deadline would change hands"
+      } else {
+        "{@moved.size.with_noun("missed deadline", "missed deadlines")} would change hands"
+      }
+    </h2>
+    for status in Set.of(@moved.map(miss => miss.status)).keys() {
+      <p>
+        "{@moved.count(miss => miss.status == status).with_commas()} in {state.name_of(status)}: "
+        <strong>{handover(before, status)}</strong>
+      </p>
+    }
+    <TeamChanges before={before}/>
+    <div class="row">
+      if not @moved.is_empty() {
+        <button class="small" on.click={@is_listing = true}>"See which"</button>
+      }
+      <button class="small ghost end" on.click={state.change(it => it.put_back())}>
+        "Put back"
+      </button>
+      <button class="small primary" on.click={state.change(it => it.keep())}>"Keep"</button>
+    </div>
+  </section>
+  if @is_listing {
+    <MovedMisses before={before} moved={@moved} on.close={@is_listing = false}/>
+  }
+}
+
+view TeamChanges(before: Outline) {
+  live earlier = measure(before, state.histories, state.endings)
+
+  <dl class="team-changes">
+    for team in state.outline.children(none).filter(node => node.kind == :team) {
+      missed_before = state.misses.count(miss => owner(before, miss.status) == team.id)
+      missed = state.misses_in(team.id).size
+      median_before = @earlier.get(team.id)?.summary.median
+      median = state.branches.get(team.id)?.summary.median
+      if missed != missed_before or median != median_before {
+        <div class="team-{state.color_of(team.id)}">
+          <dt>{team.name}</dt>
+          <dd>"Missed {missed_before.with_commas()} → " <strong>{missed.with_commas()}</strong></dd>
+          <dd>
+            "Median {hours_or_dash(median_before)} → " <strong>{hours_or_dash(median)}</strong>
+          </dd>
+        </div>
+      }
+    }
+  </dl>
+}
+
+view MovedMisses(before: Outline, moved: List<Miss>, on.close) {
+  live rows = moved.map(miss => VisitRow {
+    ..row_for(miss.status, miss.visit, miss.late_by()),
+    outcome: handover(before, miss.status),
+  })
+
+  <dialog.Dialog
+    class="roomy wide"
+    aria-label="Missed deadlines that would change hands"
+    on.close={on.close()}
+  >
+    <div class="stack">
+      <div class="row">
+        <h2>"Missed deadlines that would change hands"</h2>
+        <button class="end" on.click={on.close()}>"Close"</button>
+      </div>
+      <VisitTable
+        rows={@rows}
+        label="Missed deadlines"
+        shows_lateness={true}
+        outcome_title="Whose miss"
+      />
+    </div>
+  </dialog.Dialog>
+}

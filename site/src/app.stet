@@ -3,6 +3,7 @@ import widgets/toasts
 import widgets/tooltips
 import ./state
 import ./views/inspector { Inspector }
+import ./views/lead_dialog { LeadDialog }
 import ./views/lead_lists { LeadLists }
 import ./views/masthead { Masthead }
 import ./views/outline_view { OutlineView }
@@ -40,6 +41,7 @@ view Page() {
       </div>
       if state.selected is some(branch) { <LeadLists branch={branch}/> }
     </main>
+    if state.opened is some(history) { <LeadDialog history={history} on.close={state.open_lead(none)}/> }
     <toasts.ToastList/>
     <tooltips.Tooltips/>
   </div>

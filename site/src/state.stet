@@ -50,6 +50,9 @@ pub live selected: Branch? = @branches.get(@picked) else @slowest_status
 pub live slowest_status: Branch? = @open_statuses.max_by(branch => branch.summary.total)
 pub live open_statuses: List<Branch> = @outline.below(@hoisted).filter(node => node.kind == :status and not @endings.has(node.id)).map(node => @branches[node.id])
 
+var opened_lead: Text? = none
+pub live opened: History? = @histories.first_where(history => @opened_lead == history.lead)
+
 fn read_source(pasted: Source) -> ChangeLog {
   rows = sheet.rows_of(pasted.text) catch _ { panic("only text that could be read is saved") }
   log.read(rows, pasted.layout)
@@ -89,6 +92,8 @@ pub fn step_forward() {
 pub fn load(pasted: Source, found: ChangeLog) { change(it => it.load(pasted, found)) }
 
 pub fn select(id: Str) { @picked = id }
+
+pub fn open_lead(lead: Text?) { @opened_lead = lead }
 
 pub fn hoist(id: Text?) {
   @raised = id

@@ -57,6 +57,7 @@ pub view VisitTable(rows: List<VisitRow>, label: Str, shows_lateness: Bool, outc
   <DataTable table={@table} label={label}>
     view cell(row, field) {
       match field {
+        "lead" => <button class="link" on.click={state.open_lead(row.lead)}>{row.lead}</button>
         "arrived" => "{words.date_and_time(row.arrived)}"
         "worked" => "{words.hours(row.worked)}"
         "late_by" => <span class="danger">{words.hours(row.late_by)}</span>

@@ -2,10 +2,12 @@
 import icons { Icon }
 import ../state
 import ../words
+import ./hours_dialog { HoursDialog }
 import ./paste_dialog { PasteDialog }
 
 pub view Masthead() {
   var is_pasting = false
+  var is_setting_hours = false
 
   <header class="masthead">
     <h1><Icon name={icons.hourglass}/>"Where Leads Sit Waiting"</h1>
@@ -32,10 +34,12 @@ pub view Masthead() {
       >
         <Icon name={icons.redo_2}/>
       </button>
+      <button class="ghost" on.click={@is_setting_hours = true}><Icon name={icons.clock}/>"Working hours"</button>
       <button class="primary" on.click={@is_pasting = true}>
         <Icon name={icons.clipboard_paste}/>"Paste histories"
       </button>
     </div>
   </header>
+  if @is_setting_hours { <HoursDialog on.close={@is_setting_hours = false}/> }
   if @is_pasting { <PasteDialog on.close={@is_pasting = false}/> }
 }

@@ -1,0 +1,39 @@
+import test_tabs { css }
+import ../office { figures, pasted }
+
+with test_tabs
+
+test "workdays, opening hours and holidays all change a wait" {
+  // Cog now waits 7 hours on Friday and 9 on Saturday, and Monday is a holiday.
+  tab = pasted()
+  wait_so_far = css(".lists tbody td:nth-child(3)")
+  tab.click("Working hours")
+  tab.click("Sat")
+  tab.type("Closes", "18:00")
+  tab.type("Holiday", "2026-11-09")
+  tab.click("Save")
+  expect tab.texts(wait_so_far) == ["16 h"]
+  tab.click("Working hours")
+  tab.click("Remove 9 Nov 2026")
+  tab.click("Save")
+  expect tab.texts(wait_so_far) == ["22 h"]
+}
+
+test "an earlier date shows who was waiting then" {
+  tab = pasted()
+  tab.click("Working hours")
+  tab.type("Count up to the end of", "2026-11-02")
+  tab.click("Save")
+  expect tab.texts(css(".dataset")) == ["2 leads, as of 2 Nov 2026"]
+  expect figures(tab, "Queue") == "1 | 1 h | 100% | 0 | 0 | 0 | 1"
+}
+
+test "impossible hours can't be saved, and Cancel forgets them" {
+  tab = pasted()
+  tab.click("Working hours")
+  tab.type("Opens", "17:00")
+  expect tab.is_disabled("Save") and tab.is_visible("The office has to open before it closes.")
+  tab.click("Cancel")
+  tab.click("Working hours")
+  expect tab.is_enabled("Save")
+}

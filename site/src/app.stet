@@ -2,6 +2,7 @@ import widgets/shortcuts
 import widgets/toasts
 import widgets/tooltips
 import ./state
+import ./views/histogram { Histogram }
 import ./views/inspector { Inspector }
 import ./views/lead_dialog { LeadDialog }
 import ./views/lead_lists { LeadLists }
@@ -37,6 +38,7 @@ view Page() {
         <aside>
           if state.selected is some(branch) { <Inspector key={branch.node.id} node={branch.node}/> }
           if state.current.baseline is some(before) { <Trial before={before}/> }
+          if state.selected is some(branch) { <Histogram branch={branch}/> }
         </aside>
       </div>
       if state.selected is some(branch) { <LeadLists branch={branch}/> }

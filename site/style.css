@@ -40,7 +40,8 @@ dialog.roomy form { max-width: none; }
 dialog.roomy textarea { field-sizing: fixed; width: 100%; height: 11rem; font-family: ui-monospace, monospace; white-space: pre; }
 .fields { display: grid; grid-template-columns: repeat(auto-fit, minmax(8rem, 1fr)); gap: 0.75rem; align-items: start; }
 .fields :is(input, select) { width: 100%; min-width: 0; }
-.problems p { margin: 0; }
+dialog form :is(h2, p) { margin: 0; }
+.weekdays { display: grid; grid-template-columns: repeat(4, 1fr); gap: 0.25rem; }
 
 .workbench { display: grid; grid-template-columns: minmax(0, 1fr) 22rem; gap: 1rem; align-items: start; }
 .workbench > aside { display: grid; grid-template-columns: minmax(0, 1fr); gap: 1rem; position: sticky; top: 1rem; }

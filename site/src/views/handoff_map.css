@@ -15,5 +15,5 @@
 svg[role="group"] { display: block; width: 100%; color: var(--input); fill: currentColor; }
 svg[role="group"].back { color: var(--destructive); }
 .arc { fill: none; stroke: currentColor; }
-text { fill: var(--muted-foreground); font-size: 11px; text-anchor: middle; dominant-baseline: central; stroke: var(--paper); stroke-width: 4px; paint-order: stroke; }
+text { fill: var(--muted-foreground); font-size: 11.5px; text-anchor: middle; dominant-baseline: central; stroke: var(--paper); stroke-width: 4px; paint-order: stroke; }
 .back text { fill: currentColor; }

@@ -11,7 +11,7 @@ pub view HandoffMap(parts: List<Branch>) {
   live busiest = @all.map(handoff => handoff.count).max() else 1
 
   <div class="map">
-    <div style.min-width="{parts.size * 12}rem" style.max-width="{parts.size * 20}rem">
+    <div style.min-width="{parts.size * 16}rem" style.max-width="{parts.size * 22}rem">
       <Arcs arcs={@all.filter(it => it.to > it.from)} parts={parts} busiest={@busiest} is_back={false}/>
       <div class="parts">for part in parts key part.node.id { <Part part={part}/> }</div>
       <Arcs arcs={@all.filter(it => it.to < it.from)} parts={parts} busiest={@busiest} is_back={true}/>

@@ -39,7 +39,7 @@ pub view HoursDialog(on.close) {
     <form on.submit={save()}>
       <h2>"Working hours"</h2>
       <p class="muted">"A lead's clock only runs while the office is open."</p>
-      <div class="row" role="group" aria-label="Working days">
+      <div class="weekdays" role="group" aria-label="Working days">
         for i, name in weekdays key i {
           <label><input type="checkbox" checked={edit @workdays[i]}/>{name}</label>
         }

@@ -80,13 +80,20 @@ view StatusFields(status: Text) {
 }
 
 view WhatIf(id: Text) {
-  live others = state.outline.children(none).filter(it => it.kind == :team and not state.outline.holds(it.id, id))
+  live others = state.outline.children(none)
+    .filter(it => it.kind == :team and not state.outline.holds(it.id, id))
 
   if not @others.is_empty() {
     <div class="row">
       <span class="muted">"Try it under"</span>
       for team in @others {
-        <button class="small" aria-label="Try it under {team.name}" on.click={state.move(id, team.id, state.outline.nearest_place(id, team.id))}>{team.name}</button>
+        <button
+          class="small"
+          aria-label="Try it under {team.name}"
+          on.click={state.move(id, team.id, state.outline.nearest_place(id, team.id))}
+        >
+          {team.name}
+        </button>
       }
     </div>
   }

@@ -2,12 +2,14 @@
 
 /* Every column but the name has a fixed width, so they line up however far a row is indented. */
 .line { display: flex; align-items: center; line-height: 32px; }
-.name { flex: 1; min-width: 0; overflow: hidden; text-overflow: ellipsis; white-space: nowrap; }
+.name { margin-inline-end: auto; min-width: 0; overflow: hidden; text-overflow: ellipsis; white-space: nowrap; }
 .cell { flex: none; position: relative; width: 4.3rem; padding-inline-end: 0.6rem; text-align: end; font-variant-numeric: tabular-nums; }
 .cell b { font-weight: inherit; }
 .cell b.nothing { color: var(--muted-foreground); font-weight: 400; }
 .missed { color: var(--destructive); }
 .now { background: color-mix(in srgb, var(--warning-mark) 12%, transparent); }
+.name:has(+ .loose) { margin-inline-end: 0.5rem; }
+.loose { flex: none; margin-inline-end: auto; padding-inline: 0.4rem; border: 1px dashed var(--input); border-radius: 1rem; color: var(--muted-foreground); font-size: 0.7rem; line-height: 1.4; }
 .closed { padding-inline-end: 0.6rem; color: var(--muted-foreground); }
 
 .titles { align-items: stretch; margin-top: 0.5rem; color: var(--muted-foreground); font-size: 0.75rem; line-height: 1.2; }

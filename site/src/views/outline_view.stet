@@ -86,6 +86,7 @@ view Line(branch: Branch, scale: Int) {
 
   <span class="line is-{node.kind.name} team-{state.color_of(node.id)}" data-name={node.name}>
     <span class="name">{node.name}</span>
+    if node.kind != :team and node.parent is none { <span class="loose">"no team"</span> }
     if state.endings.get(node.id) is some(ending) and figures.complete == 0 {
       <span class="closed">
         "{figures.closed_here.with_noun("lead", "leads")} closed as {ending.name}"

@@ -43,7 +43,9 @@ view Page() {
       </div>
       if state.selected is some(branch) { <LeadLists branch={branch}/> }
     </main>
-    if state.opened is some(history) { <LeadDialog history={history} on.close={state.open_lead(none)}/> }
+    if state.opened is some(history) {
+      <LeadDialog history={history} on.close={state.open_lead(none)}/>
+    }
     <toasts.ToastList/>
     <tooltips.Tooltips/>
   </div>

@@ -1,7 +1,7 @@
 // What the page knows, and everything that follows from it.
 import storage
-import widgets/toasts
 import extra/undo
+import widgets/toasts
 import ./example { example }
 import ./input/log { ChangeLog }
 import ./input/sheet
@@ -14,10 +14,10 @@ import ./workspace { Source, Workspace }
 
 live saved = storage.slot("workspace", example(), on.outside_change: @past.clear())
 pub var past = undo.History<Workspace>.new(max_steps: 100)
-pub live current: Workspace = @saved.value
+pub live current: Workspace = @saved.value.covering(@changes)
 
 // Each part has its own live value, so that moving a status doesn't read the paste again.
-pub live source = @current.source
+pub live source: Source = @saved.value.source
 pub live outline = @current.outline
 pub live endings = @current.endings
 pub live week = @current.week
@@ -48,7 +48,10 @@ pub live hoisted: Text? = if @raised is some(id) and @outline.nodes.has(id) { id
 var picked = ""
 pub live selected: Branch? = @branches.get(@picked) else @slowest_status
 pub live slowest_status: Branch? = @open_statuses.max_by(branch => branch.summary.total)
-pub live open_statuses: List<Branch> = @outline.below(@hoisted).filter(node => node.kind == :status and not @endings.has(node.id)).map(node => @branches[node.id])
+
+pub live open_statuses: List<Branch> = @outline.below(@hoisted)
+  .filter(node => node.kind == :status and not @endings.has(node.id))
+  .map(node => @branches[node.id])
 
 var opened_lead: Text? = none
 pub live opened: History? = @histories.first_where(history => @opened_lead == history.lead)
@@ -89,7 +92,15 @@ pub fn step_forward() {
   if @past.redo(edit draft) { @saved.set(draft) }
 }
 
-pub fn load(pasted: Source, found: ChangeLog) { change(it => it.load(pasted, found)) }
+pub fn load(pasted: Source, found: ChangeLog) {
+  change(it => it.load(pasted, found))
+  hoist(none)
+}
+
+pub fn start_over() {
+  change(it => it = example())
+  hoist(none)
+}
 
 pub fn select(id: Str) { @picked = id }
 

@@ -104,7 +104,7 @@ pub fn Workspace.set_ending(edit self, status: Str, ending: Ending?) {
 // Replaces the histories. The outline is kept for them, unless it's the example's and they have
 // statuses of their own.
 pub fn Workspace.load(edit self, source: Source, log: ChangeLog) {
-  if @is_example and not log.names.all((id, _) => @outline.nodes.has(id)) {
+  if @is_example and not @has_statuses_of(log) {
     self = Workspace { source, week: @week }
     for name in ["Marketing", "Sales"] { _ = @add_group(:team, name, none) }
   }
@@ -112,6 +112,16 @@ pub fn Workspace.load(edit self, source: Source, log: ChangeLog) {
   @is_example = @is_example and source == @source
   (@source, @baseline, @as_of) = (source, none, none)
   @adopt_statuses(log)
+}
+
+// A workspace that an older page saved may lack a status, if that page couldn't read its rows.
+pub fn Workspace.covering(take self, log: ChangeLog) -> Workspace {
+  if not @has_statuses_of(log) { @adopt_statuses(log) }
+  self
+}
+
+fn Workspace.has_statuses_of(self, log: ChangeLog) -> Bool {
+  log.names.all((id, _) => @outline.nodes.has(id))
 }
 
 fn Workspace.adopt_statuses(edit self, log: ChangeLog) {

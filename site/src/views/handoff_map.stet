@@ -12,20 +12,40 @@ pub view HandoffMap(parts: List<Branch>) {
 
   <div class="map">
     <div style.min-width="{parts.size * 16}rem" style.max-width="{parts.size * 22}rem">
-      <Arcs arcs={@all.filter(it => it.to > it.from)} parts={parts} busiest={@busiest} is_back={false}/>
-      <div class="parts">for part in parts key part.node.id { <Part part={part}/> }</div>
-      <Arcs arcs={@all.filter(it => it.to < it.from)} parts={parts} busiest={@busiest} is_back={true}/>
+      <Arcs
+        arcs={@all.filter(it => it.to > it.from)}
+        parts={parts}
+        busiest={@busiest}
+        is_back={false}
+      />
+      <div class="parts">
+        for part in parts key part.node.id { <Part part={part}/> }
+      </div>
+      <Arcs
+        arcs={@all.filter(it => it.to < it.from)}
+        parts={parts}
+        busiest={@busiest}
+        is_back={true}
+      />
     </div>
   </div>
 }
 
 view Part(part: Branch) {
   (node, figures) = (part.node, part.summary)
+
   <article class="part team-{state.color_of(node.id)}">
     <header>
       <button class="plain title" on.click={state.select(node.id)}>{node.name}</button>
       if node.kind != :status {
-        <button class="small ghost" aria-label="Hoist {node.name}" data-tip="Look inside" on.click={state.hoist(node.id)}><Icon name={icons.zoom_in}/><span>"Hoist"</span></button>
+        <button
+          class="small ghost"
+          aria-label="Hoist {node.name}"
+          data-tip="Look inside"
+          on.click={state.hoist(node.id)}
+        >
+          <Icon name={icons.zoom_in}/><span>"Hoist"</span>
+        </button>
       }
     </header>
     <p><b>{hours_or_dash(figures.median)}</b> " median visit"</p>
@@ -37,25 +57,44 @@ view Part(part: Branch) {
 fn reach(arc: Handoff) -> Int { (Int(arc.to) - Int(arc.from)).abs() }
 
 // A longer arc rises higher and lands nearer the middle of its card, so that arcs nest.
-fn rise(arc: Handoff) -> Int { 150 * reach(arc) / (reach(arc) + 4) + 8 * min(reach(arc) - 1, 4) }
+fn rise(arc: Handoff) -> Int {
+  150 * reach(arc) / (reach(arc) + 4) + 8 * min(reach(arc) - 1, 4)
+}
 
 // A short arc's label goes inside it, where no longer arc can cross it.
-fn label_rise(arc: Handoff) -> Int { if reach(arc) == 1 { 13 } else { rise(arc) + 14 } }
+fn label_rise(arc: Handoff) -> Int {
+  if reach(arc) == 1 { 13 } else { rise(arc) + 14 }
+}
 
 view Arcs(arcs: List<Handoff>, parts: List<Branch>, busiest: Int, is_back: Bool) {
   height = 24 + (arcs.map(arc => rise(arc)).max() else 0)
   (base, outward, verb) = if is_back { (0, 1, "bounced back") } else { (height, -1, "handed on") }
-  <svg viewBox="0 0 {parts.size * column_width} {height}" class.back={is_back} role="group" aria-label="Leads {verb}">
+
+  <svg
+    viewBox="0 0 {parts.size * column_width} {height}"
+    class.back={is_back}
+    role="group"
+    aria-label="Leads {verb}"
+  >
     for arc in arcs key (arc.from, arc.to) {
       inset = outward * 80 / reach(arc)
       start = arc.from * column_width + column_width / 2 - inset
       end = arc.to * column_width + column_width / 2 + inset
       (pull, neck) = (base + outward * rise(arc) * 4 / 3, base + outward * 10)
       thickness = 1.5 + 6.0 * F64(arc.count) / F64(busiest)
-      <g role="img" aria-label="{arc.count} {verb} from {parts.get(arc.from)?.node.name else ""} to {parts.get(arc.to)?.node.name else ""}">
-        <path class="arc" d="M {start} {base} C {start} {pull} {end} {pull} {end} {neck}" stroke-width={thickness}/>
+      <g
+        role="img"
+        aria-label="{arc.count} {verb} from {parts.get(arc.from)?.node.name else ""} to {parts.get(arc.to)?.node.name else ""}"
+      >
+        <path
+          class="arc"
+          d="M {start} {base} C {start} {pull} {end} {pull} {end} {neck}"
+          stroke-width={thickness}
+        />
         <path d="M {end - 7} {neck} H {end + 7} L {end} {base} Z"/>
-        <text x={(start + end) / 2} y={base + outward * label_rise(arc)}>"{arc.count.with_commas()} {verb}"</text>
+        <text x={(start + end) / 2} y={base + outward * label_rise(arc)}>
+          "{arc.count.with_commas()} {verb}"
+        </text>
       </g>
     }
   </svg>

@@ -1,9 +1,24 @@
 // The page's title, and the buttons that act on the whole workspace.
 import icons { Icon }
+import widgets/dialog
 import ../state
 import ../words
 import ./hours_dialog { HoursDialog }
 import ./paste_dialog { PasteDialog }
+
+action start_over() {
+  skip if running
+
+  detail = "Your histories and your outline will be removed from this browser."
+  if await dialog.confirm(
+    "Go back to the example?",
+    detail: detail,
+    accept: "Remove them",
+    is_destructive: true,
+  ) {
+    state.start_over()
+  }
+}
 
 pub view Masthead() {
   var is_pasting = false
@@ -14,6 +29,12 @@ pub view Masthead() {
     <p class="dataset">
       if state.current.is_example { <span class="badge warning">"Invented example"</span> " " }
       "{state.histories.size.with_noun("lead", "leads")}, as of {words.date(state.as_of)}"
+      if not state.changes.problems.is_empty() {
+        " "
+        <span class="badge warning">
+          "{state.changes.problems.size.with_noun("row", "rows")} left out"
+        </span>
+      }
     </p>
     <div class="row">
       <button
@@ -34,12 +55,23 @@ pub view Masthead() {
       >
         <Icon name={icons.redo_2}/>
       </button>
-      <button class="ghost" on.click={@is_setting_hours = true}><Icon name={icons.clock}/>"Working hours"</button>
+      <button
+        class="ghost icon"
+        aria-label="Start over"
+        data-tip="Start over"
+        on.click={start_over()}
+      >
+        <Icon name={icons.eraser}/>
+      </button>
+      <button class="ghost" on.click={@is_setting_hours = true}>
+        <Icon name={icons.clock}/>"Working hours"
+      </button>
       <button class="primary" on.click={@is_pasting = true}>
         <Icon name={icons.clipboard_paste}/>"Paste histories"
       </button>
     </div>
   </header>
   if @is_setting_hours { <HoursDialog on.close={@is_setting_hours = false}/> }
+  <dialog.ConfirmDialog/>
   if @is_pasting { <PasteDialog on.close={@is_pasting = false}/> }
 }

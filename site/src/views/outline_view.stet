@@ -1,7 +1,7 @@
 // The outline, with each branch's figures beside its name.
+import icons { Icon }
 import extra/tree_view
 import extra/tree_view/movable
-import icons { Icon }
 import extra/viewers/trees
 import widgets/toasts
 import ../rules/report { Branch }
@@ -10,7 +10,8 @@ import ../state
 import ../words { hours_or_dash, percent }
 
 pub view OutlineView() {
-  live nodes = state.outline.below(none).filter(node => state.outline.holds(state.hoisted else node.id, node.id))
+  live nodes = state.outline.below(none)
+    .filter(node => state.outline.holds(state.hoisted else node.id, node.id))
   live content = trees.from_records(
     @nodes,
     node => trees.Item {
@@ -21,14 +22,23 @@ pub view OutlineView() {
     },
     node => node.parent,
   )
-  live tree = tree_view.tree(@content, selected: state.selected?.node.id, selects_branches: true, on.select: state.select(value))
+  live tree = tree_view.tree(
+    @content,
+    selected: state.selected?.node.id,
+    selects_branches: true,
+    on.select: state.select(value),
+  )
   live scale = max(1, @nodes.filter_map(node => state.branches[node.id].summary.slow).max() else 1)
 
   <section class="outline panel">
     <header>
       <h2>"The outline"</h2>
-      <p class="muted hint">"Drag a status under a stage or a team, and every figure is counted again."</p>
-      <button class="small" on.click={state.add_group(:team, none)}><Icon name={icons.plus}/>"Add a team"</button>
+      <p class="muted hint">
+        "Drag a status under a stage or a team, and every figure is counted again."
+      </p>
+      <button class="small" on.click={state.add_group(:team, none)}>
+        <Icon name={icons.plus}/>"Add a team"
+      </button>
     </header>
     <ColumnTitles/>
     <movable.Movable tree={@tree} label="Teams, stages and statuses" on.move={drop(value)}>

@@ -24,7 +24,13 @@ fn split(text: Str) -> Split {
 }
 
 pub view PasteDialog(on.close) {
-  var text: Text = if state.current.is_example { "" } else { state.source.text }
+  // The last line is ended, so that more rows can be pasted straight after it.
+  var text: Text = if state.current.is_example {
+    ""
+  } else {
+    "{state.source.text.strip_suffix("\n") else state.source.text}\n"
+  }
+
   var chosen: Layout? = if state.current.is_example { none } else { state.source.layout }
   var file_problem = ""
   live cells = split(@text)

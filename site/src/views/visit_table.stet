@@ -35,7 +35,12 @@ pub fn row_for(branch: Str, visit: Visit, late_by: Int = 0) -> VisitRow {
   }
 }
 
-pub view VisitTable(rows: List<VisitRow>, label: Str, shows_lateness: Bool, outcome_title: Str = "Outcome") {
+pub view VisitTable(
+  rows: List<VisitRow>,
+  label: Str,
+  shows_lateness: Bool,
+  outcome_title: Str = "Outcome",
+) {
   live columns = [
     column("lead", "Lead"),
     column("arrived", "Arrived", searchable: false),

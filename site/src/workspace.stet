@@ -111,7 +111,17 @@ pub fn Workspace.load(edit self, source: Source, log: ChangeLog) {
 
   @is_example = @is_example and source == @source
   (@source, @baseline, @as_of) = (source, none, none)
+  for id in @outline.nodes.keys() {
+    if not log.names.has(id) and @is_loose_status(id) { @outline.dissolve(id) }
+  }
+
   @adopt_statuses(log)
+}
+
+// Nobody has said anything about such a status, so it can go once no history has it.
+fn Workspace.is_loose_status(self, id: Str) -> Bool {
+  node = @outline.nodes[id]
+  node.kind == :status and node.parent is none and not @deadlines.has(id) and not @endings.has(id)
 }
 
 // A workspace that an older page saved may lack a status, if that page couldn't read its rows.

@@ -30,10 +30,10 @@ expect arranged().baseline is none
 expect likely_ending("Closed - Not Converted") == :lost
 expect likely_ending("Wondering") is none
 
-test "newer histories keep the outline, and add their new statuses to it" {
+test "newer histories keep the outline, add their new statuses, and drop loose ones that they lack" {
   var workspace = arranged()
   paste(edit workspace, "C,2026-12-01,NEW\nC,2026-12-02,Demo")
-  expect names(workspace) == "Marketing, New, Sales, Called, Closed - Won, Demo"
+  expect names(workspace) == "Marketing, New, Sales, Closed - Won, Demo"
   expect workspace.deadlines.get("status:new") == 3600
 }
 

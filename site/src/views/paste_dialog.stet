@@ -12,6 +12,7 @@ const placeholder =
   "Lead,Changed,Status\nAcme,2026-11-02 09:15,New\nAcme,2026-11-03 14:00,Contacted"
 
 const problems_listed = 5
+const max_statuses = 200
 
 data Split { rows: List<Row> = [], problem: Text = "" }
 
@@ -21,6 +22,16 @@ fn split(text: Str) -> Split {
   }
 
   Split { rows }
+}
+
+// Taking the leads' column for the statuses' would make an outline too long to count or to draw.
+fn column_problem(layout: Layout, found: ChangeLog) -> Text {
+  if Set.of([layout.lead, layout.date, layout.status]).size < 3 {
+    return "The lead, the date and the status each need a column of their own."
+  }
+
+  if found.names.size <= max_statuses { return "" }
+  "That's {found.names.size.with_commas()} different statuses, and the limit is {max_statuses}. Is the status column the right one?"
 }
 
 pub view PasteDialog(on.close) {
@@ -36,6 +47,7 @@ pub view PasteDialog(on.close) {
   live cells = split(@text)
   live layout: Layout = @chosen else sheet.guess_layout(@cells.rows)
   live found = log.read(@cells.rows, @layout)
+  live objection = column_problem(@layout, @found)
 
   // The chosen columns hold for as long as the first line does.
   fn set_text(typed: Str) {
@@ -85,7 +97,7 @@ pub view PasteDialog(on.close) {
         </uploads.FileButton>
         <span class="muted">"or drop one here"</span>
       </uploads.DropZone>
-      for i, problem in [@file_problem, @cells.problem] key i {
+      for i, problem in [@file_problem, @cells.problem, @objection] key i {
         if not problem.is_empty() { <p class="alert danger" role="alert">{problem}</p> }
       }
       if @cells.rows.first() is some(top) {
@@ -94,7 +106,9 @@ pub view PasteDialog(on.close) {
       }
       <footer>
         <button type="button" on.click={on.close()}>"Cancel"</button>
-        <button class="primary" disabled={@found.leads.is_empty()}>"Use these histories"</button>
+        <button class="primary" disabled={@found.leads.is_empty() or not @objection.is_empty()}>
+          "Use these histories"
+        </button>
       </footer>
     </form>
   </dialog.AlertDialog>

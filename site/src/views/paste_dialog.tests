@@ -58,3 +58,20 @@ test "Undo can't erase what another tab has done" {
   paste(open_tab("/"), "Z,2026-12-01,New")
   expect first.texts(css(".dataset")) == ["1 lead, as of 1 Dec 2026"] and first.is_disabled("Undo")
 }
+
+test "30,000 changes are counted, but not with their columns mixed up" {
+  set_time_limit(2m)
+  rows = List.filled_by(30_000, i => "L{i / 5},11/{2 + i % 5}/2026 1:15 PM,S{i % 5}")
+  tab = open_tab("/")
+  tab.click("Paste histories")
+  tab.add_file("year.csv", "text/csv", rows.join("\n").bytes)
+  tab.drop_files(css(".drop-zone"), ["year.csv"])
+  tab.type("Lead column", "3: S0")
+  expect tab.has_text(role(:alert), "of their own") and tab.is_disabled("Use these histories")
+  tab.type("Status column", "1: L0")
+  expect tab.has_text(role(:alert), "6,000 different") and tab.is_disabled("Use these histories")
+  tab.type("Lead column", "1: L0")
+  tab.type("Status column", "3: S0")
+  tab.click("Use these histories")
+  expect figures(tab, "S0") == "6,000 | 8 h | 100% | 0 | 0 | 0 | 0"
+}

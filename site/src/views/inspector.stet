@@ -58,6 +58,12 @@ view StatusFields(status: Text) {
     state.change(it => it.set_deadline(status, seconds))
   }
 
+  fn set_ending(choice: Ending?) {
+    // It may only have been selected for being the slowest, which this can change.
+    state.select(status)
+    state.change(it => it.set_ending(status, choice))
+  }
+
   <div class="fields">
     <label>
       "Deadline in hours"
@@ -71,7 +77,7 @@ view StatusFields(status: Text) {
     </label>
     <label>
       "A lead here is"
-      <select value={@ending} on.change={state.change(it => it.set_ending(status, value))}>
+      <select value={@ending} on.change={set_ending(value)}>
         <option value="">"waiting"</option>
         for choice in Ending.all { <option value={choice.name}>{choice.name}</option> }
       </select>

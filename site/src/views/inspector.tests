@@ -48,3 +48,16 @@ test "the order decides what's a bounce, and an ending decides who is waiting" {
   tab.type("A lead here is", "waiting")
   expect figures(tab, "Won") == "0 | – | – | 0 | 0 | 0 | 1"
 }
+
+test "a deadline that makes no sense leaves the old one" {
+  tab = arranged()
+  tab.type("Deadline in hours", "-3")
+  tab.click(row("New"))
+  expect figures(tab, "Queue") == "3 | 5 h | 100% | 0 | 1 | 2 | 1"
+}
+
+test "the slowest status stays selected when it's made to close leads" {
+  tab = pasted()
+  tab.type("A lead here is", "lost")
+  expect tab.texts(css(".inspector h2")) == ["Queue"]
+}

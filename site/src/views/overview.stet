@@ -16,7 +16,7 @@ pub view Overview() {
       <Trail/>
       if state.slowest_status is some(slowest) and slowest.summary.total > 0 {
         <h2>
-          "Leads sit longest in "
+          "Leads lose the most time in "
           <em class="team-{state.color_of(slowest.node.id)}">{slowest.node.name}</em>
         </h2>
         <p>"{share_sentence(slowest)} {journey_sentence(@parts)}"</p>

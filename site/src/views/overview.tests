@@ -7,7 +7,7 @@ test "the overview says where the time goes, and who hands leads to whom" {
   // Queue has 27 of the 51 hours. Acme reached Sales after 10 hours, and Bolt after 7.
   tab = arranged()
   expect tab.texts(css(".finding :is(h2, p)")) == [
-    "Leads sit longest in Queue",
+    "Leads lose the most time in Queue",
     "It has 53% of all the working hours that leads have waited. A typical visit to Marketing takes 7 h, and leads reach Sales 8.5 h old, which is 1.1 working days.",
   ]
   expect tab.texts(css(".part p")) == [

@@ -36,6 +36,15 @@ pub fn Outline.holds(self, branch: Str, id: Str) -> Bool {
   parent == branch or @parent_of(parent) == branch
 }
 
+// `holds` only looks two levels up, and that misses nothing.
+pub proof fn holds_all_that_is_below(outline: Outline, branch: Text, id: Text) {
+  claim outline.holds(branch, id)
+    == (id == branch
+      or (outline.nodes.get(id) is some(node)
+        and node.parent is some(parent)
+        and outline.holds(branch, parent)))
+}
+
 // Returns the node of this kind that holds `id`, such as a status's team.
 pub fn Outline.holder(self, id: Str, kind: Kind) -> Node? {
   claim if result is some(found) { @nodes.get(found.id) == found }

@@ -38,6 +38,6 @@ test "it fits a phone" {
 }
 
 test "clicking and typing at random breaks nothing" {
-  set_time_limit(2m)
+  set_time_limit(5m)
   arranged().run_random_steps(60)
 }

@@ -1,5 +1,5 @@
 import test_tabs { css }
-import ../office { pasted }
+import ../office { arranged, pasted, row }
 
 with test_tabs
 
@@ -13,4 +13,11 @@ test "complete visits and leads still waiting are tallied apart" {
     "3 complete visits Half took up to 5 h, and 9 in 10 up to 9 h.",
     "1 still waiting The longest has waited 12 h so far.",
   ]
+}
+
+test "the bars above and below the line share one scale" {
+  // Marketing's visits took 5, 7 and 10 hours, and two have lasted 0 and 14 so far.
+  tab = arranged()
+  tab.click(row("Marketing"))
+  expect tab.bounding_boxes(css(".bars i")).map(bar => bar.height) == [80.0, 40.0, 40.0, 40.0]
 }

@@ -58,3 +58,29 @@ pub fn arranged() -> BrowserTab {
   tab.press("enter")
   tab
 }
+
+// Two leads that are lost on November 2: Acme after 1 hour in Fresh and 2 in Called, and Bolt after
+// 2 in Fresh.
+pub const two_lost_leads = """
+  Acme,2026-11-02 09:00,Fresh
+  Acme,2026-11-02 10:00,Called
+  Acme,2026-11-02 12:00,Lost
+  Bolt,2026-11-02 09:00,Fresh
+  Bolt,2026-11-02 11:00,Lost
+  """
+
+// Marketing has Fresh, and Sales has Called and then Lost.
+pub fn with_lost_in_sales(rows: Str) -> BrowserTab {
+  tab = open_tab("/")
+  paste(tab, rows)
+  move(tab, "Fresh", "Marketing")
+  move(tab, "Called", "Sales")
+  move(tab, "Lost", "Sales")
+  tab
+}
+
+pub fn closed_count(tab: BrowserTab, status: Str) -> Text {
+  tab.texts(css("[data-name=\"{status}\"] .closed")).join("")
+}
+
+pub fn ages_on_arrival(tab: BrowserTab) -> List<Text> { tab.texts(css(".part strong")) }

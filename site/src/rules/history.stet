@@ -9,7 +9,10 @@ pub type Ending = won | lost
 pub Ending is Json
 
 // The time that a lead spent in one status. It includes `from`, but not `to`.
-pub data Stay { status: Text, from: Time, to: Time, worked: Int }
+pub data Stay { status: Text, ending: Ending?, from: Time, to: Time, worked: Int }
+
+// A status that means won or lost is a closing one, and any other is open.
+pub fn Stay.is_open(self) -> Bool { @ending is none }
 
 pub type History {
   pub readonly lead: Text,
@@ -19,6 +22,7 @@ pub type History {
   claim @stays.size > 0
   claim every stay in @stays { stay.from <= stay.to }
   claim every i in 1..@stays.size { @stays[i - 1].to == @stays[i].from }
+  claim @ending == @stays[@stays.size - 1].ending
 
 // Returns the history as it stood at `as_of`, or none if the lead hadn't appeared by then. The
 // changes may come in any order, and those with the same time keep theirs.
@@ -44,6 +48,7 @@ pub fn History.of(
       (any change in changes { change.status == stay.status and change.at == stay.from })
         and (every change in changes { not stay.from < change.at < stay.to })
         and stay.worked == week.between(stay.from, stay.to)
+        and stay.ending == endings.get(stay.status)
     }
   }
 
@@ -51,14 +56,15 @@ pub fn History.of(
   latest = try known.last()
   ending = endings.get(latest.status)
   end = if ending is none { as_of } else { latest.at }
-  History { lead, stays: lay_end_to_end(known, end, week), ending }
+  History { lead, stays: lay_end_to_end(known, end, week, endings), ending }
 }
 
-fn lay_end_to_end(changes: [Change], end: Time, week: Workweek) -> List<Stay> {
+fn lay_end_to_end(changes: [Change], end: Time, week: Workweek, endings: Map<Text, Ending>) -> List<Stay> {
   require changes.size > 0
   claim result.size == changes.size
   claim every i, stay in result {
     stay.status == changes[i].status
+      and stay.ending == endings.get(stay.status)
       and stay.from == changes[i].at
       and stay.to == (if i + 1 < changes.size { changes[i + 1].at } else { end })
       and stay.worked == week.between(stay.from, stay.to)
@@ -74,6 +80,7 @@ fn lay_end_to_end(changes: [Change], end: Time, week: Workweek) -> List<Stay> {
     to = changes.get(i + 1)?.at else end
     stays.push(Stay {
       status: change.status,
+      ending: endings.get(change.status),
       from: change.at,
       to,
       worked: week.between(change.at, to),

@@ -63,9 +63,34 @@ pub fn visits_of(history: History, inside: Set<Text>, route: Route) -> List<Visi
     (visit.outcome == :waiting) == (visit.next_status is none and history.ending is none)
   }
 
-  // The visits have all the time that the lead spent in the branch's statuses, and no other.
+  // The visits have all the time that the lead spent in the branch's open statuses, and no other.
   claim result.sum(visit => visit.worked)
-    == history.stays.sum(stay => if inside.has(stay.status) { stay.worked } else { 0 })
+    == history.stays.sum(stay => if inside.has(stay.status) and stay.ending is none {
+      stay.worked
+    } else {
+      0
+    })
+
+  // Nobody arrives by being closed.
+  claim every visit in result {
+    any stay in history.stays {
+      stay.from == visit.from and inside.has(stay.status) and stay.ending is none
+    }
+  }
+
+  // A handoff or a bounce is a change from an open status inside the branch, straight to another
+  // open one. So neither closing a lead nor reopening it is ever taken for one.
+  claim every visit in result {
+    if visit.outcome is :onward | :back {
+      any i in 1..history.stays.size {
+        history.stays[i].from == visit.to
+          and visit.next_status == history.stays[i].status
+          and inside.has(history.stays[i - 1].status)
+          and history.stays[i - 1].ending is none
+          and history.stays[i].ending is none
+      }
+    }
+  }
 
   var visits = List<Visit>()
   for i, run in runs_in(history.stays, inside) {

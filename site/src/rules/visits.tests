@@ -25,3 +25,59 @@ test "closing inside a branch completes the visit" {
   expect visits("sales", "new 0, called 2, won 9") == ["7 h from age 2, won"]
   expect visits("sales", "new 0, won 9") == ["0 h from age 9, closed_on_arrival"]
 }
+
+// A slow model, which follows a lead one change at a time. Each step is a status and its hour.
+fn modeled_visits(outline: Outline, branch: Str, steps: [(Text, Int)]) -> List<Text> {
+  order = outline.below(none).map(node => node.id)
+  var found = List<Text>(), arrival: Int? = none, hours = 0, end = ""
+  for i, (status, at) in steps {
+    if not outline.holds(branch, status) { continue }
+    (next, until) = steps.get(i + 1) else ("", 100)
+    if status is not ("won" | "lost") {
+      arrival = arrival else at
+      hours += until - at
+      is_lower = (order.find(next) else 0) > (order.find(status) else 0)
+      outcome = match next {
+        "" => "waiting"
+        "won" | "lost" => next
+        else => if is_lower { "onward" } else { "back" }
+      }
+
+      end = "until {until}, {outcome}"
+    }
+
+    if not outline.holds(branch, next) and arrival is some(from) {
+      found.push("{found.size + 1}: {hours} h from {from} at age {from - steps[0].1} {end}")
+      (arrival, hours) = (none, 0)
+    }
+  }
+
+  found
+}
+
+type Status = new | scored | queued | called | won | lost
+type Home = marketing | capture | sales | nowhere
+
+test "visits agree with the model, wherever the closing statuses are nested" (
+  moves: List<(Status, Home)>,
+  first: (Status, u8),
+  rest: List<(Status, u8)>,
+) {
+  var outline = pipeline()
+  for (status, home) in moves {
+    expect outline.move(status.name, outline.nodes.get(home.name)?.id, none)
+  }
+
+  drawn: List<(Text, Int)> =
+    ([first] + rest).map(((status, at)) => ("{status.name}", Int(at) % 100))
+  steps = drawn.sorted_by(step => step.1)
+  history = lead("Acme", steps.map(((status, at)) => "{status} {at}").join(", "))
+  for branch, _ in outline.nodes {
+    found = visits_of(history, outline.statuses_in(branch), Route(outline, endings())).map(it => {
+      start = "{it.number}: {it.worked / hour} h from {it.from / hour} at age {it.age / hour}"
+      "{start} until {it.to / hour}, {it.outcome.name}"
+    })
+
+    expect found == modeled_visits(outline, branch, steps)
+  }
+}

@@ -15,8 +15,10 @@ Select a row to list the leads behind its figures, and a lead to see its history
 
 ## How it counts
 
-- A **visit** is an unbroken spell in a status, a stage or a team. It's **complete** once the lead has left, or has been won or lost there. A lead that enters a branch only by being closed never waited there, and isn't in its median.
-- A visit **went on** if the lead was won or moved down the outline, and **bounced back** if it moved up. The rest were lost. Any visit after a lead's first is a **return**.
+- A status is **closing** if it means won or lost, and otherwise **open**. Hours in a closing status show in the lead's history, but are in no visit. Its row says how many leads stand closed in it at the report's time.
+- A **visit** is an unbroken spell in a status, a stage or a team, and its time is that of its open statuses. A spell with no open status is no visit, so a lead that enters a branch only by being closed isn't in its median.
+- A lead **arrives** when the visit's first open status begins. Its age then is all the working time since its first change, closed or not.
+- A visit is **complete** once the lead has left its last open status. It was won or lost if that was for a closing status, whatever follows. Otherwise it **went on** if the lead moved down the outline, and **bounced back** if it moved up. Won visits count as going on. Leaving a closing status is never a bounce or a handoff. Any visit after a lead's first is a **return**.
 - A **deadline** belongs to a status, and its misses to the team that holds that status. A lead that's still waiting has missed it as soon as it has passed.
 - All times are **working hours**: weekdays from 9 to 5, unless you change that or add holidays. There's one calendar for everyone, and a shift can't cross midnight. A time that names its zone is moved to the device's, and a date alone means the start of that day.
 - A history runs from the lead's first change until it's closed, or else to the latest change in the paste, or to a date that you choose. Changes with the same time keep the order of the export, whichever way that runs.
@@ -25,9 +27,10 @@ Select a row to list the leads behind its figures, and a lead to see its history
 
 | Rule | Proved for every input | Only tested |
 |-|-|-|
-| Moving between two statuses inside a branch never counts as leaving it | Consecutive stays in a branch are joined for as long as they last, and no visit leaves for a status inside its branch. A branch's visits have all the time spent in its statuses, and no other. | Whether a visit went on, bounced or was lost. The counts of returns and handoffs, and the age on arrival. |
-| Each branch's median comes from its own complete visits | It's worked out from those visits alone, and at most half of them lie on either side of it. | Telling that a lead was closed on arrival. Taking the midpoint of the middle two, and the "9 in 10" figure. |
-| Leads still waiting are shown separately | A visit is waiting just when its lead has neither left nor been closed, and it's never in the median visit. Every visit is counted in one way. | Telling from its last status that a lead is closed. |
+| Moving between two statuses inside a branch never counts as leaving it | Consecutive stays in a branch are joined for as long as they last, and no visit leaves for a status inside its branch. | Whether a visit went on, bounced, was won or was lost. The counts of returns and handoffs, and the age on arrival. |
+| Closed hours never lengthen a visit, and reopening is never a bounce | A branch's visits add up to just the time spent in its open statuses, and each begins with one of those. Every bounce or handoff is a change from an open status straight to another. | That no bounce or handoff is missed. Counting the leads that stand closed, and drawing a lead's history. |
+| Each branch's median comes from its own complete visits | It's worked out from those visits alone, and at most half of them lie on either side of it. | Taking the midpoint of the middle two, and the "9 in 10" figure. |
+| Leads still waiting are shown separately | A visit is waiting just when its lead has neither left nor been closed, and it's never in the median visit. Every visit is counted in one way, and a lead is closed just when its last status is a closing one. | |
 | Every hour of a history belongs to exactly one status | Each second is in exactly one stay. Each stay begins at a real change, no other change interrupts it, and their working times add up to the whole. | Which of several changes with the same time came last. |
 | Only working hours count | A second counts just when it's in opening hours, on a workday that isn't a holiday. No wait is negative, or longer than on the calendar. | |
 | A move shows which misses would be someone else's | A status's misses are exactly its visits that ran over. Those that change hands are exactly the ones whose team differs, and a status that didn't move keeps its team. Moving or ungrouping loses no other row of the outline. | Gathering the misses of all the statuses, and remembering the outline from before the move. |

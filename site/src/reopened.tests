@@ -13,7 +13,7 @@ fn after(rows: Str) -> BrowserTab { with_lost_in_sales("{two_lost_leads}\n{rows}
 
 fn complete_visits(tab: BrowserTab, name: Str) -> Text {
   tab.click(row(name))
-  tab.click(css("[role=tab]", text: "Complete visits"))
+  tab.click(css("[role=tab]", showing: "Complete visits"))
   tab.texts(css(".lists tbody td")).join(" | ")
 }
 

@@ -35,7 +35,7 @@ pub live histories = @changes.leads
   .map((lead, its) => History.of(lead, its, @as_of, @week, @endings))
   .filter_map(it => it)
 
-pub live branches = measure(@outline, @histories, @endings)
+pub live branches = measure(@outline, @histories)
 
 pub live misses = @current.deadlines.keys()
   .flat_map(status => misses_at(status, @current.deadlines[status], @branches[status].visits))

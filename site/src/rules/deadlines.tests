@@ -1,4 +1,4 @@
-import ./fixtures { endings, lead, pipeline }
+import ./fixtures { lead, pipeline }
 import ./report { measure }
 import ./workweek { hour }
 
@@ -9,7 +9,7 @@ fn misses() -> List<Miss> {
     lead("Overdue", "queued 90"),
     lead("Has time", "queued 99"),
   ]
-  branches = measure(pipeline(), leads, endings())
+  branches = measure(pipeline(), leads)
   ["new", "queued"].flat_map(status => misses_at(status, 4 * hour, branches[status].visits))
 }
 

@@ -14,6 +14,11 @@ pub data Stay { status: Text, ending: Ending?, from: Time, to: Time, worked: Int
 // A status that means won or lost is a closing one, and any other is open.
 pub fn Stay.is_open(self) -> Bool { @ending is none }
 
+// Nobody is keeping a closed lead waiting.
+pub fn Stay.waited(self) -> Int {
+  if @is_open() { @worked } else { 0 }
+}
+
 pub type History {
   pub readonly lead: Text,
   pub readonly stays: List<Stay>,
@@ -59,7 +64,12 @@ pub fn History.of(
   History { lead, stays: lay_end_to_end(known, end, week, endings), ending }
 }
 
-fn lay_end_to_end(changes: [Change], end: Time, week: Workweek, endings: Map<Text, Ending>) -> List<Stay> {
+fn lay_end_to_end(
+  changes: [Change],
+  end: Time,
+  week: Workweek,
+  endings: Map<Text, Ending>,
+) -> List<Stay> {
   require changes.size > 0
   claim result.size == changes.size
   claim every i, stay in result {

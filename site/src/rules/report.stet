@@ -1,5 +1,5 @@
 // The visits and the figures of every branch in an outline.
-import ./history { Ending, History }
+import ./history { History }
 import ./outline { Node, Outline }
 import ./summary { Summary, summarize }
 import ./visits { Route, Visit, visits_of }
@@ -9,21 +9,17 @@ pub data Branch { node: Node, visits: List<Visit>, summary: Summary }
 // How many times leads went straight from one branch to another. Each is a position in a list.
 pub data Handoff { from: Size, to: Size, count: Int }
 
-pub fn measure(
-  outline: Outline,
-  histories: [History],
-  endings: Map<Text, Ending>,
-) -> Map<Text, Branch> {
+pub fn measure(outline: Outline, histories: [History]) -> Map<Text, Branch> {
   // A branch's figures come from its own visits, and never from its children's figures.
   claim every id, _ in outline.nodes { result.has(id) }
   claim every id, branch in result {
     branch.summary == summarize(branch.visits)
       and branch.visits == histories.flat_map(
-        history => visits_of(history, outline.statuses_in(id), Route(outline, endings))
+        history => visits_of(history, outline.statuses_in(id), Route(outline))
       )
   }
 
-  route = Route(outline, endings)
+  route = Route(outline)
   var branches = Map<Text, Branch>()
   for id, node in outline.nodes {
     inside = outline.statuses_in(id)
@@ -34,8 +30,13 @@ pub fn measure(
   branches
 }
 
+// Counts the leads that stand closed in a status at the report's time.
+pub fn closed_in(status: Str, histories: [History]) -> Int {
+  histories.count(history => history.ending is not none and history.stays.last()?.status == status)
+}
+
 // Counts the leads that went on or bounced back between sibling branches. Closing a lead hands it
-// to nobody.
+// to nobody, and nor does reopening it.
 pub fn handoffs(outline: Outline, branches: Map<Text, Branch>, siblings: [Node]) -> List<Handoff> {
   var found = List<Handoff>()
   for from, sender in siblings {

@@ -1,4 +1,4 @@
-import ./fixtures { endings, lead, pipeline }
+import ./fixtures { lead, pipeline }
 import ./workweek { hour }
 
 fn four_leads() -> List<History> {
@@ -11,14 +11,14 @@ fn four_leads() -> List<History> {
 }
 
 test "a stage's median isn't the sum of its statuses', and leaves out who is still waiting" {
-  branches = measure(pipeline(), four_leads(), endings())
+  branches = measure(pipeline(), four_leads())
   expect branches["new"].summary.median == hour and branches["scored"].summary.median == hour
   expect branches["capture"].summary.median == 10 * hour
   expect branches["capture"].summary.longest_wait == 80 * hour
 }
 
 test "a team's figures" {
-  expect measure(pipeline(), four_leads(), endings())["sales"].summary == Summary {
+  expect measure(pipeline(), four_leads())["sales"].summary == Summary {
     complete: 3,
     median: 4 * hour,
     slow: 30 * hour,
@@ -29,18 +29,22 @@ test "a team's figures" {
     arrival_age: 10 * hour,
     waiting: 0,
     longest_wait: none,
-    closed_here: 1,
     total: 36 * hour,
   }
 }
 
+test "a closing status counts the leads that are in it now" {
+  leads = four_leads() + [lead("E", "lost 0, new 1"), lead("F", "lost 0, won 1, won 2")]
+  expect ["won", "lost", "new"].map(status => closed_in(status, leads)) == [2, 2, 0]
+}
+
 test "handoffs are counted in each direction, and closing a lead isn't one" {
-  branches = measure(pipeline(), four_leads(), endings())
+  branches = measure(pipeline(), four_leads())
   expect handoffs(pipeline(), branches, pipeline().children(none))
     == [Handoff { from: 0, to: 1, count: 3 }, Handoff { from: 1, to: 0, count: 1 }]
 }
 
-test "however statuses are regrouped, the top of the outline has all of a lead's hours" (
+test "however statuses are regrouped, the top of the outline has all of a lead's open hours" (
   moves: List<(u8, u8)>,
   steps: List<(u8, u8)>,
 ) {
@@ -51,8 +55,10 @@ test "however statuses are regrouped, the top of the outline has all of a lead's
   story = steps.map(((status, at)) => ", {statuses[status % 6]} {at % 100}").join("")
   history = lead("A", "new 0{story}")
 
-  branches = measure(outline, [history], endings())
-  expect outline.children(none).sum(node => branches[node.id].summary.total) == history.end()
+  branches = measure(outline, [history])
+  closed = history.stays.filter(stay => stay.status is "won" | "lost").sum(stay => stay.worked)
+  expect outline.children(none).sum(node => branches[node.id].summary.total)
+    == history.end() - closed
   expect outline.children(none).sum(node => branches[node.id].summary.waiting)
     == Int(history.ending is none)
 }

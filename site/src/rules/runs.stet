@@ -2,15 +2,15 @@
 import ./history { Stay }
 
 // The stays from position `first` up to, but not including, `end`.
-pub data Run { first: Size, end: Size, worked: Int }
+pub data Run { first: Size, end: Size, waited: Int }
 
 // `inside` has the branch's statuses.
 pub fn runs_in(stays: [Stay], inside: Set<Text>) -> List<Run> {
-  // A run has only stays that are inside the branch, and its time is theirs.
+  // A run has only stays that are inside the branch, and its time is that of the open ones.
   claim every run in result {
     run.first < run.end <= stays.size
       and (every i in run.first..run.end { inside.has(stays[i].status) })
-      and run.worked == stays[run.first..run.end].sum(stay => stay.worked)
+      and run.waited == stays[run.first..run.end].sum(stay => stay.waited())
   }
 
   // Moving between two statuses inside the branch never ends a run, or starts one.
@@ -22,13 +22,13 @@ pub fn runs_in(stays: [Stay], inside: Set<Text>) -> List<Run> {
   // No stay inside the branch is left out, or counted twice.
   claim every i in 1..result.size { result[i - 1].end < result[i].first }
   claim result.sum(run => run.end - run.first) == stays.count(stay => inside.has(stay.status))
-  claim result.sum(run => run.worked)
-    == stays.sum(stay => if inside.has(stay.status) { stay.worked } else { 0 })
+  claim result.sum(run => run.waited)
+    == stays.sum(stay => if inside.has(stay.status) { stay.waited() } else { 0 })
 
-  var runs = List<Run>(), first = 0, worked = 0
+  var runs = List<Run>(), first = 0, waited = 0
   for i, stay in stays {
     // The stays from `first` up to this one are the run so far.
-    invariant 0 <= first <= i and worked == stays[first..i].sum(it => it.worked)
+    invariant 0 <= first <= i and waited == stays[first..i].sum(it => it.waited())
     invariant every k in first..i { inside.has(stays[k].status) }
     invariant first == i or (i < stays.size and inside.has(stays[i].status))
     invariant first == 0
@@ -37,18 +37,18 @@ pub fn runs_in(stays: [Stay], inside: Set<Text>) -> List<Run> {
     invariant every run in runs { run.end <= first }
     invariant runs.sum(run => run.end - run.first) + i - first
       == stays[..i].count(it => inside.has(it.status))
-    invariant runs.sum(run => run.worked) + worked
-      == stays[..i].sum(it => if inside.has(it.status) { it.worked } else { 0 })
+    invariant runs.sum(run => run.waited) + waited
+      == stays[..i].sum(it => if inside.has(it.status) { it.waited() } else { 0 })
 
     if not inside.has(stay.status) {
       first = i + 1
       continue
     }
 
-    worked += stay.worked
+    waited += stay.waited()
     if i + 1 == stays.size or not inside.has(stays[i + 1].status) {
-      runs.push(Run { first, end: i + 1, worked })
-      (first, worked) = (i + 1, 0)
+      runs.push(Run { first, end: i + 1, waited })
+      (first, waited) = (i + 1, 0)
     }
   }
 

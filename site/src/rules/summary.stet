@@ -12,34 +12,24 @@ pub data Summary {
   arrival_age: Int?,  // This is the median age of leads at their first visit.
   waiting: Int,
   longest_wait: Int?,
-  closed_here: Int,
-  total: Int,  // This is all the time spent here, including that of leads still waiting.
+  total: Int,  // This is the time of all the visits, including those still going on.
 }
 
 pub fn summarize(visits: [Visit]) -> Summary {
   // The median is that of the complete visits, so no lead that's still waiting can move it.
-  claim result.median == median(
-    visits
-      .filter(visit => visit.outcome is not (:waiting | :closed_on_arrival))
-      .map(visit => visit.worked)
-  )
+  claim result.median
+    == median(visits.filter(visit => visit.outcome != :waiting).map(visit => visit.worked))
   claim result.waiting == visits.count(visit => visit.outcome == :waiting)
 
   // Every visit is counted in just one way.
   claim result.complete == result.onward + result.bounced + result.lost
-  claim visits.size
-    == result.complete + result.waiting + visits.count(visit => visit.outcome == :closed_on_arrival)
+  claim visits.size == result.complete + result.waiting
 
   proof each_visit_has_one_outcome(visits)
-  proof filter_same(
-    visits,
-    visit => visit.outcome.is_complete,
-    visit => visit.outcome is not (:waiting | :closed_on_arrival),
-  )
+  proof filter_same(visits, visit => visit.outcome.is_complete, visit => visit.outcome != :waiting)
 
   times = visits.filter(visit => visit.outcome.is_complete).map(visit => visit.worked)
   waits = visits.filter(visit => visit.outcome == :waiting).map(visit => visit.worked)
-  timed = visits.filter(visit => visit.outcome != :closed_on_arrival)
   Summary {
     complete: times.size,
     median: median(times),
@@ -47,11 +37,10 @@ pub fn summarize(visits: [Visit]) -> Summary {
     onward: visits.count(visit => visit.outcome is :onward | :won),
     bounced: visits.count(visit => visit.outcome == :back),
     lost: visits.count(visit => visit.outcome == :lost),
-    returns: timed.count(visit => visit.number > 1),
-    arrival_age: median(timed.filter(visit => visit.number == 1).map(visit => visit.age)),
+    returns: visits.count(visit => visit.number > 1),
+    arrival_age: median(visits.filter(visit => visit.number == 1).map(visit => visit.age)),
     waiting: waits.size,
     longest_wait: waits.max(),
-    closed_here: visits.count(visit => visit.next_status is none and visit.outcome != :waiting),
     total: visits.sum(visit => visit.worked),
   }
 }
@@ -62,10 +51,7 @@ proof fn each_visit_has_one_outcome(visits: [Visit]) {
     == visits.count(visit => visit.outcome is :onward | :won)
       + visits.count(visit => visit.outcome == :back)
       + visits.count(visit => visit.outcome == :lost)
-  claim visits.size
-    == complete
-      + visits.count(visit => visit.outcome == :waiting)
-      + visits.count(visit => visit.outcome == :closed_on_arrival)
+  claim visits.size == complete + visits.count(visit => visit.outcome == :waiting)
 
   if visits.size > 0 { each_visit_has_one_outcome(visits[..visits.size - 1]) }
 }

@@ -1,45 +1,44 @@
-// A visit is one unbroken spell that a lead spends in a status, a stage or a team.
-import ./history { Ending, History }
+// A visit is one unbroken spell that a lead spends in a status, a stage or a team. Only its open
+// statuses count, so a spell in which the lead is closed throughout is no visit.
+import ./history { Ending, History, Stay }
 import ./outline { Outline }
-import ./runs { Run, runs_in }
+import ./runs { runs_in }
 import ./workweek { Time }
 
-// A lead that comes into a branch only by being closed there has `closed_on_arrival`. It never
-// waited, so it's kept out of the branch's times, which its zero would drag down.
-pub table Outcome   | label: Str          | is_complete: Bool {
-  onward            | "Went on"           | true
-  won               | "Won"               | true
-  back              | "Bounced back"      | true
-  lost              | "Lost"              | true
-  waiting           | "Still waiting"     | false
-  closed_on_arrival | "Closed on arrival" | false
+pub table Outcome | label: Str      | is_complete: Bool {
+  onward          | "Went on"       | true
+  won             | "Won"           | true
+  back            | "Bounced back"  | true
+  lost            | "Lost"          | true
+  waiting         | "Still waiting" | false
 }
 
 pub data Visit {
   lead: Text,
   number: Int,  // A lead's first visit to the branch is 1, and any later one is a return.
-  from: Time,
-  to: Time,
+  from: Time,   // This is when its first open status began,
+  to: Time,     // and this is when its last one ended.
   worked: Int,
   age: Int,  // This is the lead's working time before it arrived.
   last_status: Text,
-  next_status: Text?,
+  next_status: Text?,  // A lead that was closed can leave too, so this alone isn't a handoff.
   outcome: Outcome,
 }
 
 // Tells which way a lead went.
-pub type Route { positions: Map<Text, Int>, endings: Map<Text, Ending> }
+pub type Route { positions: Map<Text, Int> }
 
-pub fn Route.new(outline: Outline, endings: Map<Text, Ending>) -> Route {
+pub fn Route.new(outline: Outline) -> Route {
   var positions = Map<Text, Int>()
   for position, node in outline.below(none) { positions[node.id] = position }
 
-  Route { positions, endings }
+  Route { positions }
 }
 
-fn Route.step(self, from: Str, to: Str) -> Outcome {
-  if @endings.get(to) is some(ending) { return closed_as(ending) }
-  if @position(to) > @position(from) { :onward } else { :back }
+fn Route.step(self, from: Stay, next: Stay?) -> Outcome {
+  to = next else return :waiting
+  if to.ending is some(ending) { return closed_as(ending) }
+  if @position(to.status) > @position(from.status) { :onward } else { :back }
 }
 
 fn Route.position(self, status: Str) -> Int {
@@ -92,30 +91,25 @@ pub fn visits_of(history: History, inside: Set<Text>, route: Route) -> List<Visi
     }
   }
 
+  stays = history.stays
   var visits = List<Visit>()
-  for i, run in runs_in(history.stays, inside) {
-    last = history.stays[run.end - 1]
+  for run in runs_in(stays, inside) {
+    spell = stays[run.first..run.end]
+    first_open = run.first + (spell.find_where(stay => stay.is_open()) else continue)
+    last_open =
+      run.first + (spell.find_last_where(stay => stay.is_open()) else panic("one is open"))
     visits.push(Visit {
       lead: history.lead,
-      number: i + 1,
-      from: history.stays[run.first].from,
-      to: last.to,
-      worked: run.worked,
-      age: history.stays[..run.first].sum(stay => stay.worked),
-      last_status: last.status,
-      next_status: history.stays.get(run.end)?.status,
-      outcome: outcome_of(history, run, route),
+      number: visits.size + 1,
+      from: stays[first_open].from,
+      to: stays[last_open].to,
+      worked: run.waited,
+      age: stays[..first_open].sum(stay => stay.worked),
+      last_status: stays[run.end - 1].status,
+      next_status: stays.get(run.end)?.status,
+      outcome: route.step(stays[last_open], stays.get(last_open + 1)),
     })
   }
 
   visits
-}
-
-fn outcome_of(history: History, run: Run, route: Route) -> Outcome {
-  if history.stays.get(run.end) is some(next) {
-    return route.step(history.stays[run.end - 1].status, next.status)
-  }
-
-  ending = history.ending else return :waiting
-  if run.first + 1 == run.end { :closed_on_arrival } else { closed_as(ending) }
 }

@@ -1,8 +1,8 @@
-import ./fixtures { endings, lead, pipeline }
+import ./fixtures { lead, pipeline }
 import ./workweek { hour }
 
 fn visits(branch: Str, story: Str) -> List<Text> {
-  visits_of(lead("Acme", story), pipeline().statuses_in(branch), Route(pipeline(), endings()))
+  visits_of(lead("Acme", story), pipeline().statuses_in(branch), Route(pipeline()))
     .map(visit => "{visit.worked / hour} h from age {visit.age / hour}, {visit.outcome.name}")
 }
 
@@ -23,7 +23,16 @@ test "a lead that leaves and comes straight back has visited twice" {
 
 test "closing inside a branch completes the visit" {
   expect visits("sales", "new 0, called 2, won 9") == ["7 h from age 2, won"]
-  expect visits("sales", "new 0, won 9") == ["0 h from age 9, closed_on_arrival"]
+  expect visits("sales", "new 0, won 9").is_empty()
+}
+
+test "a visit that ends by closing is won or lost, whatever follows" {
+  expect visits("sales", "called 0, won 2, lost 5, new 9") == ["2 h from age 0, won"]
+  expect visits("called", "called 0, lost 2, won 5") == ["2 h from age 0, lost"]
+}
+
+test "a lead that's reopened inside a branch is waiting there again" {
+  expect visits("sales", "called 0, won 2, called 90") == ["12 h from age 0, waiting"]
 }
 
 // A slow model, which follows a lead one change at a time. Each step is a status and its hour.
@@ -73,7 +82,7 @@ test "visits agree with the model, wherever the closing statuses are nested" (
   steps = drawn.sorted_by(step => step.1)
   history = lead("Acme", steps.map(((status, at)) => "{status} {at}").join(", "))
   for branch, _ in outline.nodes {
-    found = visits_of(history, outline.statuses_in(branch), Route(outline, endings())).map(it => {
+    found = visits_of(history, outline.statuses_in(branch), Route(outline)).map(it => {
       start = "{it.number}: {it.worked / hour} h from {it.from / hour} at age {it.age / hour}"
       "{start} until {it.to / hour}, {it.outcome.name}"
     })

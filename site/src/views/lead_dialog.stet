@@ -14,9 +14,8 @@ fn bands(history: History, kind: Kind) -> List<Band> {
     if node.kind != kind { continue }
     for run in runs_in(history.stays, state.outline.statuses_in(id)) {
       start = history.stays[..run.first].sum(stay => stay.worked)
-      if run.worked > 0 {
-        found.push(Band { first: run.first, node, start, worked: run.worked })
-      }
+      worked = history.stays[run.first..run.end].sum(stay => stay.worked)
+      if worked > 0 { found.push(Band { first: run.first, node, start, worked }) }
     }
   }
 

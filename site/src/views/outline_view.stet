@@ -4,7 +4,7 @@ import extra/tree_view
 import extra/tree_view/movable
 import extra/viewers/trees
 import widgets/toasts
-import ../rules/report { Branch }
+import ../rules/report { Branch, closed_in }
 import ../rules/summary { Summary }
 import ../state
 import ../words { hours_or_dash, percent }
@@ -97,9 +97,9 @@ view Line(branch: Branch, scale: Int) {
   <span class="line is-{node.kind.name} team-{state.color_of(node.id)}" data-name={node.name}>
     <span class="name">{node.name}</span>
     if node.kind != :team and node.parent is none { <span class="loose">"no team"</span> }
-    if state.endings.get(node.id) is some(ending) and figures.complete == 0 {
+    if state.endings.get(node.id) is some(ending) {
       <span class="closed">
-        "{figures.closed_here.with_noun("lead", "leads")} closed as {ending.name}"
+        "{closed_in(node.id, state.histories).with_noun("lead", "leads")} closed as {ending.name}"
       </span>
     } else {
       <Cell class="cell minor" label="complete visits" text={figures.complete.with_commas()}/>

@@ -67,3 +67,19 @@ test "a lead arrives when its first open status begins, and reopening it is no h
     == "Bolt | Tue 3 Nov 2026, 11:00 | 4 h | Lost | Lost | Acme | Mon 2 Nov 2026, 10:00 | 2 h | Lost | Lost"
   expect tab.texts(css(".map text")) == ["1 handed on"]
 }
+
+test "a lead's history gives its closed hours to their status, and to no team's visit" {
+  tab = after(
+    "Acme,2026-11-30 11:00,Called\nAcme,2026-11-30 14:00,Fresh\nBolt,2026-11-30 11:00,Fresh"
+  )
+  tab.click(row("Marketing"))
+  tab.click("Bolt")
+  expect tab.texts(css(".lane-team > div")) == ["Marketing, 2 h", "Marketing, 3 h"]
+  expect tab.texts(css(".lane-status > div")) == ["Fresh, 2 h", "Lost, 160 h", "Fresh, 3 h"]
+  tab.press("escape")
+  tab.click("Acme")
+  expect tab.texts(css(".lane-team > div"))
+    == ["Marketing, 1 h", "Sales, 5 h, apart from 159 h closed"]
+  expect tab.texts(css(".lane-status > div"))
+    == ["Fresh, 1 h", "Called, 2 h", "Lost, 159 h", "Called, 3 h"]
+}

@@ -6,20 +6,47 @@ import ../rules/runs { runs_in }
 import ../state
 import ../words { date_and_time, hours }
 
-data Band { key first: Size, node: Node, start: Int, worked: Int }
+// `start` is the working time since the lead's first change.
+data Band { key start: Int, length: Int, branch: Text, label: Text }
 
 fn bands(history: History, kind: Kind) -> List<Band> {
-  var found = List<Band>()
-  for id, node in state.outline.nodes {
-    if node.kind != kind { continue }
-    for run in runs_in(history.stays, state.outline.statuses_in(id)) {
-      start = history.stays[..run.first].sum(stay => stay.worked)
-      worked = history.stays[run.first..run.end].sum(stay => stay.worked)
-      if worked > 0 { found.push(Band { first: run.first, node, start, worked }) }
-    }
-  }
+  state.outline.nodes.values()
+    .filter(node => node.kind == kind)
+    .flat_map(node => if state.endings.has(node.id) {
+      closed_bands(history, node)
+    } else {
+      visit_bands(history, node)
+    })
+    .filter(band => band.length > 0)
+    .sorted_by(band => band.start)
+}
 
-  found.sorted_by(band => band.first)
+// A visit is drawn across any hours that the lead spent closed in the middle of it.
+fn visit_bands(history: History, node: Node) -> List<Band> {
+  state.branches[node.id].visits.filter(visit => visit.lead == history.lead).map(visit => {
+    length = state.week.between(visit.from, visit.to)
+    aside = if length > visit.worked {
+      ", apart from {hours(length - visit.worked)} closed"
+    } else {
+      ""
+    }
+
+    Band {
+      start: visit.age,
+      length,
+      branch: node.id,
+      label: "{node.name}, {hours(visit.worked)}{aside}",
+    }
+  })
+}
+
+// A closing status has no visits, but its hours are still part of the history.
+fn closed_bands(history: History, node: Node) -> List<Band> {
+  runs_in(history.stays, state.outline.statuses_in(node.id)).map(run => {
+    start = history.stays[..run.first].sum(stay => stay.worked)
+    length = history.stays[run.first..run.end].sum(stay => stay.worked)
+    Band { start, length, branch: node.id, label: "{node.name}, {hours(length)}" }
+  })
 }
 
 pub view LeadDialog(history: History, on.close) {
@@ -58,14 +85,13 @@ view Lane(history: History, kind: Kind, total: Int) {
   <span class="muted">{kind.title}</span>
   <div class="lane lane-{kind.name}">
     for band in bands(history, kind) {
-      label = "{band.node.name}, {hours(band.worked)}"
       <div
-        class="team-{state.color_of(band.node.id)}"
-        data-tip={label}
+        class="team-{state.color_of(band.branch)}"
+        data-tip={band.label}
         style.left="{F64(band.start) * @scale}%"
-        style.width="{F64(band.worked) * @scale}%"
+        style.width="{F64(band.length) * @scale}%"
       >
-        {label}
+        {band.label}
       </div>
     }
   </div>

@@ -18,6 +18,13 @@ pub data ChangeLog {
 pub fn status_id(name: Str) -> Text { "status:{unicode.name_key(name)}" }
 
 pub fn read(rows: [Row], layout: Layout) -> ChangeLog {
+  // No lead is left with the same change twice.
+  claim every _, changes in result.leads {
+    every later in 0..changes.size {
+      every earlier in 0..later { changes[earlier] != changes[later] }
+    }
+  }
+
   var log = ChangeLog {}
   for i, row in rows {
     if i == 0 and is_header(row, layout) { continue }

@@ -6,7 +6,7 @@ Marketing says that it passes leads on within a day. Sales says that they arrive
 
 It opens on an invented company. Press **Try it under Marketing** to see the idea, and then:
 
-1. **Paste histories**, or open a CSV file, with one row for each change: the lead, the date and the status that it entered. The page guesses the columns, and reports the rows that it can't read. A paste can have up to 200 different statuses. Pasting again replaces the histories, and keeps what you've grouped.
+1. **Paste histories**, or open a CSV file, with one row for each change: the lead, the date and the status that it entered. The page guesses the columns, and reports the rows that it can't read, and how many are repeats. A paste can have up to 200 different statuses. Pasting again replaces the histories, and keeps what you've grouped.
 2. **Nest the statuses** under stages and teams, by dragging or with *Belongs to*, in the order in which leads should pass through them. Give a status a response deadline, or say that it means won or lost.
 3. **Hoist** a team or a stage to see the delays and handoffs inside it.
 4. **Move a status** that has a deadline to another team. The page shows which misses would change hands, until you keep the move or put it back.
@@ -22,6 +22,7 @@ Select a row to list the leads behind its figures, and a lead to see its history
 - A **deadline** belongs to a status, and its misses to the team that holds that status. A lead that's still waiting has missed it as soon as it has passed.
 - All times are **working hours**: weekdays from 9 to 5, unless you change that or add holidays. There's one calendar for everyone, and a shift can't cross midnight. A time that names its zone is moved to the device's, and a date alone means the start of that day.
 - A history runs from the lead's first change until it's closed, or else to the latest change in the paste, or to a date that you choose. Changes with the same time keep the order of the export, whichever way that runs.
+- Rows with the same lead, moment and status are one change, however the date or the status's case is written, so exports may overlap. The last in the lead's history is kept, and the others are **repeats**. A real trip out and back within one timestamp can't be told from a repeat, and is treated as one: of Fresh, Called and Fresh, all at 10:00, the first Fresh is ignored. With dates alone, that goes for a whole day.
 
 ## The rules, and what's proved
 
@@ -32,10 +33,11 @@ Select a row to list the leads behind its figures, and a lead to see its history
 | Each branch's median comes from its own complete visits | It's worked out from those visits alone, and at most half of them lie on either side of it. | Taking the midpoint of the middle two, and the "9 in 10" figure. |
 | Leads still waiting are shown separately | A visit is waiting just when its lead has neither left nor been closed, and it's never in the median visit. Every visit is counted in one way, and a lead is closed just when its last status is a closing one. | |
 | Every hour of a history belongs to exactly one status | Each second is in exactly one stay. Each stay begins at a real change, no other change interrupts it, and their working times add up to the whole. | Which of several changes with the same time came last. |
+| An export that's pasted twice over gives the same figures | No lead is left with the same change twice, and the step that drops repeats loses no other change and invents none. | That the figures are the same: reading two spellings as one, keeping the last copy, and guessing the columns and the export's direction. The count of repeats. |
 | Only working hours count | A second counts just when it's in opening hours, on a workday that isn't a holiday. No wait is negative, or longer than on the calendar. | |
 | A move shows which misses would be someone else's | A status's misses are exactly its visits that ran over. Those that change hands are exactly the ones whose team differs, and a status that didn't move keeps its team. Moving or ungrouping loses no other row of the outline. | Gathering the misses of all the statuses, and remembering the outline from before the move. |
 
-The proofs cover calls that return. Reading a paste, saving, Undo and everything that's drawn are only tested. The page's tests read its figures back for four leads, whose answers were worked out by hand in site/src/office.tests.
+The proofs cover calls that return. The rest of reading a paste, saving, Undo and everything that's drawn are only tested. The page's tests read its figures back for four leads, whose answers were worked out by hand in site/src/office.tests.
 
 ## The code
 

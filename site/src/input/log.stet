@@ -12,6 +12,7 @@ pub data ChangeLog {
   // This has each status's name as it was first spelled, by its id.
   names: Map<Text, Text> = Map(),
   problems: List<Problem> = [],
+  repeats: Int = 0,  // This many rows were ignored, for saying what another row says.
 }
 
 // Statuses match whatever their case. Leads don't, since some CRMs' ids differ only in that.
@@ -36,7 +37,21 @@ pub fn read(rows: [Row], layout: Layout) -> ChangeLog {
     for _, edit changes in log.leads { changes.reverse() }
   }
 
+  for _, edit changes in log.leads {
+    kept = without_repeats(changes)
+    log.repeats += changes.size - kept.size
+    changes = kept
+  }
+
   log
+}
+
+// Of the copies of a change, this keeps the last.
+fn without_repeats(changes: [Change]) -> List<Change> {
+  claim every change in changes { result.has(change) }
+  claim every change in result { changes.has(change) }
+
+  Set.of(changes.reversed()).keys().reversed()
 }
 
 pub fn is_header(first_row: Row, layout: Layout) -> Bool {
@@ -61,6 +76,8 @@ fn ChangeLog.is_newest_first(self) -> Bool {
   var rising = 0, falling = 0
   for _, changes in @leads {
     for i in 1..changes.size {
+      // Where an export starts over, its last row meets its first. That's no step of the lead's.
+      if changes[i - 1] == changes[changes.size - 1] and changes[i] == changes[0] { continue }
       if changes[i].at > changes[i - 1].at { rising += 1 }
       if changes[i].at < changes[i - 1].at { falling += 1 }
     }

@@ -117,6 +117,7 @@ test "a lead keeps the last of each change, in order, whichever way the export r
     kept.push(entry)
   }
 
+  expect log.repeats == history.size - kept.size and log.problems.is_empty()
   for lead in Lead.all {
     expect (log.leads.get(lead.name) else []).map(it => "{it.at % 86_400 / 3600} {it.status}")
       == kept.filter(it => it.lead == lead).map(it => "{it.hour} status:{it.status.name}")

@@ -31,7 +31,7 @@ const status_hints: List<Text> = ["new ", "new_", "to st", "to_st", "status", "s
 const lead_hints: List<Text> = [" id", "_id", "email", "lead", "company", "name"]
 
 pub fn guess_layout(rows: [Row]) -> Layout {
-  top = rows[..min(rows.size, 200)]
+  top = sample(rows)
   columns = List.filled_by(max(3, top.map(row => row.cells.size).max() else 0), i => i)
   dated = columns.filter(column => top.any(row => is_date(row.cell(column))))
   header = top.first()?.cells else []
@@ -47,6 +47,17 @@ pub fn guess_layout(rows: [Row]) -> Layout {
   rest = others.filter(column => column != status)
   lead = named(names, rest.reversed(), lead_hints) else rest[rest.size - 1]
   Layout { lead, date, status, order: likelier_order(rows, date) }
+}
+
+// Repeated rows are left out, or a short list would pass for a long one when it's pasted twice.
+fn sample(rows: [Row]) -> List<Row> {
+  var seen = Set<List<Text>>(), top = List<Row>()
+  for row in rows {
+    if top.size == 200 { break }
+    if seen.add(row.cells) { top.push(row) }
+  }
+
+  top
 }
 
 fn is_date(cell: Str) -> Bool {

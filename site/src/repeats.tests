@@ -1,6 +1,8 @@
 // What the page shows when a paste has the same change more than once.
-import test_tabs { css, open_tab }
-import ./office { ages_on_arrival, closed_count, figures, two_lost_leads, with_lost_in_sales }
+import test_tabs { css, open_blank_tab, open_tab }
+import ./office {
+  ages_on_arrival, closed_count, figures, paste, two_lost_leads, with_lost_in_sales,
+}
 
 with test_tabs
 
@@ -63,4 +65,12 @@ test "histories that were saved with repeats are read without them" {
   tab.store(:local, "workspace", saved.replace(in_json, in_json + `\n` + in_json))
   tab.reload()
   expect figures(tab, "Sales") == "1 | 4 h | 0% | 0 | 0 | 0 | 0"
+}
+
+test "changes in the hour that the clocks repeat aren't repeats" {
+  tab = open_blank_tab()
+  tab.set_time_zone("America/New_York")
+  tab.visit("/")
+  paste(tab, "A,2026-11-01T06:10Z,New\nA,2026-11-01T06:20Z,Queue\nA,2026-11-01T06:30Z,New")
+  expect figures(tab, "New") == "1 | 0 min | 100% | 0 | 1 | 0 | 1"
 }

@@ -20,19 +20,24 @@ const month_first_dates: List<Text> = ["%m %d %Y", "%m %d %y"]
 const day_first_dates: List<Text> = ["%d %m %Y", "%d %m %y"]
 const times: List<Text> = ["%H:%M", "%H:%M:%S%.f", "%H:%M %p", "%H:%M:%S %p"]
 
+const nanos_per_ms = 1_000_000
+
+// Two different moments can have the same Time, so `leftover` has the nanoseconds that it's out by.
+pub data Stamp { at: Time, leftover: Int = 0 }
+
 // A date with no time stands for the start of that day.
-pub fn read(text: Str, order: DateOrder) -> Time? {
+pub fn read(text: Str, order: DateOrder) -> Stamp? {
   // Without the dash, a lead's number such as 2026104 would pass for an ISO date.
   if text.has('-') and zone.parse_iso8601(text.replace(" UTC", "Z")) is some(parsed) {
-    if parsed.offset is not none { return on_this_clock(try parsed.moment()) }
-    return start_of(parsed.local_time().date) + seconds_of(parsed)
+    if parsed.offset is not none { return on_this_clock(parsed) }
+    return on_day(start_of(parsed.local_time().date), parsed)
   }
 
   words = text.replace("\u{202f}", " ").split(' ').list()
   cut = words.find_where(word => word.has(':')) else words.size
   midnight = try read_date(words[..cut].join(" "), order)
-  if cut == words.size { return midnight }
-  midnight + seconds_of(try first_match(times, words[cut..].join(" ")))
+  if cut == words.size { return Stamp { at: midnight } }
+  on_day(midnight, try first_match(times, words[cut..].join(" ")))
 }
 
 fn read_date(text: Str, order: DateOrder) -> Time? {
@@ -50,16 +55,20 @@ fn first_match(patterns: [Text], text: Str) -> zone.ParsedTime? {
   none
 }
 
-fn seconds_of(parsed: zone.ParsedTime) -> Int {
-  parsed.local_time().time.ms_since_midnight() / 1000
+fn on_day(midnight: Time, parsed: zone.ParsedTime) -> Stamp {
+  ms = parsed.local_time().time.ms_since_midnight()
+  Stamp { at: midnight + ms / 1000, leftover: ms % 1000 * nanos_per_ms + parsed.extra_nanos }
 }
 
 // A time that names its zone is moved to this device's zone, where working hours are counted.
-fn on_this_clock(moment: Moment) -> Time? {
+fn on_this_clock(parsed: zone.ParsedTime) -> Stamp? {
+  moment = try parsed.moment()
   offset = try locale.utc_offset(moment)
-  wall = (moment + offset).ms().floor_div(1000)
+  wall_ms = (moment + offset).ms()
+  wall = wall_ms.floor_div(1000)
 
   // When the clocks go back, this one waits out the repeated hour, so that changes stay in order.
   is_repeated = try locale.utc_offset(moment - 1h) > offset
-  Time.of(if is_repeated { (wall.floor_div(hour) + 1) * hour } else { wall })
+  at = try Time.of(if is_repeated { (wall.floor_div(hour) + 1) * hour } else { wall })
+  Stamp { at, leftover: (wall_ms - at * 1000) * nanos_per_ms + parsed.extra_nanos }
 }

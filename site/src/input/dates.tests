@@ -19,16 +19,17 @@ test "the usual ways to write five past two" {
     "02-Nov-26 14:05",
     "November 2, 2026 2:05\u{202f}PM",
   )
-  expect read(text, :month_first) == november_2 + 14 * hour + 300
+  expect read(text, :month_first)?.at == november_2 + 14 * hour + 300
 }
 
 test "the order only matters where the text leaves it open" {
-  expect read(each("2.11.2026", "02/11/26", "2026-11-02", "Nov 2 2026"), :day_first) == november_2
+  expect read(each("2.11.2026", "02/11/26", "2026-11-02", "Nov 2 2026"), :day_first)?.at
+    == november_2
 }
 
 test "twelve at night starts the day" {
-  expect read("11/2/2026 12:00 AM", :month_first) == november_2
-  expect read("11/2/2026 12:00 PM", :month_first) == november_2 + 12 * hour
+  expect read("11/2/2026 12:00 AM", :month_first)?.at == november_2
+  expect read("11/2/2026 12:00 PM", :month_first)?.at == november_2 + 12 * hour
 }
 
 test "what isn't a date is refused" {

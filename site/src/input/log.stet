@@ -64,12 +64,12 @@ fn ChangeLog.add(edit self, row: Row, layout: Layout) {
   if lead.is_empty() { fail Problem { line: row.line, reason: "has no lead" } }
   if name.is_empty() { fail Problem { line: row.line, reason: "has no status" } }
   if date.is_empty() { fail Problem { line: row.line, reason: "has no date" } }
-  at = dates.read(date, layout.order)
+  stamp = dates.read(date, layout.order)
     else fail Problem { line: row.line, reason: "has “{date.first_bytes(40)}” for a date" }
 
   status = status_id(name)
   if not @names.has(status) { @names[status] = name }
-  @leads.get_or_insert(lead, []).push(Change { status, at })
+  @leads.get_or_insert(lead, []).push(Change { status, at: stamp.at, leftover: stamp.leftover })
 }
 
 fn ChangeLog.is_newest_first(self) -> Bool {

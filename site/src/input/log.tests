@@ -135,3 +135,14 @@ test "two exports that overlap read as one that covers them both" (
   header = "Lead,Changed,Status\n"
   expect pasted(header + two).leads == pasted(header + one).leads
 }
+
+test "changes that are a fraction of a second apart aren't repeats" {
+  (early, middle, late) = each((".1", ".4", ".900"), (".000001", ".000002", ".000003"))
+  at = each("2026-11-02T09:00:00", "11/2/2026 9:00:00")
+  trip = "A,{at}{early},New\nA,{at}{middle},Called\nA,{at}{late},New\n"
+  expect stories(pasted(trip + trip)) == ["A: New Called New"]
+}
+
+test "a moment is the same in any zone, and with any number of decimals" {
+  expect pasted("A,2026-11-02 09:00:00.25,New\nA,2026-11-02T11:00:00.250+02:00,New").repeats == 1
+}

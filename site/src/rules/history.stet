@@ -2,7 +2,8 @@
 import json { Json }
 import ./workweek { Time, Workweek }
 
-pub data Change { status: Text, at: Time }
+// `leftover` only tells apart changes that have the same Time, but were made at different moments.
+pub data Change { status: Text, at: Time, leftover: Int = 0 }
 
 // A lead whose latest status has an ending is no longer waiting for anyone.
 pub type Ending = won | lost

@@ -84,3 +84,21 @@ pub fn closed_count(tab: BrowserTab, status: Str) -> Text {
 }
 
 pub fn ages_on_arrival(tab: BrowserTab) -> List<Text> { tab.texts(css(".part strong")) }
+
+// Each of the leads takes the same route, such as "A B A", a minute at a time. They're dropped as a
+// file, since typing so many rows is slow.
+pub fn with_traffic(leads: Int, route: Str) -> BrowserTab {
+  var rows = "Lead,Changed,Status\n"
+  for lead in 0..leads {
+    for minute, status in route.split(' ').list() {
+      rows += "L{lead},2026-11-02 09:{minute.zero_pad(2)},{status}\n"
+    }
+  }
+
+  tab = open_tab("/")
+  tab.click("Paste histories")
+  tab.add_file("leads.csv", "text/csv", rows.bytes)
+  tab.drop_files(css(".drop-zone"), ["leads.csv"])
+  tab.click("Use these histories")
+  tab
+}

@@ -1,0 +1,50 @@
+import test_tabs { BoundingBox, BrowserTab, css }
+import ../office { with_traffic }
+
+with test_tabs
+
+fn numbers_in(tab: BrowserTab, target: Str, attribute: Str) -> List<F64> {
+  (tab.attribute(css(target), attribute) else "").split(' ').list().filter_map(it => it.to_float())
+}
+
+// Returns squares along an arc, as wide as its stroke, in the page's pixels.
+fn ink_of(tab: BrowserTab, svg: Str, arc: Str) -> List<BoundingBox> {
+  frame = tab.bounding_box(css(svg))
+  scale = frame.width / numbers_in(tab, svg, "viewBox")[2]
+  width = numbers_in(tab, arc, "stroke-width")[0] * scale
+  curve = numbers_in(tab, arc, "d")
+  List.filled_by(201, step => {
+    (t, u) = (F64(step) / 200.0, F64(200 - step) / 200.0)
+    weights = [u * u * u, 3.0 * u * u * t, 3.0 * u * t * t, t * t * t]
+    var x = frame.x - width / 2.0, y = frame.y - width / 2.0
+    for i, weight in weights {
+      x += weight * curve[2 * i] * scale
+      y += weight * curve[2 * i + 1] * scale
+    }
+
+    BoundingBox { x, y, width, height: width }
+  })
+}
+
+fn labels_that_touch_an_arc(tab: BrowserTab) -> List<Text> {
+  var ink = List<BoundingBox>()
+  for svg in [".map svg[role=group]:not(.back)", ".map svg.back"] {
+    for n in 1..=tab.count(css("{svg} .arc")) {
+      ink.append(ink_of(tab, svg, "{svg} g:nth-of-type({n}) .arc"))
+    }
+  }
+
+  labels = tab.texts(css(".map text"))
+  var touching = List<Text>()
+  for i, box in tab.bounding_boxes(css(".map text")) {
+    if ink.any(square => square.overlaps(box)) { touching.push(labels[i]) }
+  }
+
+  touching
+}
+
+test "with two cards, hundreds of bounces fit inside their arc" {
+  tab = with_traffic(240, "A B A")
+  expect tab.texts(css(".map text")) == ["240 handed on", "240 bounced back"]
+  expect labels_that_touch_an_arc(tab) == []
+}

@@ -48,3 +48,13 @@ test "with two cards, hundreds of bounces fit inside their arc" {
   expect tab.texts(css(".map text")) == ["240 handed on", "240 bounced back"]
   expect labels_that_touch_an_arc(tab) == []
 }
+
+// Each route goes from every card to every other, so all the arcs are there, at their thickest.
+test "on a full map of up to four cards, no label touches any arc" {
+  set_time_limit(2m)
+  (route, arcs) =
+    each(("A B ".repeat(10) + "A", 2), ("A B C A C B A", 6), ("A B C D A C A D B D C B A", 12))
+  tab = with_traffic(1000, route)
+  expect tab.count(css(".map text")) == arcs
+  expect labels_that_touch_an_arc(tab) == []
+}

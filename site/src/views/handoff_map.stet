@@ -58,16 +58,17 @@ fn reach(arc: Handoff) -> Int { (Int(arc.to) - Int(arc.from)).abs() }
 
 // A longer arc rises higher and lands nearer the middle of its card, so that arcs nest.
 fn rise(arc: Handoff) -> Int {
-  150 * reach(arc) / (reach(arc) + 4) + 8 * min(reach(arc) - 1, 4)
+  180 * reach(arc) / (reach(arc) + 4) + 12 * min(reach(arc) - 1, 4)
 }
 
-// A short arc's label goes inside it, where no longer arc can cross it.
+// A label goes inside its arc, where no arc that spans it can cross it. A short arc is only wide
+// enough for one near its feet.
 fn label_rise(arc: Handoff) -> Int {
-  if reach(arc) == 1 { 13 } else { rise(arc) + 14 }
+  if reach(arc) == 1 { 13 } else { rise(arc) - 14 }
 }
 
 view Arcs(arcs: List<Handoff>, parts: List<Branch>, busiest: Int, is_back: Bool) {
-  height = 24 + (arcs.map(arc => rise(arc)).max() else 0)
+  height = 8 + (arcs.map(arc => rise(arc)).max() else 0)
   (base, outward, verb) = if is_back { (0, 1, "bounced back") } else { (height, -1, "handed on") }
 
   <svg
@@ -77,7 +78,7 @@ view Arcs(arcs: List<Handoff>, parts: List<Branch>, busiest: Int, is_back: Bool)
     aria-label="Leads {verb}"
   >
     for arc in arcs key (arc.from, arc.to) {
-      inset = outward * 80 / reach(arc)
+      inset = outward * 48 / reach(arc)
       start = arc.from * column_width + column_width / 2 - inset
       end = arc.to * column_width + column_width / 2 + inset
       (pull, neck) = (base + outward * rise(arc) * 4 / 3, base + outward * 10)
@@ -92,10 +93,14 @@ view Arcs(arcs: List<Handoff>, parts: List<Branch>, busiest: Int, is_back: Bool)
           stroke-width={thickness}
         />
         <path d="M {end - 7} {neck} H {end + 7} L {end} {base} Z"/>
-        <text x={(start + end) / 2} y={base + outward * label_rise(arc)}>
-          "{arc.count.with_commas()} {verb}"
-        </text>
       </g>
+    }
+    // On a crowded map some arcs have to cross, so the labels are drawn over them all.
+    for arc in arcs key (arc.from, arc.to) {
+      middle = (arc.from + arc.to + 1) * column_width / 2
+      <text x={middle} y={base + outward * label_rise(arc)} aria-hidden="true">
+        "{arc.count.with_commas()} {verb}"
+      </text>
     }
   </svg>
 }

@@ -20,7 +20,7 @@ test "the overview says where the time goes, and who hands leads to whom" {
   ]
   expect tab.texts(css(".map text")) == ["3 handed on", "1 bounced back"]
   expect tab.is_visible(role(:img, "1 bounced back from Sales to Marketing"))
-  expect tab.attribute(css(".back .arc"), "d") == "M 340 0 C 340 40 220 40 220 10"
+  expect tab.attribute(css(".back .arc"), "d") == "M 372 0 C 372 48 188 48 188 10"
 }
 
 test "hoisting a team shows the delays inside it, and changes none of its figures" {

@@ -58,3 +58,15 @@ test "on a full map of up to four cards, no label touches any arc" {
   expect tab.count(css(".map text")) == arcs
   expect labels_that_touch_an_arc(tab) == []
 }
+
+fn says_to_scroll(tab: BrowserTab) -> Bool {
+  hint = css(".scroll-hint")
+  tab.is_visible(hint) and tab.bounding_box(hint).height > 10.0
+}
+
+test "five cards don't fit, and the map says to scroll" {
+  tab = with_traffic(1, "A B C D E")
+  tab.resize(1400, 800)
+  expect tab.overflows_horizontally(css(".map")) and says_to_scroll(tab)
+  expect tab.texts(css(".scroll-hint")) == ["Scroll sideways to see all 5"]
+}

@@ -70,3 +70,12 @@ test "five cards don't fit, and the map says to scroll" {
   expect tab.overflows_horizontally(css(".map")) and says_to_scroll(tab)
   expect tab.texts(css(".scroll-hint")) == ["Scroll sideways to see all 5"]
 }
+
+test "at any width, the map says to scroll just when it's cut off" {
+  tab = with_traffic(1, each("A", "A B", "A B C", "A B C D E"))
+  for width in [320, 390, 530, 540, 800, 1000, 1400, 2000] {
+    tab.resize(width, 800)
+    expect says_to_scroll(tab) == tab.overflows_horizontally(css(".map"))
+    expect not tab.overflows_horizontally(css("html"))
+  }
+}

@@ -1,4 +1,9 @@
+.map-frame { container-type: inline-size; }
 .map { overflow-x: auto; }
+
+/* The hint has no height unless the map needs more than its frame's width. */
+.scroll-hint { height: clamp(0rem, (var(--least-width) - 100cqw) * 999, 1.75rem); overflow: hidden; display: flex; align-items: center; justify-content: end; gap: 0.35rem; margin: 0; color: var(--primary-text); font-size: 0.85rem; font-weight: 600; }
+
 .parts { display: grid; grid-auto-flow: column; grid-auto-columns: minmax(0, 1fr); }
 
 .part { container-type: inline-size; margin-inline: 0.4rem; padding: 0.5rem 0.8rem 0.7rem; border: 1px solid color-mix(in srgb, var(--team) 45%, transparent); border-radius: 0.75rem; background: color-mix(in srgb, var(--team) 7%, var(--card)); }

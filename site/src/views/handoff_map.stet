@@ -10,23 +10,30 @@ pub view HandoffMap(parts: List<Branch>) {
   live all = handoffs(state.outline, state.branches, parts.map(part => part.node))
   live busiest = @all.map(handoff => handoff.count).max() else 1
 
-  <div class="map">
-    <div style.min-width="{parts.size * 16}rem" style.max-width="{parts.size * 22}rem">
-      <Arcs
-        arcs={@all.filter(it => it.to > it.from)}
-        parts={parts}
-        busiest={@busiest}
-        is_back={false}
-      />
-      <div class="parts">
-        for part in parts key part.node.id { <Part part={part}/> }
+  least_width = parts.size * 16
+
+  <div class="map-frame" style.--least-width="{least_width}rem">
+    <p class="scroll-hint" aria-hidden="true">
+      "Scroll sideways for more"<Icon name={icons.move_horizontal}/>
+    </p>
+    <div class="map">
+      <div style.min-width="{least_width}rem" style.max-width="{parts.size * 22}rem">
+        <Arcs
+          arcs={@all.filter(it => it.to > it.from)}
+          parts={parts}
+          busiest={@busiest}
+          is_back={false}
+        />
+        <div class="parts">
+          for part in parts key part.node.id { <Part part={part}/> }
+        </div>
+        <Arcs
+          arcs={@all.filter(it => it.to < it.from)}
+          parts={parts}
+          busiest={@busiest}
+          is_back={true}
+        />
       </div>
-      <Arcs
-        arcs={@all.filter(it => it.to < it.from)}
-        parts={parts}
-        busiest={@busiest}
-        is_back={true}
-      />
     </div>
   </div>
 }

@@ -68,7 +68,7 @@ test "five cards don't fit, and the map says to scroll" {
   tab = with_traffic(1, "A B C D E")
   tab.resize(1400, 800)
   expect tab.overflows_horizontally(css(".map")) and says_to_scroll(tab)
-  expect tab.texts(css(".scroll-hint")) == ["Scroll sideways to see all 5"]
+  expect tab.texts(css(".scroll-hint")) == ["Scroll sideways for more"]
 }
 
 test "at any width, the map says to scroll just when it's cut off" {

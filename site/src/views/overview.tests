@@ -1,5 +1,5 @@
-import test_tabs { css, role }
-import ../office { arranged, figures }
+import test_tabs { css, open_tab, role }
+import ../office { arranged, figures, paste }
 
 with test_tabs
 
@@ -40,4 +40,17 @@ test "ungrouping the hoisted team goes back to the whole pipeline" {
   tab.click("Hoist Marketing")
   tab.click("Ungroup")
   expect tab.texts(css(".part .title")) == ["New", "Queue", "Sales"]
+}
+
+test "an age is given in working days only once it's a whole one" {
+  (called, ending) = each(
+    ("09:00", "0 min old."),
+    ("10:00", "1 h old."),
+    ("16:59", "8 h old."),
+    ("17:00", "8 h old, which is 1 working day."),
+  )
+  tab = open_tab("/")
+  paste(tab, "A,2026-11-02 09:00,New\nA,2026-11-02 {called},Called\nA,2026-11-04 09:00,Won")
+  sentences = tab.texts(css(".finding p"))[0]
+  expect sentences.cut_text("leads reach Called ").1 == ending
 }

@@ -41,6 +41,9 @@ expect [0, 29, 1800, 3590, 5400, 360_000].map(it => hours(it))
 expect [0, 1, 200, 299, 300].map(it => percent(it, 300)) == ["0%", "<1%", "67%", ">99%", "100%"]
 
 pub fn working_days(seconds: Int, day_length: Int) -> Text {
+  // Less than a day says nothing that the hours don't.
+  proved require seconds >= day_length
+
   days = tenths(seconds, day_length)
   if days == "1" { "1 working day" } else { "{days} working days" }
 }

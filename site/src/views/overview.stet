@@ -62,6 +62,7 @@ fn journey_sentence(parts: [Branch]) -> Text {
   (first, last) = (parts[0], parts[parts.size - 1])
   visit = first.summary.median else return ""
   age = last.summary.arrival_age else return ""
-  days = words.working_days(age, state.week.day_length())
-  "A typical visit to {first.node.name} takes {hours(visit)}, and leads reach {last.node.name} {hours(age)} old, which is {days}."
+  day_length = state.week.day_length()
+  in_days = if age < day_length { "" } else { ", which is {words.working_days(age, day_length)}" }
+  "A typical visit to {first.node.name} takes {hours(visit)}, and leads reach {last.node.name} {hours(age)} old{in_days}."
 }

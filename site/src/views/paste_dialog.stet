@@ -161,7 +161,9 @@ view Preview(found: ChangeLog) {
     <p class="alert success" role="status">
       "{@times.size.with_noun("change", "changes")} to {found.leads.size.with_noun("lead", "leads")} "
       "in {found.names.size.with_noun("status", "statuses")}, from {words.date(first)} to {words.date(last)}."
-      if found.repeats > 0 { " {found.repeats.with_noun("repeat", "repeats")} will be ignored." }
+      if found.repeats > 0 {
+        " {found.repeats.with_noun("repeat", "repeats")} will be ignored."
+      }
     </p>
   } else {
     <p class="alert" role="status">"No row has a lead, a date and a status yet."</p>

@@ -58,6 +58,13 @@ pub fn History.of(
     }
   }
 
+  // A lead's age is the working time since its first change, and the earlier stays add up to it.
+  claim if result is some(history) {
+    every i, stay in history.stays {
+      history.stays[..i].sum(it => it.worked) == week.between(history.start(), stay.from)
+    }
+  }
+
   known = changes.filter(change => change.at <= as_of).sorted_by(change => change.at)
   latest = try known.last()
   ending = endings.get(latest.status)

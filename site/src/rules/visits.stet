@@ -2,7 +2,7 @@
 // statuses count, so a spell in which the lead is closed throughout is no visit.
 import ./history { Ending, History, Stay }
 import ./outline { Outline }
-import ./runs { runs_in }
+import ./runs { Run, runs_in }
 import ./workweek { Time }
 
 pub table Outcome | label: Str      | is_complete: Bool {
@@ -50,8 +50,44 @@ table closed_as(ending: Ending) -> Outcome {
   :lost => :lost
 }
 
+spec fn is_open_at(stays: [Stay], i: Int) -> Bool {
+  stays.get(i) is some(stay) and stay.ending is none
+}
+
+// A run makes a visit unless the lead is closed throughout.
+spec fn makes_a_visit(run: Run, stays: [Stay]) -> Bool {
+  any i in run.first..run.end { is_open_at(stays, i) }
+}
+
+// Whether a visit has the times and the statuses of just this run.
+spec fn is_made_by(visit: Visit, run: Run, stays: [Stay]) -> Bool {
+  opaque
+  run.first < run.end <= stays.size
+    and visit.worked
+      == stays[run.first..run.end].filter(stay => stay.ending is none).sum(stay => stay.worked)
+    and visit.last_status == stays[run.end - 1].status
+    and visit.next_status == stays.get(run.end)?.status
+    and (any first in run.first..run.end {
+      is_open_at(stays, first)
+        and (every i in run.first..first { not is_open_at(stays, i) })
+        and visit.from == stays[first].from
+        and visit.age == stays[..first].sum(stay => stay.worked)
+    })
+    and (any last in run.first..run.end {
+      is_open_at(stays, last)
+        and (every i in last + 1..run.end { not is_open_at(stays, i) })
+        and visit.to == stays[last].to
+    })
+}
+
 // Returns one lead's visits to the branch whose statuses are `inside`.
 pub fn visits_of(history: History, inside: Set<Text>, route: Route) -> List<Visit> {
+  // Each spell makes one visit, which has that spell's hours and no other's.
+  spec spells = runs_in(history.stays, inside).filter(run => makes_a_visit(run, history.stays))
+  claim result.size == spells.size
+  claim every n, visit in result { is_made_by(visit, spells[n], history.stays) }
+  claim every n, visit in result { visit.lead == history.lead and visit.number == n + 1 }
+
   // A lead never leaves a branch for a status that's inside it.
   claim every visit in result {
     if visit.next_status is some(next) { not inside.has(next) }
@@ -91,25 +127,41 @@ pub fn visits_of(history: History, inside: Set<Text>, route: Route) -> List<Visi
     }
   }
 
-  stays = history.stays
+  runs = runs_in(history.stays, inside)
   var visits = List<Visit>()
-  for run in runs_in(stays, inside) {
-    spell = stays[run.first..run.end]
-    first_open = run.first + (spell.find_where(stay => stay.is_open()) else continue)
-    last_open =
-      run.first + (spell.find_last_where(stay => stay.is_open()) else panic("one is open"))
-    visits.push(Visit {
-      lead: history.lead,
-      number: visits.size + 1,
-      from: stays[first_open].from,
-      to: stays[last_open].to,
-      worked: run.waited,
-      age: stays[..first_open].sum(stay => stay.worked),
-      last_status: stays[run.end - 1].status,
-      next_status: stays.get(run.end)?.status,
-      outcome: route.step(stays[last_open], stays.get(last_open + 1)),
-    })
+  for at, run in runs {
+    invariant visits.size == runs[..at].count(it => makes_a_visit(it, history.stays))
+    invariant every n, visit in visits {
+      is_made_by(visit, runs[..at].filter(it => makes_a_visit(it, history.stays))[n], history.stays)
+    }
+
+    invariant visits.sum(visit => visit.worked) == runs[..at].sum(it => it.waited)
+
+    if visit_in(run, history, visits.size + 1, route) is some(visit) { visits.push(visit) }
   }
 
   visits
+}
+
+fn visit_in(run: Run, history: History, number: Int, route: Route) -> Visit? {
+  proved require run.first < run.end <= history.stays.size
+  proved require run.waited == history.stays[run.first..run.end].sum(stay => stay.waited())
+  claim (result is not none) == makes_a_visit(run, history.stays)
+  claim if result is some(visit) { is_made_by(visit, run, history.stays) } else { run.waited == 0 }
+
+  stays = history.stays
+  spell = stays[run.first..run.end]
+  first_open = run.first + try spell.find_where(stay => stay.is_open())
+  last_open = run.first + (spell.find_last_where(stay => stay.is_open()) else panic("one is open"))
+  Visit {
+    lead: history.lead,
+    number,
+    from: stays[first_open].from,
+    to: stays[last_open].to,
+    worked: run.waited,
+    age: stays[..first_open].sum(stay => stay.worked),
+    last_status: stays[run.end - 1].status,
+    next_status: stays.get(run.end)?.status,
+    outcome: route.step(stays[last_open], stays.get(last_open + 1)),
+  }
 }

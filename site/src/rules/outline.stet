@@ -78,15 +78,47 @@ pub fn Outline.statuses_in(self, branch: Str) -> Set<Text> {
 
 // With no parent, this returns the top of the outline.
 pub fn Outline.children(self, parent: Text?) -> List<Node> {
+  claim every node in result { @nodes.get(node.id) == node and node.parent == parent }
+  claim every _, node in @nodes { node.parent != parent or result.has(node) }
+  claim has_each_once(result)
+
   @nodes.values()
     .filter(node => node.parent == parent)
     .sorted_by(node => @order.find(node.id) else @order.size)
 }
 
+pub spec fn has_each_once(nodes: [Node]) -> Bool {
+  every later in 0..nodes.size {
+    every earlier in 0..later { nodes[earlier].id != nodes[later].id }
+  }
+}
+
+// Everything is below the top of the outline, and nothing is below itself.
+pub spec fn Outline.is_below(self, parent: Text?, id: Str) -> Bool {
+  above = parent else return true
+  id != above and @holds(above, id)
+}
+
 // Returns everything below `parent`, from top to bottom.
 pub fn Outline.below(self, parent: Text?) -> List<Node> {
+  claim every node in result { @nodes.get(node.id) == node and @is_below(parent, node.id) }
+  claim every id, node in @nodes { not @is_below(parent, id) or result.has(node) }
+  claim has_each_once(result)
+
+  children = @children(parent)
   var nodes = List<Node>()
-  for child in @children(parent) {
+  for at, child in children {
+    invariant every node in nodes { @nodes.get(node.id) == node and @is_below(parent, node.id) }
+    invariant every node in nodes {
+      every i in at..children.size { not @holds(children[i].id, node.id) }
+    }
+
+    invariant every id, node in @nodes {
+      every i in 0..at { not @holds(children[i].id, id) or nodes.has(node) }
+    }
+
+    invariant has_each_once(nodes)
+
     nodes.push(child)
     if child.kind != :status { nodes.append(@below(child.id)) }
   }

@@ -29,10 +29,26 @@ pub data Visit {
 pub type Route { positions: Map<Text, Int> }
 
 pub fn Route.new(outline: Outline) -> Route {
+  // Down the route is down the outline, as it's drawn.
+  spec rows = outline.below(none)
+  claim every i, from in rows {
+    every j, to in rows { result.leads_down(from.id, to.id) == (i < j) }
+  }
+
+  nodes = outline.below(none)
   var positions = Map<Text, Int>()
-  for position, node in outline.below(none) { positions[node.id] = position }
+  for position, node in nodes {
+    invariant every at in 0..position { positions.get(nodes[at].id) == at }
+
+    positions[node.id] = position
+  }
 
   Route { positions }
+}
+
+// Whether one status is further down the outline than another.
+pub spec fn Route.leads_down(self, from: Str, to: Str) -> Bool {
+  @positions.get(from) is some(above) and @positions.get(to) is some(below) and above < below
 }
 
 fn Route.step(self, from: Stay, next: Stay?) -> Outcome {
@@ -59,8 +75,21 @@ spec fn makes_a_visit(run: Run, stays: [Stay]) -> Bool {
   any i in run.first..run.end { is_open_at(stays, i) }
 }
 
-// Whether a visit has the times and the statuses of just this run.
-spec fn is_made_by(visit: Visit, run: Run, stays: [Stay]) -> Bool {
+// How a visit ended, given the last stay in which the lead was open.
+spec fn ends_as(outcome: Outcome, last: Int, stays: [Stay], route: Route) -> Bool {
+  stay = stays.get(last) else return false
+  next = stays.get(last + 1) else return outcome == :waiting
+  match outcome {
+    :onward => next.ending is none and route.leads_down(stay.status, next.status)
+    :back => next.ending is none and not route.leads_down(stay.status, next.status)
+    :won => next.ending == Ending.won
+    :lost => next.ending == Ending.lost
+    :waiting => false
+  }
+}
+
+// Whether a visit has the times, the statuses and the outcome of just this run.
+spec fn is_made_by(visit: Visit, run: Run, stays: [Stay], route: Route) -> Bool {
   opaque
   run.first < run.end <= stays.size
     and visit.worked
@@ -77,6 +106,7 @@ spec fn is_made_by(visit: Visit, run: Run, stays: [Stay]) -> Bool {
       is_open_at(stays, last)
         and (every i in last + 1..run.end { not is_open_at(stays, i) })
         and visit.to == stays[last].to
+        and ends_as(visit.outcome, last, stays, route)
     })
 }
 
@@ -85,7 +115,7 @@ pub fn visits_of(history: History, inside: Set<Text>, route: Route) -> List<Visi
   // Each spell makes one visit, which has that spell's hours and no other's.
   spec spells = runs_in(history.stays, inside).filter(run => makes_a_visit(run, history.stays))
   claim result.size == spells.size
-  claim every n, visit in result { is_made_by(visit, spells[n], history.stays) }
+  claim every n, visit in result { is_made_by(visit, spells[n], history.stays, route) }
   claim every n, visit in result { visit.lead == history.lead and visit.number == n + 1 }
 
   // A lead never leaves a branch for a status that's inside it.
@@ -132,7 +162,12 @@ pub fn visits_of(history: History, inside: Set<Text>, route: Route) -> List<Visi
   for at, run in runs {
     invariant visits.size == runs[..at].count(it => makes_a_visit(it, history.stays))
     invariant every n, visit in visits {
-      is_made_by(visit, runs[..at].filter(it => makes_a_visit(it, history.stays))[n], history.stays)
+      is_made_by(
+        visit,
+        runs[..at].filter(it => makes_a_visit(it, history.stays))[n],
+        history.stays,
+        route,
+      )
     }
 
     invariant visits.sum(visit => visit.worked) == runs[..at].sum(it => it.waited)
@@ -147,7 +182,11 @@ fn visit_in(run: Run, history: History, number: Int, route: Route) -> Visit? {
   proved require run.first < run.end <= history.stays.size
   proved require run.waited == history.stays[run.first..run.end].sum(stay => stay.waited())
   claim (result is not none) == makes_a_visit(run, history.stays)
-  claim if result is some(visit) { is_made_by(visit, run, history.stays) } else { run.waited == 0 }
+  claim if result is some(visit) {
+    is_made_by(visit, run, history.stays, route)
+  } else {
+    run.waited == 0
+  }
 
   stays = history.stays
   spell = stays[run.first..run.end]

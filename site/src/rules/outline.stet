@@ -81,11 +81,15 @@ pub fn Outline.children(self, parent: Text?) -> List<Node> {
   claim every node in result { @nodes.get(node.id) == node and node.parent == parent }
   claim every _, node in @nodes { node.parent != parent or result.has(node) }
   claim has_each_once(result)
+  claim every j in 0..result.size {
+    every i in 0..j { @rank(result[i].id) <= @rank(result[j].id) }
+  }
 
-  @nodes.values()
-    .filter(node => node.parent == parent)
-    .sorted_by(node => @order.find(node.id) else @order.size)
+  @nodes.values().filter(node => node.parent == parent).sorted_by(node => @rank(node.id))
 }
+
+// Of two siblings, the one with the lower rank comes first.
+fn Outline.rank(self, id: Str) -> Int { @order.find(id) else @order.size }
 
 pub spec fn has_each_once(nodes: [Node]) -> Bool {
   every later in 0..nodes.size {
@@ -99,11 +103,26 @@ pub spec fn Outline.is_below(self, parent: Text?, id: Str) -> Bool {
   id != above and @holds(above, id)
 }
 
+// Whether `a` is in one branch, and `b` is in a sibling that was put after it.
+pub spec fn Outline.is_ahead(self, a: Str, b: Str) -> Bool {
+  any first_id, first in @nodes {
+    any second_id, second in @nodes {
+      first.parent == second.parent
+        and @rank(first_id) < @rank(second_id)
+        and @holds(first_id, a)
+        and @holds(second_id, b)
+    }
+  }
+}
+
 // Returns everything below `parent`, from top to bottom.
 pub fn Outline.below(self, parent: Text?) -> List<Node> {
   claim every node in result { @nodes.get(node.id) == node and @is_below(parent, node.id) }
   claim every id, node in @nodes { not @is_below(parent, id) or result.has(node) }
   claim has_each_once(result)
+  claim every j in 0..result.size {
+    every i in 0..j { not @is_ahead(result[j].id, result[i].id) }
+  }
 
   children = @children(parent)
   var nodes = List<Node>()
@@ -118,6 +137,13 @@ pub fn Outline.below(self, parent: Text?) -> List<Node> {
     }
 
     invariant has_each_once(nodes)
+    invariant every node in nodes {
+      any i in 0..at { @holds(children[i].id, node.id) }
+    }
+
+    invariant every j in 0..nodes.size {
+      every i in 0..j { not @is_ahead(nodes[j].id, nodes[i].id) }
+    }
 
     nodes.push(child)
     if child.kind != :status { nodes.append(@below(child.id)) }

@@ -4,6 +4,13 @@ import ./history { Stay }
 // The stays from position `first` up to, but not including, `end`.
 pub data Run { first: Size, end: Size, waited: Int }
 
+// Whether the stay before position `at` is inside the branch, and no stay at that position is.
+pub spec fn leaves_at(stays: [Stay], inside: Set<Text>, at: Int) -> Bool {
+  stays.get(at - 1) is some(stay)
+    and inside.has(stay.status)
+    and not (stays.get(at) is some(next) and inside.has(next.status))
+}
+
 // `inside` has the branch's statuses.
 pub fn runs_in(stays: [Stay], inside: Set<Text>) -> List<Run> {
   // A run has only stays that are inside the branch, and its time is that of the open ones.
@@ -21,6 +28,8 @@ pub fn runs_in(stays: [Stay], inside: Set<Text>) -> List<Run> {
 
   // No stay inside the branch is left out, or counted twice.
   claim every i in 1..result.size { result[i - 1].end < result[i].first }
+  claim result.map(run => Int(run.end))
+    == range_list(1, stays.size + 1).filter(at => leaves_at(stays, inside, at))
   claim result.sum(run => run.end - run.first) == stays.count(stay => inside.has(stay.status))
   claim result.sum(run => run.waited)
     == stays.sum(stay => if inside.has(stay.status) { stay.waited() } else { 0 })
@@ -35,6 +44,8 @@ pub fn runs_in(stays: [Stay], inside: Set<Text>) -> List<Run> {
       or first == stays.size
       or not (inside.has(stays[first - 1].status) and inside.has(stays[first].status))
     invariant every run in runs { run.end <= first }
+    invariant runs.map(run => Int(run.end))
+      == range_list(1, i + 1).filter(at => leaves_at(stays, inside, at))
     invariant runs.sum(run => run.end - run.first) + i - first
       == stays[..i].count(it => inside.has(it.status))
     invariant runs.sum(run => run.waited) + waited

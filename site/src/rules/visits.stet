@@ -2,7 +2,7 @@
 // statuses count, so a spell in which the lead is closed throughout is no visit.
 import ./history { Ending, History, Stay }
 import ./outline { Outline }
-import ./runs { Run, runs_in }
+import ./runs { Run, leaves_at, runs_in }
 import ./workweek { Time }
 
 pub table Outcome | label: Str      | is_complete: Bool {
@@ -110,6 +110,35 @@ spec fn is_made_by(visit: Visit, run: Run, stays: [Stay], route: Route) -> Bool 
     })
 }
 
+// A change from an open status inside a branch, straight to an open one outside it.
+pub spec data Exit { to: Text?, is_back: Bool }
+
+// Reads a lead's exits off its stays, without joining them into visits.
+pub spec fn exits_from(stays: [Stay], inside: Set<Text>, route: Route) -> List<Exit> {
+  range_list(1, stays.size + 1)
+    .filter(at => leaves_at(stays, inside, at))
+    .flat_map(at => exit_at(stays, at, route))
+}
+
+spec fn exit_at(stays: [Stay], at: Int, route: Route) -> List<Exit> {
+  from = stays.get(at - 1) else return []
+  to = stays.get(at) else return []
+  if from.ending is not none or to.ending is not none { return [] }
+  [Exit { to: to.status, is_back: not route.leads_down(from.status, to.status) }]
+}
+
+pub spec fn exit_of(visit: Visit) -> List<Exit> {
+  if visit.outcome is :onward | :back {
+    [Exit { to: visit.next_status, is_back: visit.outcome == :back }]
+  } else {
+    []
+  }
+}
+
+pub spec fn is_waiting_in(history: History, inside: Set<Text>) -> Bool {
+  history.stays.last() is some(stay) and stay.ending is none and inside.has(stay.status)
+}
+
 // Returns one lead's visits to the branch whose statuses are `inside`.
 pub fn visits_of(history: History, inside: Set<Text>, route: Route) -> List<Visit> {
   // Each spell makes one visit, which has that spell's hours and no other's.
@@ -157,6 +186,12 @@ pub fn visits_of(history: History, inside: Set<Text>, route: Route) -> List<Visi
     }
   }
 
+  // None of those changes is missed, or counted twice.
+  claim result.flat_map(exit_of) == exits_from(history.stays, inside, route)
+
+  // A lead is waiting once in a branch that has its last status, unless that closed it.
+  claim result.count(visit => visit.outcome == :waiting) == Int(is_waiting_in(history, inside))
+
   runs = runs_in(history.stays, inside)
   var visits = List<Visit>()
   for at, run in runs {
@@ -171,6 +206,10 @@ pub fn visits_of(history: History, inside: Set<Text>, route: Route) -> List<Visi
     }
 
     invariant visits.sum(visit => visit.worked) == runs[..at].sum(it => it.waited)
+    invariant visits.flat_map(exit_of)
+      == runs[..at].map(it => Int(it.end)).flat_map(end => exit_at(history.stays, end, route))
+    invariant visits.count(visit => visit.outcome == :waiting)
+      == Int(history.ending is none and at > 0 and runs[at - 1].end == history.stays.size)
 
     if visit_in(run, history, visits.size + 1, route) is some(visit) { visits.push(visit) }
   }
@@ -187,6 +226,9 @@ fn visit_in(run: Run, history: History, number: Int, route: Route) -> Visit? {
   } else {
     run.waited == 0
   }
+
+  claim (if result is some(visit) { exit_of(visit) } else { [] })
+    == exit_at(history.stays, run.end, route)
 
   stays = history.stays
   spell = stays[run.first..run.end]

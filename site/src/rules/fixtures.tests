@@ -5,6 +5,10 @@ import ./workweek { Workweek, day, hour }
 
 pub const always_open = Workweek { workdays: [true; 7], opens: 0, closes: day }
 
+// These name the pipeline's nodes, for tests to draw from.
+pub type Status = new | scored | queued | called | won | lost
+pub type Home = marketing | capture | sales | nowhere
+
 // Each node's id is its name.
 pub fn pipeline() -> Outline {
   rows: List<(Str, Kind, Text?)> = [

@@ -1,4 +1,4 @@
-import ./fixtures { lead, pipeline }
+import ./fixtures { Status, lead, pipeline }
 import ./workweek { hour }
 
 fn four_leads() -> List<History> {
@@ -61,4 +61,69 @@ test "however statuses are regrouped, the top of the outline has all of a lead's
     == history.end() - closed
   expect outline.children(none).sum(node => branches[node.id].summary.waiting)
     == Int(history.ending is none)
+}
+
+// Each trip is the statuses that a lead entered, an hour apart.
+type Trip = List<Status> where 1 <= it.size <= 30
+
+fn leads_on(trips: [Trip]) -> List<History> {
+  trips.map(trip => {
+    lead("A", List.filled_by(trip.size, at => "{trip[at].name} {at}").join(", "))
+  })
+}
+
+// A slow model, which counts changes of status and knows nothing of visits.
+fn changes_between(outline: Outline, sender: Node, receiver: Node, trips: [Trip]) -> Int {
+  var count = 0
+  for trip in trips {
+    for i in 1..trip.size {
+      (from, to) = (trip[i - 1], trip[i])
+      if from is :won | :lost or to is :won | :lost { continue }
+      if outline.holds(sender.id, from.name) and outline.holds(receiver.id, to.name) { count += 1 }
+    }
+  }
+
+  count
+}
+
+test "the map counts every change between two branches, however they're regrouped or hoisted" (
+  moves: List<(u8, u8, u8)>,
+  trips: List<Trip>,
+) {
+  var outline = pipeline()
+  ids = outline.nodes.keys()
+  for (id, parent, before) in moves {
+    _ = outline.move(ids[id % 9], ids.get(parent % 10), ids.get(before % 10))
+  }
+
+  branches = measure(outline, leads_on(trips))
+  for hoisted in 0..=ids.size {
+    parts = outline.children(ids.get(hoisted))
+    var expected = List<Handoff>()
+    for from, sender in parts {
+      for to, receiver in parts {
+        count = changes_between(outline, sender, receiver, trips)
+        if from != to and count > 0 { expected.push(Handoff { from, to, count }) }
+      }
+    }
+
+    expect handoffs(outline, branches, parts) == expected
+  }
+
+  // The map draws a handoff to the left as a bounce, and the outline's rows have to agree.
+  tops = outline.children(none)
+  for from, top in tops {
+    leftward = handoffs(outline, branches, tops).filter(it => it.from == from and it.to < from)
+    expect leftward.sum(it => it.count) == branches[top.id].summary.bounced
+  }
+}
+
+test "each lead is counted once, as waiting or closed in its last status" (trips: List<Trip>) {
+  leads = leads_on(trips)
+  branches = measure(pipeline(), leads)
+  for status in Status.all {
+    here = trips.count(trip => trip.last() == status)
+    expect (branches[status.name].summary.waiting, closed_in(status.name, leads))
+      == if status is :won | :lost { (0, here) } else { (here, 0) }
+  }
 }

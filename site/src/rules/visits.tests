@@ -1,4 +1,4 @@
-import ./fixtures { lead, pipeline }
+import ./fixtures { Home, Status, lead, pipeline }
 import ./workweek { hour }
 
 fn visits(branch: Str, story: Str) -> List<Text> {
@@ -63,9 +63,6 @@ fn modeled_visits(outline: Outline, branch: Str, steps: [(Text, Int)]) -> List<T
 
   found
 }
-
-type Status = new | scored | queued | called | won | lost
-type Home = marketing | capture | sales | nowhere
 
 test "visits agree with the model, wherever the closing statuses are nested" (
   moves: List<(Status, Home)>,

@@ -5,7 +5,7 @@ import widgets/toasts
 import ./example { example }
 import ./input/log { ChangeLog }
 import ./input/sheet
-import ./rules/deadlines { Miss, misses_at }
+import ./rules/deadlines { Miss, all_misses, misses_within }
 import ./rules/history { History }
 import ./rules/outline { Kind }
 import ./rules/report { Branch, measure }
@@ -37,8 +37,7 @@ pub live histories = @changes.leads
 
 pub live branches = measure(@outline, @histories)
 
-pub live misses = @current.deadlines.keys()
-  .flat_map(status => misses_at(status, @current.deadlines[status], @branches[status].visits))
+pub live misses = all_misses(@current.deadlines, @branches)
 
 // A hoisted branch stands in for the whole pipeline, until it's lowered or ungrouped.
 var raised: Text? = none
@@ -61,10 +60,7 @@ fn read_source(pasted: Source) -> ChangeLog {
   log.read(rows, pasted.layout)
 }
 
-pub fn misses_in(branch: Str) -> List<Miss> {
-  inside = @outline.statuses_in(branch)
-  @misses.filter(miss => inside.has(miss.status))
-}
+pub fn misses_in(branch: Str) -> List<Miss> { misses_within(@misses, @outline, branch) }
 
 // Returns the number of the color that a node's team has, which is 0 outside every team.
 pub fn color_of(id: Str) -> Int {

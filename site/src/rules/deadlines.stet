@@ -1,6 +1,7 @@
 // Missed response deadlines, and whose they are. A deadline belongs to a status, so regrouping can
 // hand a miss to another team, but can't make it go away.
-import ./outline { Outline }
+import ./outline { Kind, Outline }
+import ./report { Branch }
 import ./visits { Visit }
 
 pub data Miss { status: Text, deadline: Int, visit: Visit }
@@ -15,8 +16,46 @@ pub fn misses_at(status: Str, deadline: Int, visits: [Visit]) -> List<Miss> {
   visits.filter(visit => visit.worked > deadline).map(visit => Miss { status, deadline, visit })
 }
 
+// Gathers the misses of every status that has a deadline.
+pub fn all_misses(deadlines: Map<Text, Int>, branches: Map<Text, Branch>) -> List<Miss> {
+  // A miss is held to its own status's deadline, so a status without one has none.
+  claim every miss in result { deadlines.get(miss.status) == miss.deadline }
+
+  // Each of a status's own visits that ran over is there once, and nothing else is.
+  claim every status, deadline in deadlines {
+    branches.get(status) is some(branch)
+      and result.filter(miss => miss.status == status).map(miss => miss.visit)
+        == branch.visits.filter(visit => visit.worked > deadline)
+  }
+
+  var misses = List<Miss>()
+  for status, deadline in deadlines {
+    misses.append(misses_at(status, deadline, branches[status].visits))
+  }
+
+  misses
+}
+
+// Returns the misses that show on a branch's row.
+pub fn misses_within(misses: [Miss], outline: Outline, branch: Str) -> List<Miss> {
+  claim result == misses.filter(
+    miss => outline.nodes.get(miss.status)?.kind == Kind.status
+      and outline.holds(branch, miss.status)
+  )
+
+  inside = outline.statuses_in(branch)
+  misses.filter(miss => inside.has(miss.status))
+}
+
 // Returns the id of the team that answers for a status, if any does.
-pub fn owner(outline: Outline, status: Str) -> Text? { outline.holder(status, :team)?.id }
+pub fn owner(outline: Outline, status: Str) -> Text? {
+  claim if result is some(id) { outline.nodes.has(id) }
+  claim every id, node in outline.nodes {
+    (result == id) == (node.kind == :team and outline.holds(id, status))
+  }
+
+  outline.holder(status, :team)?.id
+}
 
 // Returns the misses that would be someone else's if the outline were regrouped.
 pub fn changing_hands(misses: [Miss], before: Outline, after: Outline) -> List<Miss> {
@@ -24,7 +63,59 @@ pub fn changing_hands(misses: [Miss], before: Outline, after: Outline) -> List<M
     result.has(miss) == (owner(before, miss.status) != owner(after, miss.status))
   }
 
+  // None is invented, or listed twice.
+  claim every miss in result {
+    result.count(it => it == miss) == misses.count(it => it == miss)
+  }
+
   misses.filter(miss => owner(before, miss.status) != owner(after, miss.status))
+}
+
+// A team's count changes by just the misses that are said to change hands, so none comes or goes
+// unexplained.
+pub proof fn handovers_explain_the_change(
+  misses: [Miss],
+  before: Outline,
+  after: Outline,
+  team: Text,
+) {
+  require before.nodes.get(team)?.kind == Kind.team and after.nodes.get(team)?.kind == Kind.team
+  require every miss in misses {
+    before.nodes.get(miss.status)?.kind == Kind.status
+      and after.nodes.get(miss.status)?.kind == Kind.status
+  }
+
+  spec moved = changing_hands(misses, before, after)
+  claim misses_within(misses, after, team).size
+    == misses_within(misses, before, team).size
+      - moved.count(miss => owner(before, miss.status) == team)
+      + moved.count(miss => owner(after, miss.status) == team)
+
+  prove misses_within(misses, before, team).size
+    == misses.count(miss => owner(before, miss.status) == team)
+  prove misses_within(misses, after, team).size
+    == misses.count(miss => owner(after, miss.status) == team)
+  count_by_changes(
+    misses,
+    miss => owner(before, miss.status),
+    miss => owner(after, miss.status),
+    team,
+  )
+}
+
+proof fn count_by_changes(
+  misses: [Miss],
+  was: fn(Miss) -> Text?,
+  now: fn(Miss) -> Text?,
+  team: Text,
+) {
+  spec moved = misses.filter(miss => was(miss) != now(miss))
+  claim misses.count(miss => now(miss) == team)
+    == misses.count(miss => was(miss) == team)
+      - moved.count(miss => was(miss) == team)
+      + moved.count(miss => now(miss) == team)
+
+  if misses.size > 0 { count_by_changes(misses[..misses.size - 1], was, now, team) }
 }
 
 // Nobody is blamed or excused for a status that didn't move. This is only here to be proved.

@@ -9,13 +9,21 @@ fn misses() -> List<Miss> {
     lead("Overdue", "queued 90"),
     lead("Has time", "queued 99"),
   ]
-  branches = measure(pipeline(), leads)
-  ["new", "queued"].flat_map(status => misses_at(status, 4 * hour, branches[status].visits))
+  all_misses(
+    Map.of(["new", "queued"], status => ("{status}", 4 * hour)),
+    measure(pipeline(), leads),
+  )
 }
 
 test "a deadline is missed once it has passed, and repeating a status doesn't restart it" {
   expect misses().map(miss => "{miss.visit.lead}, {miss.status}, {miss.late_by() / hour}")
     == ["Late, new, 5", "Late, queued, 2", "Overdue, queued, 6"]
+}
+
+test "a branch has the misses of the statuses inside it" {
+  expect ["marketing", "capture", "queued", "sales"].map(
+    id => misses_within(misses(), pipeline(), id).size
+  ) == [3, 1, 2, 0]
 }
 
 test "misses change hands when their status changes team, or leaves every team" {

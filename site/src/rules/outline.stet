@@ -64,6 +64,7 @@ pub fn Outline.holder(self, id: Str, kind: Kind) -> Node? {
 pub fn Outline.path(self, id: Str) -> List<Node> { Kind.all.filter_map(kind => @holder(id, kind)) }
 
 pub fn Outline.statuses_in(self, branch: Str) -> Set<Text> {
+  claim every id in result { @nodes.has(id) }
   claim every id, node in @nodes {
     result.has(id) == (node.kind == :status and @holds(branch, id))
   }

@@ -1,6 +1,6 @@
 // What a regrouping would do to the missed deadlines, until it's kept or put back.
 import widgets/dialog
-import ../rules/deadlines { Miss, changing_hands, owner }
+import ../rules/deadlines { Miss, changing_hands, misses_within }
 import ../rules/outline { Outline }
 import ../rules/report { measure }
 import ../state
@@ -54,7 +54,7 @@ view TeamChanges(before: Outline) {
 
   <dl class="team-changes">
     for team in state.outline.children(none).filter(node => node.kind == :team) {
-      missed_before = state.misses.count(miss => owner(before, miss.status) == team.id)
+      missed_before = misses_within(state.misses, before, team.id).size
       missed = state.misses_in(team.id).size
       median_before = @earlier.get(team.id)?.summary.median
       median = state.branches.get(team.id)?.summary.median

@@ -126,7 +126,18 @@ fn Workspace.is_loose_status(self, id: Str) -> Bool {
 
 // A workspace that an older page saved may lack a status, if that page couldn't read its rows.
 pub fn Workspace.covering(take self, log: ChangeLog) -> Workspace {
+  // A trial measures the outline as it was too, which takes every status.
+  claim if result.baseline is some(before) {
+    every id, node in result.outline.nodes { node.kind != :status or before.nodes.has(id) }
+  }
+
   if not @has_statuses_of(log) { @adopt_statuses(log) }
+  if edit @baseline is some(before) {
+    for _, node in @outline.nodes {
+      if node.kind == :status { before.add(Node { ..node, parent: none }) }
+    }
+  }
+
   self
 }
 

@@ -1,5 +1,5 @@
 import test_tabs { css }
-import ../office { arranged, figures, move, row }
+import ../office { arranged, figures, four_leads, move, paste, row }
 
 with test_tabs
 
@@ -31,4 +31,14 @@ test "a move that's kept is what the next one is compared with" {
   tab.click("Undo")
   tab.click("Undo")
   expect tab.texts(css(".trial p")) == ["2 in Queue: Marketing → Sales"]
+}
+
+test "a status that's taken in during a trial is in the outline that it's compared with" {
+  tab = arranged()
+  paste(tab, "{four_leads}\nCog,someday,Parked")
+  move(tab, "Queue", "Sales")
+  saved = tab.stored(:local, "workspace") else ""
+  tab.store(:local, "workspace", saved.replace("someday", "2026-11-09 15:00"))
+  expect tab.texts(css(".trial dd")).filter(it => it.starts_with("Missed"))
+    == ["Missed 2 → 0", "Missed 0 → 2"]
 }

@@ -34,10 +34,14 @@ pub fn Workspace.move(edit self, id: Str, parent: Text?, before: Text?) -> Bool 
 
 pub fn Workspace.dissolve(edit self, id: Str) {
   earlier = copy @outline
+  is_status = @outline.nodes.get(id)?.kind == Kind.status
   @outline.dissolve(id)
   _ = @deadlines.swap_remove(id)
   _ = @endings.swap_remove(id)
   @compare_with(earlier)
+
+  // A status's deadline and meaning go with it, so putting a trial back mustn't return it bare.
+  if is_status and edit @baseline is some(before) { before.dissolve(id) }
 }
 
 // Several moves make one trial, so the baseline is the outline from before the first of them.

@@ -52,3 +52,13 @@ test "a trial ends when the status goes home" {
   expect workspace.move("status:new", "group:2", none) and workspace.baseline is not none
   expect workspace.move("status:new", "group:1", none) and workspace.baseline is none
 }
+
+test "a status that's removed during a trial doesn't come back without its meaning" {
+  var workspace = arranged()
+  paste(edit workspace, "A,2026-11-02,New")
+  expect workspace.move("status:new", "group:2", none)
+  workspace.dissolve("status:closed - won")
+  workspace.put_back()
+  paste(edit workspace, "A,2026-11-02,New\nA,2026-11-03,Closed - Won")
+  expect workspace.endings.get("status:closed - won") == :won
+}

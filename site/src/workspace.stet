@@ -25,7 +25,30 @@ pub data Workspace {
 
 pub Workspace is Json
 
+// The outline that moves are compared with, and that putting them back returns to.
+spec fn Workspace.origin(self) -> Outline { @baseline else @outline }
+
+// Whether there's a trial just when some deadline isn't with the team that `origin` gives it.
+spec fn Workspace.is_compared_with(self, origin: Outline) -> Bool {
+  if every status, _ in @deadlines { owner(origin, status) == owner(@outline, status) } {
+    @baseline is none
+  } else {
+    @baseline is some(before) and identical(before, origin)
+  }
+}
+
+// Whether each deadline is still said to have come from the team that `origin` gives it. So a
+// handover can't be forgotten, or pinned on the wrong team.
+spec fn Workspace.remembers(self, origin: Outline) -> Bool {
+  every status, _ in @deadlines { owner(@origin(), status) == owner(origin, status) }
+}
+
 pub fn Workspace.move(edit self, id: Str, parent: Text?, before: Text?) -> Bool {
+  claim if result { @outline.parent_of(id) == parent } else { identical(self, old self) }
+  claim if result { @is_compared_with(old @origin()) }
+  claim @remembers(old @origin())
+  claim identical(self, Workspace { ..old self, outline: @outline, baseline: @baseline })
+
   earlier = copy @outline
   if not @outline.move(id, parent, before) { return false }
   @compare_with(earlier)
@@ -33,15 +56,22 @@ pub fn Workspace.move(edit self, id: Str, parent: Text?, before: Text?) -> Bool 
 }
 
 pub fn Workspace.dissolve(edit self, id: Str) {
+  claim if old @origin().nodes.get(id)?.kind != Kind.status { @is_compared_with(old @origin()) }
+  claim @remembers(old @origin())
+  claim every status, deadline in old @deadlines {
+    status == id or @deadlines.get(status) == deadline
+  }
+
   earlier = copy @outline
-  is_status = @outline.nodes.get(id)?.kind == Kind.status
   @outline.dissolve(id)
   _ = @deadlines.swap_remove(id)
   _ = @endings.swap_remove(id)
   @compare_with(earlier)
 
   // A status's deadline and meaning go with it, so putting a trial back mustn't return it bare.
-  if is_status and edit @baseline is some(before) { before.dissolve(id) }
+  if edit @baseline is some(before) and before.nodes.get(id)?.kind == Kind.status {
+    before.dissolve(id)
+  }
 }
 
 // Several moves make one trial, so the baseline is the outline from before the first of them.
@@ -58,14 +88,29 @@ fn Workspace.settle(edit self) {
   }
 }
 
-pub fn Workspace.keep(edit self) { @baseline = none }
+pub fn Workspace.keep(edit self) {
+  claim identical(self, Workspace { ..old self, baseline: none })
+
+  @baseline = none
+}
 
 pub fn Workspace.put_back(edit self) {
+  claim identical(self, Workspace { ..old self, outline: old @origin(), baseline: none })
+
   if @baseline.take() is some(before) { @outline = before }
 }
 
 // Returns the new group's id. Like a new name, a new group outlasts a trial that's put back.
 pub fn Workspace.add_group(edit self, kind: Kind, name: Str, parent: Text?) -> Text {
+  claim (@baseline is none) == (old @baseline is none)
+  claim every status, _ in old @outline.nodes {
+    owner(@outline, status) == owner(old @outline, status)
+  }
+
+  claim every status, _ in old @origin().nodes {
+    owner(@origin(), status) == owner(old @origin(), status)
+  }
+
   var number = 1
   while @has_used("group:{number}") { number += 1 }
 
@@ -80,12 +125,23 @@ fn Workspace.has_used(self, id: Str) -> Bool {
 }
 
 pub fn Workspace.rename(edit self, id: Str, name: Str) {
+  claim (@baseline is none) == (old @baseline is none)
+  claim every status: Text { owner(@outline, status) == owner(old @outline, status) }
+  claim @remembers(old @origin())
+
   if unicode.trim(name).is_empty() { return }
   @outline.rename(id, unicode.trim(name))
   if edit @baseline is some(before) { before.rename(id, unicode.trim(name)) }
 }
 
 pub fn Workspace.set_deadline(edit self, status: Str, deadline: Int?) {
+  claim @deadlines.get(status) == deadline
+  claim every other: Text {
+    other == status or @deadlines.get(other) == (old @deadlines).get(other)
+  }
+
+  claim identical(@outline, old @outline) and @is_compared_with(old @origin())
+
   if deadline is some(seconds) {
     @deadlines[status] = seconds
   } else {
@@ -97,6 +153,9 @@ pub fn Workspace.set_deadline(edit self, status: Str, deadline: Int?) {
 
 // Nobody owes a closed lead a response, so a status that closes leads loses its deadline.
 pub fn Workspace.set_ending(edit self, status: Str, ending: Ending?) {
+  claim @endings.get(status) == ending and (ending is none or not @deadlines.has(status))
+  claim identical(@outline, old @outline) and @remembers(old @origin())
+
   if ending is some(it) {
     @endings[status] = it
     @set_deadline(status, none)
@@ -108,6 +167,8 @@ pub fn Workspace.set_ending(edit self, status: Str, ending: Ending?) {
 // Replaces the histories. The outline is kept for them, unless it's the example's and they have
 // statuses of their own.
 pub fn Workspace.load(edit self, source: Source, log: ChangeLog) {
+  claim @baseline is none
+
   if @is_example and not @has_statuses_of(log) {
     self = Workspace { source, week: @week }
     for name in ["Marketing", "Sales"] { _ = @add_group(:team, name, none) }

@@ -186,6 +186,11 @@ pub fn Outline.move(edit self, id: Str, parent: Text?, before: Text?) -> Bool {
 // Removes one node. Whatever it held takes its place, so no status goes with a team or a stage.
 pub fn Outline.dissolve(edit self, id: Str) {
   claim every other, _ in old @nodes { @nodes.has(other) == (other != id) }
+  claim every other, node in @nodes {
+    old @nodes.get(other) is some(was)
+      and node
+        == Node { ..was, parent: if was.parent == id { old @parent_of(id) } else { was.parent } }
+  }
 
   heir = @parent_of(id)
   @order = @below(none).map(node => node.id).filter(other => other != id)

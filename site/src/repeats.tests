@@ -74,3 +74,15 @@ test "changes in the hour that the clocks repeat aren't repeats" {
   paste(tab, "A,2026-11-01T06:10Z,New\nA,2026-11-01T06:20Z,Queue\nA,2026-11-01T06:30Z,New")
   expect figures(tab, "New") == "1 | 0 min | 100% | 0 | 1 | 0 | 1"
 }
+
+test "changes in that hour go by their moments, however the export lists them" {
+  tab = open_blank_tab()
+  tab.set_time_zone("America/New_York")
+  tab.visit("/")
+  paste(
+    tab,
+    "A,2026-11-01T06:50Z,Called\nA,2026-11-01T06:10Z,New\nB,2026-11-02T16:00Z,New\nB,2026-11-02T17:00Z,Won",
+  )
+  expect figures(tab, "Called") == "0 | – | – | 0 | 0 | 0 | 1"
+  expect figures(tab, "New") == "2 | 30 min | 100% | 0 | 0 | 0 | 0"
+}

@@ -32,7 +32,7 @@ pub fn read(rows: [Row], layout: Layout) -> ChangeLog {
     log.add(row, layout) catch problem { log.problems.push(problem) }
   }
 
-  // Changes with the same time stay in this order, so it matters which way the export runs.
+  // Changes made at the same moment stay in this order, so it matters which way the export runs.
   if log.is_newest_first() {
     for _, edit changes in log.leads { changes.reverse() }
   }
@@ -78,8 +78,8 @@ fn ChangeLog.is_newest_first(self) -> Bool {
     for i in 1..changes.size {
       // Where an export starts over, its last row meets its first. That's no step of the lead's.
       if changes[i - 1] == changes[changes.size - 1] and changes[i] == changes[0] { continue }
-      if changes[i].at > changes[i - 1].at { rising += 1 }
-      if changes[i].at < changes[i - 1].at { falling += 1 }
+      if changes[i].moment() > changes[i - 1].moment() { rising += 1 }
+      if changes[i].moment() < changes[i - 1].moment() { falling += 1 }
     }
   }
 
@@ -95,7 +95,7 @@ pub fn ChangeLog.usual_order(self) -> List<Text> {
   var steps = Map<Text, List<Int>>()
   for _, changes in @leads {
     var seen = Set<Text>()
-    for change in changes.sorted_by(it => it.at) {
+    for change in changes.sorted_by(it => it.moment()) {
       if seen.add(change.status) { steps.get_or_insert(change.status, []).push(seen.size) }
     }
   }

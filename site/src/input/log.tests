@@ -39,6 +39,18 @@ test "an export with the newest first is turned round, so that ties come out rig
   expect log.usual_order() == ["status:new", "status:called", "status:won"]
 }
 
+test "a fraction of a second is enough to tell which way an export runs" {
+  at = "A,2026-11-02 09:00:00"
+  log = pasted("{at}.9,Called\n{at}.1,Queue\n{at}.1,New")
+  expect stories(log) == ["A: New Queue Called"]
+}
+
+test "statuses are first listed in the order of their moments" {
+  at = "2026-11-02 09:00:00"
+  log = pasted("A,{at}.9,Called\nA,{at}.1,New\nA,2026-11-03,Won")
+  expect log.usual_order() == ["status:new", "status:called", "status:won"]
+}
+
 test "each row that can't be read is reported, even the first" {
   log = pasted("A,2026-02-30,New\nA,2026-11-02,New\n\n,2026-11-02,New\nB,2026-11-02\nB,,New")
   expect stories(log) == ["A: New"]

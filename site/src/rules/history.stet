@@ -2,8 +2,10 @@
 import json { Json }
 import ./workweek { Time, Workweek }
 
-// `leftover` only tells apart changes that have the same Time, but were made at different moments.
+// `leftover` tells apart changes that have the same Time, but were made at different moments.
 pub data Change { status: Text, at: Time, leftover: Int = 0 }
+
+pub fn Change.moment(self) -> (Time, Int) { (@at, @leftover) }
 
 // A lead whose latest status has an ending is no longer waiting for anyone.
 pub type Ending = won | lost
@@ -31,7 +33,7 @@ pub type History {
   claim @ending == @stays[@stays.size - 1].ending
 
 // Returns the history as it stood at `as_of`, or none if the lead hadn't appeared by then. The
-// changes may come in any order, and those with the same time keep theirs.
+// changes may come in any order, and those made at the same moment keep theirs.
 pub fn History.of(
   lead: Str,
   changes: [Change],
@@ -65,7 +67,7 @@ pub fn History.of(
     }
   }
 
-  known = changes.filter(change => change.at <= as_of).sorted_by(change => change.at)
+  known = changes.filter(change => change.at <= as_of).sorted_by(change => change.moment())
   latest = try known.last()
   ending = endings.get(latest.status)
   end = if ending is none { as_of } else { latest.at }

@@ -32,6 +32,15 @@ test "changes at the same time keep their order" {
   expect describe(history_at(11, [("new", 10), ("called", 10)])) == "new 0, called 1, waiting"
 }
 
+test "changes within one second go by their moments, and not by the export's order" {
+  changes = [
+    Change { status: "called", at: monday, leftover: 900 },
+    Change { status: "new", at: monday, leftover: 100 },
+  ]
+  expect describe(History.of("Acme", changes, monday + day, Workweek {}, Map()))
+    == "new 0, called 8, waiting"
+}
+
 test "changes after the report's time haven't happened yet" {
   expect describe(history_at(11, [("new", 10), ("lost", 12)])) == "new 1, waiting"
   expect describe(history_at(9, [("new", 10)])) == "nothing"

@@ -67,11 +67,54 @@ pub fn History.of(
     }
   }
 
-  known = changes.filter(change => change.at <= as_of).sorted_by(change => change.moment())
+  // Each change up to the report's time begins one stay, in the order in which they came.
+  spec order = order_of(changes, as_of)
+  claim if result is some(history) {
+    history.stays.size == order.size and every n, stay in history.stays {
+      stay.status == changes[order[n]].status and stay.from == changes[order[n]].at
+    }
+  }
+
+  // Of several changes with the same time, only the one that came last gets the hours that follow,
+  // or says where the lead stands now.
+  claim if result is some(history) {
+    every n, stay in history.stays {
+      if stay.from < stay.to or n == history.stays.size - 1 {
+        every i, other in changes {
+          other.at != stay.from or not came_before(order[n], i, changes)
+        }
+      }
+    }
+  }
+
+  known = order_of(changes, as_of).map(i => changes[i])
   latest = try known.last()
   ending = endings.get(latest.status)
   end = if ending is none { as_of } else { latest.at }
   History { lead, stays: lay_end_to_end(known, end, week, endings), ending }
+}
+
+// Whether one change came before another. The list's order only decides if their moments are the
+// same.
+spec fn came_before(first: Int, second: Int, changes: [Change]) -> Bool {
+  a = changes.get(first) else return false
+  b = changes.get(second) else return false
+  if a.at != b.at { return a.at < b.at }
+  if a.leftover != b.leftover { a.leftover < b.leftover } else { first < second }
+}
+
+// Returns the positions of the changes that had been made by `as_of`, from the first to the last.
+fn order_of(changes: [Change], as_of: Time) -> List<Int> {
+  claim every i in result { 0 <= i < changes.size and changes[i].at <= as_of }
+  claim every i, change in changes { change.at > as_of or result.has(i) }
+  claim every later in 0..result.size {
+    every earlier in 0..later { came_before(result[earlier], result[later], changes) }
+  }
+
+  List
+    .filled_by(changes.size, i => i)
+    .filter(i => changes[i].at <= as_of)
+    .sorted_by(i => (changes[i].moment(), i))
 }
 
 fn lay_end_to_end(

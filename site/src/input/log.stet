@@ -32,26 +32,57 @@ pub fn read(rows: [Row], layout: Layout) -> ChangeLog {
     log.add(row, layout) catch problem { log.problems.push(problem) }
   }
 
-  // Changes made at the same moment stay in this order, so it matters which way the export runs.
-  if log.is_newest_first() {
-    for _, edit changes in log.leads { changes.reverse() }
+  log.put_in_order()
+  log
+}
+
+// Changes made at the same moment stay in this order, so it matters which way the export runs.
+fn ChangeLog.put_in_order(edit self) {
+  claim every lead, _ in old @leads { @leads.has(lead) }
+  claim every lead, changes in @leads {
+    old @leads.get(lead) is some(listed)
+      and changes
+        == without_repeats(if (old self).is_newest_first() { listed.reversed() } else { listed })
   }
 
-  for _, edit changes in log.leads {
+  is_reversed = @is_newest_first()
+  for _, edit changes in @leads {
+    if is_reversed { changes.reverse() }
     kept = without_repeats(changes)
-    log.repeats += changes.size - kept.size
+    @repeats += changes.size - kept.size
     changes = kept
   }
+}
 
-  log
+// A change is a repeat if the same one follows it.
+spec fn last_copies(changes: [Change]) -> [Change] {
+  first = changes.first() else return []
+  if changes[1..].has(first) {
+    last_copies(changes[1..])
+  } else {
+    [first] + last_copies(changes[1..])
+  }
 }
 
 // Of the copies of a change, this keeps the last.
 fn without_repeats(changes: [Change]) -> List<Change> {
   claim every change in changes { result.has(change) }
   claim every change in result { changes.has(change) }
+  claim every later in 0..result.size {
+    every earlier in 0..later { result[earlier] != result[later] }
+  }
 
-  Set.of(changes.reversed()).keys().reversed()
+  claim result == last_copies(changes)
+
+  var kept = Set<Change>()
+  for at, change in reverse changes {
+    invariant every it: Change { kept.has(it) == changes[at..].has(it) }
+    invariant kept.keys().reversed() == last_copies(changes[at..])
+
+    kept.add(change)
+  }
+
+  kept.keys().reversed()
 }
 
 pub fn is_header(first_row: Row, layout: Layout) -> Bool {
@@ -72,18 +103,49 @@ fn ChangeLog.add(edit self, row: Row, layout: Layout) {
   @leads.get_or_insert(lead, []).push(Change { status, at: stamp.at, leftover: stamp.leftover })
 }
 
+spec fn never_falls(changes: [Change]) -> Bool {
+  every later in 0..changes.size {
+    every earlier in 0..later { changes[earlier].moment() <= changes[later].moment() }
+  }
+}
+
+spec fn never_rises(changes: [Change]) -> Bool {
+  every later in 0..changes.size {
+    every earlier in 0..later { changes[earlier].moment() >= changes[later].moment() }
+  }
+}
+
 fn ChangeLog.is_newest_first(self) -> Bool {
-  var rising = 0, falling = 0
-  for _, changes in @leads {
-    for i in 1..changes.size {
-      // Where an export starts over, its last row meets its first. That's no step of the lead's.
-      if changes[i - 1] == changes[changes.size - 1] and changes[i] == changes[0] { continue }
-      if changes[i].moment() > changes[i - 1].moment() { rising += 1 }
-      if changes[i].moment() < changes[i - 1].moment() { falling += 1 }
-    }
+  // If every lead's rows run the same way, and some lead has two moments, the guess is right.
+  claim if every _, changes in @leads { never_falls(changes) } { not result }
+  claim if every _, changes in @leads { never_rises(changes) } {
+    result == any _, changes in @leads { not never_falls(changes) }
   }
 
-  falling > rising
+  @leads.map((_, changes) => trend(changes)).sum() < 0
+}
+
+// Returns how many more of a lead's steps go forward in time than go back.
+fn trend(changes: [Change]) -> Int {
+  claim if never_falls(changes) { result >= 0 }
+  claim if never_rises(changes) { result <= 0 and (result == 0) == never_falls(changes) }
+
+  var balance = 0
+  for i in 1..changes.size {
+    invariant if never_falls(changes) { balance >= 0 }
+    invariant if never_rises(changes) {
+      balance <= 0
+        and (balance == 0)
+          == every k in 0..min(i, changes.size) { changes[k].moment() == changes[0].moment() }
+    }
+
+    // Where an export starts over, its last row meets its first. That's no step of the lead's.
+    if changes[i - 1] == changes[changes.size - 1] and changes[i] == changes[0] { continue }
+    if changes[i].moment() > changes[i - 1].moment() { balance += 1 }
+    if changes[i].moment() < changes[i - 1].moment() { balance -= 1 }
+  }
+
+  balance
 }
 
 pub fn ChangeLog.times(self) -> List<Time> {

@@ -175,6 +175,16 @@ pub fn Outline.move(edit self, id: Str, parent: Text?, before: Text?) -> Bool {
     @nodes.has(other) and (other == id or @nodes.get(other) == node)
   }
 
+  // It goes just ahead of `before`, and the other rows keep their order.
+  claim @order.filter(other => other != id) == old @order.filter(other => other != id)
+  claim if result {
+    if before is some(next) and next != id and old @order.has(next) {
+      @rank(id) + 1 == @rank(next)
+    } else {
+      @rank(id) == @order.size - 1
+    }
+  }
+
   moved = Node { ..(@nodes.get(id) else return false), parent }
   if not fits_under(@nodes, moved.kind, parent) { return false }
   @nodes[id] = moved

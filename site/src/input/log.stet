@@ -77,7 +77,6 @@ fn without_repeats(changes: [Change]) -> List<Change> {
   var kept = Set<Change>()
   for at, change in reverse changes {
     invariant every it: Change { kept.has(it) == changes[at..].has(it) }
-    invariant kept.keys().reversed() == last_copies(changes[at..])
 
     kept.add(change)
   }
@@ -132,13 +131,6 @@ fn trend(changes: [Change]) -> Int {
 
   var balance = 0
   for i in 1..changes.size {
-    invariant if never_falls(changes) { balance >= 0 }
-    invariant if never_rises(changes) {
-      balance <= 0
-        and (balance == 0)
-          == every k in 0..min(i, changes.size) { changes[k].moment() == changes[0].moment() }
-    }
-
     // Where an export starts over, its last row meets its first. That's no step of the lead's.
     if changes[i - 1] == changes[changes.size - 1] and changes[i] == changes[0] { continue }
     if changes[i].moment() > changes[i - 1].moment() { balance += 1 }

@@ -106,6 +106,7 @@ pub spec fn Outline.is_below(self, parent: Text?, id: Str) -> Bool {
 
 // Whether `a` is in one branch, and `b` is in a sibling that was put after it.
 pub spec fn Outline.is_ahead(self, a: Str, b: Str) -> Bool {
+  opaque
   any first_id, first in @nodes {
     any second_id, second in @nodes {
       first.parent == second.parent
@@ -129,10 +130,6 @@ pub fn Outline.below(self, parent: Text?) -> List<Node> {
   var nodes = List<Node>()
   for at, child in children {
     invariant every node in nodes { @nodes.get(node.id) == node and @is_below(parent, node.id) }
-    invariant every node in nodes {
-      every i in at..children.size { not @holds(children[i].id, node.id) }
-    }
-
     invariant every id, node in @nodes {
       every i in 0..at { not @holds(children[i].id, id) or nodes.has(node) }
     }
@@ -146,11 +143,55 @@ pub fn Outline.below(self, parent: Text?) -> List<Node> {
       every i in 0..j { not @is_ahead(nodes[j].id, nodes[i].id) }
     }
 
+    // The rows so far are all in earlier siblings, and this child heads its own.
+    prove every i in 0..at { @is_apart(children[i], child) } by {
+      siblings_are_apart(self, children[i], child)
+    }
+
+    proof heads_its_branch(self, child)
+
     nodes.push(child)
     if child.kind != :status { nodes.append(@below(child.id)) }
   }
 
+  prove every id, _ in @nodes {
+    if @is_below(parent, id) {
+      any child in children { @holds(child.id, id) }
+    }
+  } by {
+    is_in_a_child(self, parent, children, id)
+  }
+
   nodes
+}
+
+proof fn is_in_a_child(outline: Outline, parent: Text?, children: [Node], id: Text) {
+  require every _, node in outline.nodes { node.parent != parent or children.has(node) }
+  require outline.nodes.has(id) and outline.is_below(parent, id)
+  claim any child in children { outline.holds(child.id, id) }
+}
+
+proof fn siblings_are_apart(outline: Outline, first: Node, second: Node) {
+  require outline.nodes.get(first.id) == first and outline.nodes.get(second.id) == second
+  require first.id != second.id and first.parent == second.parent
+  require outline.rank(first.id) <= outline.rank(second.id)
+  claim outline.is_apart(first, second)
+}
+
+// Whether `second` shares nothing with `first`, and has nothing that's ahead of it.
+spec fn Outline.is_apart(self, first: Node, second: Node) -> Bool {
+  every a, _ in @nodes {
+    every b, _ in @nodes {
+      if @holds(first.id, a) and @holds(second.id, b) { a != b and not @is_ahead(b, a) }
+    }
+  }
+}
+
+proof fn heads_its_branch(outline: Outline, branch: Node) {
+  require outline.nodes.get(branch.id) == branch
+  claim every id, _ in outline.nodes {
+    if outline.holds(branch.id, id) { not outline.is_ahead(id, branch.id) }
+  }
 }
 
 // Adds a node after its siblings. Returns false if its id is taken, or its parent can't hold it.

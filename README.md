@@ -9,7 +9,7 @@ It opens on an invented company. Press **Try it under Marketing** to see the ide
 1. **Paste histories**, or open a CSV file, with one row for each change: the lead, the date and the status that it entered. The page guesses the columns, and reports the rows that it can't read, and how many are repeats. A paste can have up to 200 different statuses. Pasting again replaces the histories, and keeps what you've grouped.
 2. **Nest the statuses** under stages and teams, by dragging or with *Belongs to*, in the order in which leads should pass through them. Give a status a response deadline, or say that it means won or lost.
 3. **Hoist** a team or a stage to see the delays and handoffs inside it. The map says when it has more cards than fit, and scrolls sideways.
-4. **Move a status** that has a deadline to another team. The page shows which misses would change hands, until you keep the move or put it back.
+4. **Move a status** that has a deadline to another team. The page shows which misses would change hands, until you keep the move or put it back. Several moves make one trial. Putting it back leaves new names and groups, and doesn't bring back a status that you removed. Pasting keeps the move.
 
 Select a row to list the leads behind its figures, and a lead to see its history. Undo takes back any change until the page is reloaded.
 
@@ -21,23 +21,31 @@ Select a row to list the leads behind its figures, and a lead to see its history
 - A visit is **complete** once the lead has left its last open status. It was won or lost if that was for a closing status, whatever follows. Otherwise it **went on** if the lead moved down the outline, and **bounced back** if it moved up. Won visits count as going on. Leaving a closing status is never a bounce or a handoff. Any visit after a lead's first is a **return**.
 - A **deadline** belongs to a status, and its misses to the team that holds that status. A lead that's still waiting has missed it as soon as it has passed.
 - All times are **working hours**: weekdays from 9 to 5, unless you change that or add holidays. There's one calendar for everyone, and a shift can't cross midnight. A time that names its zone is moved to the device's, and a date alone means the start of that day.
-- A history runs from the lead's first change until it's closed, or else to the latest change in the paste, or to a date that you choose. Changes with the same time keep the order of the export, whichever way that runs.
+- A history runs from the lead's first change until it's closed, or else to the latest change in the paste, or to a date that you choose. Changes go by their moments, even a fraction of a second apart, or in the hour that the clocks repeat. Those at the same moment keep the order of the export, whichever way that runs. The page tells that from the way most steps go within each lead's rows, and takes it to be oldest first if they don't show.
 - Rows with the same lead, moment and status are one change, however the date or the status's case is written, so exports may overlap. The last in the lead's history is kept, and the others are **repeats**. A real trip out and back within one timestamp can't be told from a repeat, and is treated as one: of Fresh, Called and Fresh, all at 10:00, the first Fresh is ignored. With dates alone, that goes for a whole day. A second export's header is reported as a row that can't be read, and changes no figure.
 
 ## The rules, and what's proved
 
 | Rule | Proved for every input | Only tested |
 |-|-|-|
-| Moving between two statuses inside a branch never counts as leaving it | Consecutive stays in a branch are joined for as long as they last, and no visit leaves for a status inside its branch. | Whether a visit went on, bounced, was won or was lost. The counts of returns and handoffs, and the age on arrival. |
-| Closed hours never lengthen a visit, and reopening is never a bounce | A branch's visits add up to just the time spent in its open statuses, and each begins with one of those. Every bounce or handoff is a change from an open status straight to another. | That no bounce or handoff is missed. Counting the leads that stand closed, and drawing a lead's history. |
-| Each branch's median comes from its own complete visits | It's worked out from those visits alone, and at most half of them lie on either side of it. | Taking the midpoint of the middle two, and the "9 in 10" figure. |
-| Leads still waiting are shown separately | A visit is waiting just when its lead has neither left nor been closed, and it's never in the median visit. Every visit is counted in one way, and a lead is closed just when its last status is a closing one. | |
-| Every hour of a history belongs to exactly one status | Each second is in exactly one stay. Each stay begins at a real change, no other change interrupts it, and their working times add up to the whole. | Which of several changes with the same time came last. |
-| An export that's pasted twice over gives the same figures | No lead is left with the same change twice, and the step that drops repeats loses no other change and invents none. | That the figures are the same: reading two spellings as one, keeping the last copy, and guessing the columns and the export's direction. The count of repeats. |
+| Moving between two statuses inside a branch never counts as leaving it | Consecutive stays in a branch are joined for as long as they last. Each such spell with an open status makes one visit, which has that spell's hours and no other's. No visit leaves for a status inside its branch. | |
+| Closed hours never lengthen a visit, and reopening is never a bounce | A visit's time is that of its open statuses, and it runs from the first of those to the last. Every bounce or handoff is a change from an open status straight to another. | Drawing a lead's history. |
+| A visit went on, bounced back, was won or was lost | That follows from the change that ended it: won or lost by the closing status, and otherwise on or back by the outline's rows. Those have each node once, with siblings in their order. A branch has one bounce for each change from an open status in it to an open one further up, outside it. | That ungrouping keeps the rows' order, and where *Belongs to* puts a row. |
+| The map counts handoffs and bounces | Two branches have one count for each direction in which leads went, and it's the number of changes from an open status in one to an open status in the other. | Which cards are shown, and that a count is drawn as a bounce just when its visits bounced. |
+| Returns and the age on arrival come from each lead's own visits | All of a lead's visits but its first are returns. Its age is the working time from its first change to its arrival, and a branch shows the median over first visits. | |
+| Each branch's median comes from its own complete visits | It's worked out from those visits alone, and is the middle one, or halfway between the middle two, to the second. "9 in 10" is the shortest time that nine in ten of them didn't exceed. | The histogram. |
+| Leads still waiting are shown separately | A visit is waiting just when its lead has neither left nor been closed, and it's never in the median visit. Every visit is counted in one way. Each lead is counted once in its last status, as closed if that's a closing one, and otherwise as waiting. | |
+| Every hour of a history belongs to exactly one status | Each second is in exactly one stay, and their working times add up to the whole. Each change up to the report's time begins one stay. Of several with the same time, the hours go to the one with the latest moment, and of those, to the one listed last. If all the leads' rows run the same way, and some lead has two moments, they're listed oldest first. | Reading the dates. The direction of an export whose rows run both ways, which is a guess. |
+| An export that's pasted twice over gives the same figures | No lead is left with the same change twice. The step that drops repeats keeps the last copy of each change, in its place, and invents none. | That the figures are the same: reading two spellings as one, and guessing the columns and the direction of a doubled export. The count of repeats. |
 | Only working hours count | A second counts just when it's in opening hours, on a workday that isn't a holiday. No wait is negative, or longer than on the calendar. | |
-| A move shows which misses would be someone else's | A status's misses are exactly its visits that ran over. Those that change hands are exactly the ones whose team differs, and a status that didn't move keeps its team. Moving or ungrouping loses no other row of the outline. | Gathering the misses of all the statuses, and remembering the outline from before the move. |
+| A move shows which misses would be someone else's | The misses are exactly the visits that ran over their own status's deadline, each once. Those that change hands are exactly the ones whose team differs, and they account for the whole change in a team's count. A status that didn't move keeps its team, and moving or ungrouping loses no other row. | How late a miss is. |
+| A trial is compared with the outline from before its first move | After a move, there's a trial just when some deadline's team differs from that outline's. Moving, ungrouping, renaming, adding a group, and setting a deadline or a meaning never change the team that a deadline is said to come from. Putting back restores the remembered outline, and keeping changes no row. | That the workspace makes each move that the outline allows. A trial across Undo, a reload, or a saved row that becomes readable. |
 
-The proofs cover calls that return. The rest of reading a paste, saving, Undo and everything that's drawn are only tested. The page's tests read its figures back for a few leads, whose answers were worked out by hand, starting from site/src/office.tests. Visits and repeats are also compared with slow models, on drawn histories. The map's labels are measured against its arcs for up to four cards. With more, an arc can pass behind another's label.
+The proofs cover calls that return, and stop at the functions in rules/, input/log.stet and workspace.stet. That state.stet and the views pass those the right values is only tested, as are the rest of reading a paste, saving, Undo and everything that's drawn. The claims about a trial are on each way of changing the workspace, so a new way needs its own.
+
+Two rules are checked as the page runs. A saved outline is checked for its nesting when it's read. A status that has a deadline, or that a lead is handed to or from, has to be in the outline, or the count stops with an error.
+
+The page's tests read its figures back for a few leads, whose answers were worked out by hand, starting from site/src/office.tests. Visits, repeats, the map's counts, the closed leads and trials are also compared with slow models, on drawn histories and moves. The map's labels are measured against its arcs for up to four cards. With more, an arc can pass behind another's label.
 
 ## The code
 

@@ -39,7 +39,7 @@ Select a row to list the leads behind its figures, and a lead to see its history
 | An export that's pasted twice over gives the same figures | No lead is left with the same change twice. The step that drops repeats keeps the last copy of each change, in its place, and invents none. | That the figures are the same: reading two spellings as one, and guessing the columns and the direction of a doubled export. The count of repeats. |
 | Only working hours count | A second counts just when it's in opening hours, on a workday that isn't a holiday. No wait is negative, or longer than on the calendar. | |
 | A move shows which misses would be someone else's | The misses are exactly the visits that ran over their own status's deadline, each once. Those that change hands are exactly the ones whose team differs, and they account for the whole change in a team's count. A status that didn't move keeps its team, and moving or ungrouping loses no other row. | How late a miss is. |
-| A trial is compared with the outline from before its first move | After a move, there's a trial just when some deadline's team differs from that outline's. Moving, ungrouping, renaming, adding a group, and setting a deadline or a meaning never change the team that a deadline is said to come from. Putting back restores the remembered outline, and keeping changes no row. | That the workspace makes each move that the outline allows. A trial across Undo, a reload, or a saved row that becomes readable. |
+| A trial is compared with the outline from before its first move | Each move that the outline allows is made. After it, there's a trial just when some deadline's team differs from that outline's. Moving, ungrouping, renaming, adding a group, and setting a deadline or a meaning never change the team that a deadline is said to come from. Putting back restores the remembered outline, and keeping changes no row. | A trial across Undo, a reload, or a saved row that becomes readable. |
 
 The proofs cover calls that return, and stop at the functions in rules/, input/log.stet and workspace.stet. That state.stet and the views pass those the right values is only tested, as are the rest of reading a paste, saving, Undo and everything that's drawn. The claims about a trial are on each way of changing the workspace, so a new way needs its own.
 

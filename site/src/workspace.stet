@@ -43,8 +43,18 @@ spec fn Workspace.remembers(self, origin: Outline) -> Bool {
   every status, _ in @deadlines { owner(@origin(), status) == owner(origin, status) }
 }
 
+// Returns none if the outline refuses the move. Only a claim uses this, since it can't edit.
+fn moved(take outline: Outline, id: Str, parent: Text?, before: Text?) -> Outline? {
+  if outline.move(id, parent, before) { outline } else { none }
+}
+
 pub fn Workspace.move(edit self, id: Str, parent: Text?, before: Text?) -> Bool {
-  claim if result { @outline.parent_of(id) == parent } else { identical(self, old self) }
+  claim if moved(old @outline, id, parent, before) is some(after) {
+    result and identical(@outline, after) and @outline.parent_of(id) == parent
+  } else {
+    not result and identical(self, old self)
+  }
+
   claim if result { @is_compared_with(old @origin()) }
   claim @remembers(old @origin())
   claim identical(self, Workspace { ..old self, outline: @outline, baseline: @baseline })
@@ -102,6 +112,8 @@ pub fn Workspace.put_back(edit self) {
 
 // Returns the new group's id. Like a new name, a new group outlasts a trial that's put back.
 pub fn Workspace.add_group(edit self, kind: Kind, name: Str, parent: Text?) -> Text {
+  claim not old @outline.nodes.has(result) and not old @origin().nodes.has(result)
+  claim if parent is none { @outline.nodes.has(result) and @origin().nodes.has(result) }
   claim (@baseline is none) == (old @baseline is none)
   claim every status, _ in old @outline.nodes {
     owner(@outline, status) == owner(old @outline, status)
@@ -125,6 +137,10 @@ fn Workspace.has_used(self, id: Str) -> Bool {
 }
 
 pub fn Workspace.rename(edit self, id: Str, name: Str) {
+  claim if not unicode.trim(name).is_empty() and @outline.nodes.get(id) is some(node) {
+    node.name == unicode.trim(name)
+  }
+
   claim (@baseline is none) == (old @baseline is none)
   claim every status: Text { owner(@outline, status) == owner(old @outline, status) }
   claim @remembers(old @origin())

@@ -57,6 +57,14 @@ test "of a change's repeats, the last is the one that's kept" {
   expect figures(tab, "Marketing") == "1 | 2 h | 0% | 0 | 0 | 0 | 0"
 }
 
+test "an export that was taken partway through a day doesn't turn that day round" {
+  // Each has its newest row first, and the later export is pasted after the earlier one.
+  earlier = "Eon,2026-11-04,Called\nEon,2026-11-03,Fresh\nEon,2026-11-02,Fresh"
+  tab = with_lost_in_sales("{earlier}\nEon,2026-11-04,Lost\n{earlier}")
+  expect closed_count(tab, "Lost") == "1 lead closed as lost"
+  expect figures(tab, "Sales") == "1 | 0 min | 0% | 0 | 0 | 0 | 0"
+}
+
 test "histories that were saved with repeats are read without them" {
   tab = with_lost_in_sales(cog)
   in_json = cog.replace("\n", `\n`)

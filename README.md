@@ -22,7 +22,7 @@ Select a row to list the leads behind its figures, and a lead to see its history
 - A **deadline** belongs to a status, and its misses to the team that holds that status. A lead that's still waiting has missed it as soon as it has passed.
 - All times are **working hours**: weekdays from 9 to 5, unless you change that or add holidays. There's one calendar for everyone, and a shift can't cross midnight. A time that names its zone is moved to the device's, and a date alone means the start of that day.
 - A history runs from the lead's first change until it's closed, or else to the latest change in the paste, or to a date that you choose. Changes go by their moments, even a fraction of a second apart, or in the hour that the clocks repeat. Those at the same moment keep the order of the export, whichever way that runs. The page tells that from the way most steps go within each lead's rows, and takes it to be oldest first if they don't show.
-- Rows with the same lead, moment and status are one change, however the date or the status's case is written, so exports may overlap. The last in the lead's history is kept, and the others are **repeats**. A real trip out and back within one timestamp can't be told from a repeat, and is treated as one: of Fresh, Called and Fresh, all at 10:00, the first Fresh is ignored. With dates alone, that goes for a whole day. A second export's header is reported as a row that can't be read, and changes no figure.
+- Rows with the same lead, moment and status are one change, however the date or the status's case is written, so exports may overlap. The last in the lead's history is kept, and the others are **repeats**. An export that was taken partway through a day doesn't reorder that day's changes, wherever it's pasted, unless that day has all of the lead's rows. A real trip out and back within one timestamp can't be told from a repeat, and is treated as one: of Fresh, Called and Fresh, all at 10:00, the first Fresh is ignored. With dates alone, that goes for a whole day. A second export's header is reported as a row that can't be read, and changes no figure.
 
 ## The rules, and what's proved
 
@@ -36,7 +36,7 @@ Select a row to list the leads behind its figures, and a lead to see its history
 | Each branch's median comes from its own complete visits | It's worked out from those visits alone, and is the middle one, or halfway between the middle two, to the second. "9 in 10" is the shortest time that nine in ten of them didn't exceed. | The histogram. |
 | Leads still waiting are shown separately | A visit is waiting just when its lead has neither left nor been closed, and it's never in the median visit. Every visit is counted in one way. Each lead is counted once in its last status, as closed if that's a closing one, and otherwise as waiting. | |
 | Every hour of a history belongs to exactly one status | Each second is in exactly one stay, and their working times add up to the whole. Each change up to the report's time begins one stay. Of several with the same time, the hours go to the one with the latest moment, and of those, to the one listed last. If all the leads' rows run the same way, and some lead has two moments, they're listed oldest first. | Reading the dates. The direction of an export whose rows run both ways, which is a guess. |
-| An export that's pasted twice over gives the same figures | No lead is left with the same change twice. The step that drops repeats keeps the last copy of each change, in its place, and invents none. | That the figures are the same: reading two spellings as one, and guessing the columns and the direction of a doubled export. The count of repeats. |
+| An export that's pasted twice over gives the same figures | No lead is left with the same change twice. Dropping repeats loses no change, and invents none. If a lead's rows are in order of time, the last copy of each change is kept, in its place. | That the figures are the same: reading two spellings as one, and guessing the columns and the direction of a doubled export. The order of a day that two exports share. The count of repeats. |
 | Only working hours count | A second counts just when it's in opening hours, on a workday that isn't a holiday. No wait is negative, or longer than on the calendar. | |
 | A move shows which misses would be someone else's | The misses are exactly the visits that ran over their own status's deadline, each once. Those that change hands are exactly the ones whose team differs, and they account for the whole change in a team's count. A status that didn't move keeps its team, and moving or ungrouping loses no other row. | How late a miss is. |
 | A trial is compared with the outline from before its first move | Each move that the outline allows is made. After it, there's a trial just when some deadline's team differs from that outline's. Moving, ungrouping, renaming, adding a group, and setting a deadline or a meaning never change the team that a deadline is said to come from. Putting back restores the remembered outline, and keeping changes no row. | A trial across Undo, a reload, or a saved row that becomes readable. |

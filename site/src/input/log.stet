@@ -41,17 +41,50 @@ fn ChangeLog.put_in_order(edit self) {
   claim every lead, _ in old @leads { @leads.has(lead) }
   claim every lead, changes in @leads {
     old @leads.get(lead) is some(listed)
-      and changes
-        == without_repeats(if (old self).is_newest_first() { listed.reversed() } else { listed })
+      and changes == without_repeats(
+        without_cut_copies(if (old self).is_newest_first() { listed.reversed() } else { listed })
+      )
   }
 
   is_reversed = @is_newest_first()
   for _, edit changes in @leads {
     if is_reversed { changes.reverse() }
-    kept = without_repeats(changes)
+    kept = without_repeats(without_cut_copies(changes))
     @repeats += changes.size - kept.size
     changes = kept
   }
+}
+
+// An export that was taken partway through a timestamp has only the first of its changes. If it's
+// listed after a fuller one, those copies mustn't pass for the last, so this drops them.
+fn without_cut_copies(changes: [Change]) -> List<Change> {
+  claim every change in changes { result.has(change) }
+  claim every change in result { changes.has(change) }
+
+  // A trip out and back within one export is never taken for such a copy.
+  claim if never_falls(changes) { result == changes }
+
+  if changes.is_sorted_by(change => change.moment()) { return changes }
+
+  // Where an unsorted export is pasted twice, its last rows could join its first in one batch.
+  half = changes.size / 2
+  if changes[..half] == changes[half..] { return without_cut_copies(changes[..half]) }
+
+  batches = changes.chunks_by(change => change.moment())
+  var kept = List<Change>(), latest = Map<(Time, Int), Int>()
+  for at, batch in batches {
+    invariant every _, i in latest { 0 <= i < at }
+    invariant every i in 0..at {
+      every change in batches[i] { kept.has(change) }
+    }
+
+    moment = batch[0].moment()
+    if latest.get(moment) is some(i) and batches[i].starts_with(batch) { continue }
+    latest[moment] = at
+    kept.extend(batch)
+  }
+
+  kept
 }
 
 // A change is a repeat if the same one follows it.

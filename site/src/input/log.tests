@@ -106,6 +106,10 @@ test "the join between two copies doesn't turn an export round" {
     """)
 }
 
+test "the join between two copies isn't taken for a fuller export" {
+  expect_same_twice_over("A,2026-11-02,Fresh\nA,2026-11-03,Lost\nA,2026-11-02,Called\n")
+}
+
 test "an export's columns are guessed the same twice over, whatever its length" {
   rows = List.filled_by(each(10, 49, 50, 99, 100, 250), i => "L{i % 3},{1900 + i}-11-02,S{i % 5}\n")
   expect_same_twice_over(rows.join(""))

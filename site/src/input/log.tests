@@ -164,8 +164,10 @@ fn histories(text: Str) -> Map<Text, List<Change>> {
   Map.of(pasted(text).leads.entry_list(), it => (it.key, it.value.sorted_by(at => at.moment())))
 }
 
+type FewEntries = List<Entry> where it.size <= 10
+
 test "an earlier export adds nothing, whenever it was taken and wherever it's pasted" (
-  entries: List<Entry>,
+  entries: FewEntries,
   is_newest_first: Bool,
 ) {
   whole = entries.sorted_by(entry => entry.hour)

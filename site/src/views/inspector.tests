@@ -38,6 +38,12 @@ test "a stage is added, named, filled and ungrouped" {
     == ["Marketing", "New", "Queue", "Sales", "Called", "Won", "Lost"]
 }
 
+test "a status that's taken out of its group bounces nobody" {
+  tab = arranged()
+  move(tab, "New", "No team")
+  expect figures(tab, "New") == "3 | 2 h | 100% | 0 | 0 | 0 | 1"
+}
+
 test "the order decides what's a bounce, and an ending decides who is waiting" {
   tab = arranged()
   tab.click("Move up")

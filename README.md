@@ -7,7 +7,7 @@ Marketing says that it passes leads on within a day. Sales says that they arrive
 It opens on an invented company. Press **Try it under Marketing** to see the idea, and then:
 
 1. **Paste histories**, or open a CSV file, with one row for each change: the lead, the date and the status that it entered. The page guesses the columns, and reports the rows that it can't read, and how many are repeats. A paste can have up to 200 different statuses. Pasting again replaces the histories, and keeps what you've grouped.
-2. **Nest the statuses** under stages and teams, by dragging or with *Belongs to*, in the order in which leads should pass through them. Give a status a response deadline, or say that it means won or lost.
+2. **Nest the statuses** under stages and teams, by dragging or with *Belongs to*, in the order in which leads should pass through them. *Belongs to* takes the place that changes that order least. Give a status a response deadline, or say that it means won or lost.
 3. **Hoist** a team or a stage to see the delays and handoffs inside it. The map says when it has more cards than fit, and scrolls sideways.
 4. **Move a status** that has a deadline to another team. The page shows which misses would change hands, until you keep the move or put it back. Several moves make one trial. Putting it back leaves new names and groups, and doesn't bring back a status that you removed. Pasting keeps the move.
 

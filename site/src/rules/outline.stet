@@ -252,10 +252,21 @@ pub fn Outline.dissolve(edit self, id: Str) {
   _ = @nodes.swap_remove(id)
 }
 
-// Returns the sibling that a node should go ahead of when it joins `parent`. It enters at the end
-// that's nearer to it, which disturbs the order of the pipeline least.
+// Returns the sibling that a node should go ahead of when it joins `parent`. It takes the place
+// that passes the fewest statuses, since each one that it passes turns handoffs into bounces.
 pub fn Outline.nearest_place(self, id: Str, parent: Text?) -> Text? {
-  ids = @below(none).map(node => node.id)
-  position = try ids.find(id)
-  @children(parent).first_where(child => ids[position + 1..].has(child.id))?.id
+  rows = @below(none)
+  position = try rows.find_where(node => node.id == id)
+  (above, beneath) = (rows[..position], rows[position..].filter(node => not @holds(id, node.id)))
+
+  // A group that the node is leaving can have statuses on both sides of it.
+  next = try @children(parent).first_where(child => {
+    beneath.has(child) or @count_statuses(child, above) < @count_statuses(child, beneath)
+  })
+
+  next.id
+}
+
+fn Outline.count_statuses(self, branch: Node, rows: [Node]) -> Int {
+  rows.count(node => node.kind == :status and @holds(branch.id, node.id))
 }

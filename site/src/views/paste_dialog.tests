@@ -14,6 +14,13 @@ test "pasted histories replace the example, and outlast a reload" {
   expect tab.is_visible("1 lead closed as won")
 }
 
+test "real leads aren't held to the example's deadlines, even if it has all their statuses" {
+  tab = open_tab("/")
+  paste(tab, "Acme,2026-11-02 09:00,New\nAcme,2026-11-02 14:00,Won")
+  expect figures(tab, "New") == "1 | 5 h | 100% | 0 | 0 | 0 | 0"
+  expect tab.texts(css("[data-name] .name")) == ["Marketing", "Sales", "New", "Won"]
+}
+
 test "a paste can be undone and redone" {
   tab = pasted()
   tab.press("control+z")

@@ -180,10 +180,30 @@ pub fn Workspace.set_ending(edit self, status: Str, ending: Ending?) {
   }
 }
 
+spec fn Workspace.keeps_the_work_of(self, earlier: Workspace) -> Bool {
+  every id, node in earlier.outline.nodes {
+    if node.kind != :status
+        or node.parent is not none
+        or earlier.deadlines.has(id)
+        or earlier.endings.has(id) {
+      @outline.nodes.get(id) == node
+        and @deadlines.get(id) == earlier.deadlines.get(id)
+        and @endings.get(id) == earlier.endings.get(id)
+    }
+  }
+}
+
 // Replaces the histories. The outline is kept for them, unless it's the example's and they have
 // statuses of their own.
 pub fn Workspace.load(edit self, source: Source, log: ChangeLog) {
   claim @baseline is none
+
+  // Real leads are never held to an invented deadline.
+  claim if old @is_example { @deadlines.is_empty() }
+  claim every status, deadline in @deadlines { (old @deadlines).get(status) == deadline }
+
+  // Whatever someone has grouped, or given a deadline or a meaning, stays as it is.
+  claim old @is_example or @keeps_the_work_of(old self)
 
   if @is_example and not @has_statuses_of(log) {
     self = Workspace { source, week: @week }
@@ -193,6 +213,8 @@ pub fn Workspace.load(edit self, source: Source, log: ChangeLog) {
   @is_example = @is_example and source == @source
   (@source, @baseline, @as_of) = (source, none, none)
   for id in @outline.nodes.keys() {
+    invariant old @is_example or @keeps_the_work_of(old self)
+
     if not log.names.has(id) and @is_loose_status(id) { @outline.dissolve(id) }
   }
 
@@ -227,6 +249,10 @@ fn Workspace.has_statuses_of(self, log: ChangeLog) -> Bool {
 }
 
 fn Workspace.adopt_statuses(edit self, log: ChangeLog) {
+  claim @keeps_the_work_of(old self)
+  claim every status, deadline in @deadlines { (old @deadlines).get(status) == deadline }
+  claim old @baseline is not none or @baseline is none
+
   for id in log.usual_order().sorted_by(status => likely_ending(log.names[status]) is not none) {
     name = log.names[id]
     if @outline.add(Node { id, name, kind: :status }) { @set_ending(id, likely_ending(name)) }

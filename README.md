@@ -6,7 +6,7 @@ Marketing says that it passes leads on within a day. Sales says that they arrive
 
 It opens on an invented company. Press **Try it under Marketing** to see the idea, and then:
 
-1. **Paste histories**, or open a CSV file, with one row for each change: the lead, the date and the status that it entered. The page guesses the columns, and reports the rows that it can't read, and how many are repeats. A paste can have up to 200 different statuses. Pasting again replaces the histories, and keeps what you've grouped.
+1. **Paste histories**, or open a CSV file, with one row for each change: the lead, the date and the status that it entered. The page guesses the columns, and reports the rows that it can't read, and how many are repeats. A paste can have up to 200 different statuses. The first paste leaves the example's outline and deadlines behind. Pasting again replaces the histories, keeps what you've grouped, and clears any date that you chose to count up to.
 2. **Nest the statuses** under stages and teams, by dragging or with *Belongs to*, in the order in which leads should pass through them. *Belongs to* takes the place that changes that order least. Give a status a response deadline, or say that it means won or lost.
 3. **Hoist** a team or a stage to see the delays and handoffs inside it. The map says when it has more cards than fit, and scrolls sideways.
 4. **Move a status** that has a deadline to another team. The page shows which misses would change hands, until you keep the move or put it back. Several moves make one trial. Putting it back leaves new names and groups, and doesn't bring back a status that you removed. Pasting keeps the move.
@@ -37,6 +37,7 @@ Select a row to list the leads behind its figures, and a lead to see its history
 | Leads still waiting are shown separately | A visit is waiting just when its lead has neither left nor been closed, and it's never in the median visit. Every visit is counted in one way. Each lead is counted once in its last status, as closed if that's a closing one, and otherwise as waiting. | |
 | Every hour of a history belongs to exactly one status | Each second is in exactly one stay, and their working times add up to the whole. Each change up to the report's time begins one stay. Of several with the same time, the hours go to the one with the latest moment, and of those, to the one listed last. If all the leads' rows run the same way, and some lead has two moments, they're listed oldest first. | Reading the dates. The direction of an export whose rows run both ways, which is a guess. |
 | An export that's pasted twice over gives the same figures | No lead is left with the same change twice. Dropping repeats loses no change, and invents none. If a lead's rows are in order of time, the last copy of each change is kept, in its place. | That the figures are the same: reading two spellings as one, and guessing the columns and the direction of a doubled export. The order of a day that two exports share. The count of repeats. |
+| Pasting keeps your work, and none of the example's deadlines | No deadline outlasts the example, and a paste adds none. Pasting again keeps every group, and every status that's grouped or has a deadline or a meaning, as it was. | That the rows keep their order. |
 | Only working hours count | A second counts just when it's in opening hours, on a workday that isn't a holiday. No wait is negative, or longer than on the calendar. | |
 | A move shows which misses would be someone else's | The misses are exactly the visits that ran over their own status's deadline, each once. Those that change hands are exactly the ones whose team differs, and they account for the whole change in a team's count. A status that didn't move keeps its team, and moving or ungrouping loses no other row. | How late a miss is. |
 | A trial is compared with the outline from before its first move | Each move that the outline allows is made. After it, there's a trial just when some deadline's team differs from that outline's. Moving, ungrouping, renaming, adding a group, and setting a deadline or a meaning never change the team that a deadline is said to come from. Putting back restores the remembered outline, and keeping changes no row. | A trial across Undo, a reload, or a saved row that becomes readable. |

@@ -193,8 +193,7 @@ spec fn Workspace.keeps_the_work_of(self, earlier: Workspace) -> Bool {
   }
 }
 
-// Replaces the histories. The outline is kept for them, unless it's the example's and they have
-// statuses of their own.
+// Replaces the histories. The outline is kept for them, unless it's the example's.
 pub fn Workspace.load(edit self, source: Source, log: ChangeLog) {
   claim @baseline is none
 
@@ -205,12 +204,11 @@ pub fn Workspace.load(edit self, source: Source, log: ChangeLog) {
   // Whatever someone has grouped, or given a deadline or a meaning, stays as it is.
   claim old @is_example or @keeps_the_work_of(old self)
 
-  if @is_example and not @has_statuses_of(log) {
+  if @is_example {
     self = Workspace { source, week: @week }
     for name in ["Marketing", "Sales"] { _ = @add_group(:team, name, none) }
   }
 
-  @is_example = @is_example and source == @source
   (@source, @baseline, @as_of) = (source, none, none)
   for id in @outline.nodes.keys() {
     invariant old @is_example or @keeps_the_work_of(old self)

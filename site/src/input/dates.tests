@@ -37,6 +37,7 @@ test "what isn't a date is refused" {
     "",
     "soon",
     "2026104",
+    "11/2026",
     "2026-02-30",
     "13/13/2026",
     "2026-11-02 25:00",

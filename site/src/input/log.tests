@@ -29,6 +29,12 @@ test "the date of the change is preferred to the date that the lead was created"
   expect guess_layout(rows) == Layout { lead: 1, date: 3, status: 2, order: :month_first }
 }
 
+test "a lead's number isn't taken for its date" {
+  lead = each("100234", "10012026", "10-1234", "2026-104")
+  text = "Lead,Date,Status\n{lead},2026-11-02,New\n{lead},2026-11-03,Called"
+  expect stories(pasted(text)) == ["{lead}: New Called"]
+}
+
 test "a status matches in any case, but a lead doesn't" {
   expect stories(pasted("a1,2026-11-02,New\nA1,2026-11-02,NEW")) == ["a1: New", "A1: New"]
 }

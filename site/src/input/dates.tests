@@ -46,3 +46,11 @@ test "what isn't a date is refused" {
   )
   expect read(text, :month_first) is none
 }
+
+type Number = Int where 0 <= it <= 9999
+
+test "two numbers are never a date" (first: Number, second: Number, order: DateOrder) {
+  (left, right) = each((2, 4), (4, 2), (4, 3), (4, 4))
+  expect read("{first.zero_pad(left)}{each("/", "-", ".", " ")}{second.zero_pad(right)}", order)
+    is none
+}

@@ -35,6 +35,22 @@ test "a lead's number isn't taken for its date" {
   expect stories(pasted(text)) == ["{lead}: New Called"]
 }
 
+type Digits = Int where 1 <= it <= 12
+
+test "the dates are found beside any numbers, and beside a column with a stray date" (
+  numbers: List<(Digits, Digits, Digits)>,
+) {
+  (dash, year, date) = (each("", "-"), each("", "20"), each("2026-11-02", "11/2/26 9:00"))
+  rows = ([(1, 1, 1), (2, 2, 2)] + numbers).map(
+    ((a, b, c)) => ",{a.zero_pad(2)}{dash}{b.zero_pad(2)}{year}{c.zero_pad(2)},{date},New\n"
+  )
+  expect guess_layout(rows_of("2026-12-01,7,{date},New\n{rows.join("")}")).date == 2
+}
+
+test "a date with no separators is still found" {
+  expect guess_layout(rows_of("Acme,New,20261102")).date == 2
+}
+
 test "a status matches in any case, but a lead doesn't" {
   expect stories(pasted("a1,2026-11-02,New\nA1,2026-11-02,NEW")) == ["a1: New", "A1: New"]
 }

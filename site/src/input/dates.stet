@@ -27,23 +27,34 @@ pub data Stamp { at: Time, leftover: Int = 0 }
 
 // A date with no time stands for the start of that day.
 pub fn read(text: Str, order: DateOrder) -> Stamp? {
+  words = text.replace("\u{202f}", " ").split(' ').list()
+  cut = words.find_where(word => word.has(':')) else words.size
+  date = with_spaces(words[..cut].join(" "))
+
+  // A pattern would split one of two numbers, and read 11/2026 as November 20.
+  parts = date.words().list()
+  if parts.size == 2 and parts.all(part => is_number(part)) { return none }
+
   // Without the dash, a lead's number such as 2026104 would pass for an ISO date.
   if text.has('-') and zone.parse_iso8601(text.replace(" UTC", "Z")) is some(parsed) {
     if parsed.offset is not none { return on_this_clock(parsed) }
     return on_day(start_of(parsed.local_time().date), parsed)
   }
 
-  words = text.replace("\u{202f}", " ").split(' ').list()
-  cut = words.find_where(word => word.has(':')) else words.size
-  midnight = try read_date(words[..cut].join(" "), order)
+  midnight = try read_date(date, order)
   if cut == words.size { return Stamp { at: midnight } }
   on_day(midnight, try first_match(times, words[cut..].join(" ")))
 }
 
-fn read_date(text: Str, order: DateOrder) -> Time? {
-  spaced = text.replace("/", " ").replace(".", " ").replace("-", " ").replace(",", " ")
+fn with_spaces(date: Str) -> Text {
+  date.replace("/", " ").replace(".", " ").replace("-", " ").replace(",", " ").trim()
+}
+
+pub fn is_number(text: Str) -> Bool { text.bytes.all(byte => byte.is_digit()) }
+
+fn read_date(spaced: Str, order: DateOrder) -> Time? {
   numeric = if order == :month_first { month_first_dates } else { day_first_dates }
-  parsed = first_match(numeric, spaced.trim()) else try first_match(plain_dates, spaced.trim())
+  parsed = first_match(numeric, spaced) else try first_match(plain_dates, spaced)
   start_of(parsed.local_time().date)
 }
 

@@ -33,7 +33,6 @@ const lead_hints: List<Text> = [" id", "_id", "email", "lead", "company", "name"
 pub fn guess_layout(rows: [Row]) -> Layout {
   top = sample(rows)
   columns = List.filled_by(max(3, top.map(row => row.cells.size).max() else 0), i => i)
-  dated = columns.filter(column => top.any(row => is_date(row.cell(column))))
   header = top.first()?.cells else []
   names = if header.any(cell => is_date(cell)) {
     []
@@ -41,7 +40,7 @@ pub fn guess_layout(rows: [Row]) -> Layout {
     header.map(name => " {name.lower_ascii()}")
   }
 
-  date = named(names, dated, date_hints) else dated.first() else 1
+  date = likeliest_date(top, columns, names)
   others = columns.filter(column => column != date).sorted_by(column => variety(top, column))
   status = named(names, others, status_hints) else likeliest_status(top, others)
   rest = others.filter(column => column != status)
@@ -68,6 +67,17 @@ fn named(names: [Text], columns: [Int], hints: [Text]) -> Int? {
   hints
     .filter_map(hint => columns.first_where(column => (names.get(column) else "").contains(hint)))
     .first()
+}
+
+// A lead's number can read as a date, so bare digits only count if no date is written otherwise.
+fn likeliest_date(rows: [Row], columns: [Int], names: [Text]) -> Int {
+  found = columns.map(i => rows.map(row => row.cell(i)).filter(cell => is_date(cell)))
+  spelled_out = found.map(cells => cells.count(cell => not dates.is_number(cell)))
+  counts = if spelled_out.sum() > 0 { spelled_out } else { found.map(cells => cells.size) }
+  most = counts.max() else 0
+  named(names, columns.filter(column => counts[column] > 0), date_hints)
+    else columns.first_where(column => 2 * counts[column] > most)
+    else 1
 }
 
 fn variety(rows: [Row], column: Int) -> Int { Set.of(rows.map(row => "{row.cell(column)}")).size }

@@ -29,6 +29,14 @@ test "the date of the change is preferred to the date that the lead was created"
   expect guess_layout(rows) == Layout { lead: 1, date: 3, status: 2, order: :month_first }
 }
 
+test "the status that a lead left isn't taken for its status, nor its owner for the lead" {
+  text = each(
+    "Lead,Date,Previous Status,Status\nA,2026-11-02,New,Queue\nA,2026-11-03,Queue,Won",
+    "Lead,Owner ID,Date,Status\nA,u1,2026-11-02,Queue\nA,u2,2026-11-03,Won",
+  )
+  expect stories(pasted(text)) == ["A: Queue Won"]
+}
+
 test "a lead's number isn't taken for its date" {
   lead = each("100234", "10012026", "10-1234", "2026-104")
   text = "Lead,Date,Status\n{lead},2026-11-02,New\n{lead},2026-11-03,Called"

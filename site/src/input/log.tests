@@ -1,4 +1,5 @@
 import messages
+import random
 import ./sheet { guess_layout, rows_of }
 
 with Intl = messages.English { offset: 0s }
@@ -35,6 +36,45 @@ test "the status that a lead left isn't taken for its status, nor its owner for 
     "Lead,Owner ID,Date,Status\nA,u1,2026-11-02,Queue\nA,u2,2026-11-03,Won",
   )
   expect stories(pasted(text)) == ["A: Queue Won"]
+}
+
+const lead_titles: List<Text> = ["Lead", "Lead ID", "Lead Name", "Email", "Company", "Name"]
+const status_titles: List<Text> = ["Status", "Lead Status", "Stage", "New Value", "To Stage"]
+
+const other_titles: List<Text> = [
+  "Old Status", "Previous Stage", "From Status", "Prior Status", "Old Value", "Status Reason",
+  "Status Changed By", "Owner ID", "New Owner", "Lead Owner", "Owner Email", "User ID",
+  "Lead Source", "Lead Score", "Campaign ID", "History ID", "Change ID", "Notes",
+]
+
+type Spelling = spaced | snake | camel | shouted
+
+table spell(title: Str, spelling: Spelling) -> Text {
+  _ | :spaced  => title
+  _ | :snake   => title.lower_ascii().replace(" ", "_")
+  _ | :camel   => title.replace("ID", "Id").replace(" ", "")
+  _ | :shouted => title.upper_ascii()
+}
+
+test "plainly titled columns are found among any others, in any order and spelling" (
+  lead: u8,
+  status: u8,
+  others: List<u8>,
+  spelling: Spelling,
+  seed: u8,
+) {
+  wanted = [
+    lead_titles[lead % lead_titles.size],
+    "Date",
+    status_titles[status % status_titles.size],
+  ]
+  var titles = Set.of(wanted[..] + others.map(i => other_titles[i % other_titles.size])).keys()
+  var rng = random.new(seed)
+  rng.shuffle(edit titles)
+  header = titles.map(title => spell(title, spelling)).join(",")
+  row = titles.map(title => if title == "Date" { "2026-11-02" } else { "x" }).join(",")
+  layout = guess_layout(rows_of("{header}\n{row}"))
+  expect [titles[layout.lead], titles[layout.date], titles[layout.status]] == wanted
 }
 
 test "a lead's number isn't taken for its date" {

@@ -27,24 +27,27 @@ pub fn rows_of(text: Str) -> List<Row> {
 
 // Earlier hints win. Salesforce calls a status's column "New Value".
 const date_hints: List<Text> = ["change", "edit", "enter", "modif", "updat"]
-const status_hints: List<Text> = ["new ", "new_", "to st", "to_st", "status", "stage"]
-const lead_hints: List<Text> = [" id", "_id", "email", "lead", "company", "name"]
+const status_hints: List<Text> = [" new ", " to st", "status", "stage"]
+const lead_hints: List<Text> = ["lead id", " id", "email", "lead", "company", "name"]
+
+// A title with one of these isn't the lead's or the status's, whatever else it says.
+const other_hints: List<Text> = [
+  " old", " prev", " prior", " from ", " by ", "owner", " user", "source", "score", "reason",
+  "campaign", "history id", "change id",
+]
 
 pub fn guess_layout(rows: [Row]) -> Layout {
   top = sample(rows)
   columns = List.filled_by(max(3, top.map(row => row.cells.size).max() else 0), i => i)
   header = top.first()?.cells else []
-  names = if header.any(cell => is_date(cell)) {
-    []
-  } else {
-    header.map(name => " {name.lower_ascii()}")
-  }
+  names = if header.any(cell => is_date(cell)) { [] } else { header.map(name => in_words(name)) }
 
   date = likeliest_date(top, columns, names)
+  fitting = names.map(name => unless_misleading(name))
   others = columns.filter(column => column != date).sorted_by(column => variety(top, column))
-  status = named(names, others, status_hints) else likeliest_status(top, others)
+  status = named(fitting, others, status_hints) else likeliest_status(top, others)
   rest = others.filter(column => column != status)
-  lead = named(names, rest.reversed(), lead_hints) else rest[rest.size - 1]
+  lead = named(fitting, rest.reversed(), lead_hints) else rest[rest.size - 1]
   Layout { lead, date, status, order: likelier_order(rows, date) }
 }
 
@@ -61,6 +64,22 @@ fn sample(rows: [Row]) -> List<Row> {
 
 fn is_date(cell: Str) -> Bool {
   DateOrder.all.any(order => dates.read(cell, order) is not none)
+}
+
+// Puts a space on each side of each word, so that LeadId and lead_id are both " lead id ".
+fn in_words(title: Str) -> Text {
+  var words = " ", follows_lower_case = false
+  for letter in title.chars {
+    if follows_lower_case and letter is 'A'..='Z' { words += " " }
+    words.push_char(letter)
+    follows_lower_case = letter is 'a'..='z'
+  }
+
+  "{words.lower_ascii().replace("_", " ")} "
+}
+
+fn unless_misleading(name: Str) -> Text {
+  if other_hints.any(hint => name.contains(hint)) { "" } else { name }
 }
 
 fn named(names: [Text], columns: [Int], hints: [Text]) -> Int? {

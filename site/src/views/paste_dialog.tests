@@ -1,4 +1,4 @@
-import test_tabs { css, open_blank_tab, open_tab, role }
+import test_tabs { BrowserTab, css, open_blank_tab, open_tab, role }
 import ../office { figures, four_leads, paste, pasted }
 
 with test_tabs
@@ -50,6 +50,19 @@ test "a file can be dropped, and is used even if the browser has no room to save
   tab.drop_files(css(".drop-zone"), ["leads.csv"])
   tab.click("Use these histories")
   expect tab.texts(css(".dataset")) == ["4 leads, as of 9 Nov 2026"]
+}
+
+fn drop(tab: BrowserTab, name: Str, text: Str) {
+  tab.add_file(name, "text/csv", text.bytes)
+  tab.drop_files(css(".drop-zone"), [name])
+}
+
+test "a newer export's dates are read in the order that they show" {
+  tab = pasted()
+  tab.click("Paste histories")
+  drop(tab, "new.csv", "Lead,Changed,Status\nA,02/11/2026,New\nA,13/11/2026,Won")
+  expect tab.texts(css("dialog .alert"))
+    == ["2 changes to 1 lead in 2 statuses, from 2 Nov 2026 to 13 Nov 2026."]
 }
 
 test "times in UTC are moved to this device's zone, and keep their order as the clocks go back" {

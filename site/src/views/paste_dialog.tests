@@ -65,6 +65,32 @@ test "a newer export's dates are read in the order that they show" {
     == ["2 changes to 1 lead in 2 statuses, from 2 Nov 2026 to 13 Nov 2026."]
 }
 
+test "whenever the dates change, they decide the order if they can, and otherwise it stays" {
+  set_time_limit(2m)
+  tab = open_tab("/")
+  tab.click("Paste histories")
+  cases: List<(List<Text>, Text?)> = [
+    (["13/11/2026"], some("day_first")),
+    (["11/13/2026"], some("month_first")),
+    (["11/13/2026", "14/11/2026", "15/11/2026"], some("day_first")),
+    (["3/4/2026", "2026-11-13"], none),
+  ]
+  for i, (dates, shown) in cases {
+    rows = "Lead,Changed,Status,Other\n" + dates.map(date => "A,{date},New,{date}\n").join("")
+    for earlier in ["day_first", "month_first"] {
+      drop(tab, "{i}-{earlier}-old.csv", "Lead,Changed,Status,Other\nA,1/2/2026,New,1/2/2026")
+      tab.type("Dates like 3/4/26", earlier)
+      tab.type("Date column", "2: Changed")
+      drop(tab, "{i}-{earlier}-new.csv", rows)
+      expect tab.value("Dates like 3/4/26") == (shown else earlier)
+      tab.type("Dates like 3/4/26", earlier)
+      expect tab.value("Dates like 3/4/26") == earlier
+      tab.type("Date column", "4: Other")
+      expect tab.value("Dates like 3/4/26") == (shown else earlier)
+    }
+  }
+}
+
 test "times in UTC are moved to this device's zone, and keep their order as the clocks go back" {
   tab = open_blank_tab()
   tab.set_time_zone("America/New_York")

@@ -48,7 +48,7 @@ pub fn guess_layout(rows: [Row]) -> Layout {
   status = named(fitting, others, status_hints) else likeliest_status(top, others)
   rest = others.filter(column => column != status)
   lead = named(fitting, rest.reversed(), lead_hints) else rest[rest.size - 1]
-  Layout { lead, date, status, order: likelier_order(rows, date) }
+  Layout { lead, date, status, order: :month_first }.fitted_to(rows)
 }
 
 // Repeated rows are left out, or a short list would pass for a long one when it's pasted twice.
@@ -111,13 +111,13 @@ fn likeliest_status(rows: [Row], columns: [Int]) -> Int {
   }
 }
 
-// Only a date that reads in just one order tells us anything.
-fn likelier_order(rows: [Row], column: Int) -> DateOrder {
-  for row in rows {
-    if DateOrder.all.filter(order => dates.read(row.cell(column), order) is not none) is [only] {
-      return only
-    }
-  }
+// Turns the order of day and month round, if more of the dates can be read that way.
+pub fn Layout.fitted_to(self, rows: [Row]) -> Layout {
+  other = if @order == :month_first { DateOrder.day_first } else { DateOrder.month_first }
+  is_better = count_unread(rows, @date, other) < count_unread(rows, @date, @order)
+  if is_better { Layout { ..self, order: other } } else { self }
+}
 
-  :month_first
+fn count_unread(rows: [Row], column: Int, order: DateOrder) -> Int {
+  rows.count(row => dates.read(row.cell(column), order) is none)
 }

@@ -53,7 +53,12 @@ pub view PasteDialog(on.close) {
   fn set_text(typed: Str) {
     if typed.cut('\n').0.trim() != @text.cut('\n').0.trim() { @chosen = none }
     @text = typed
+    @chosen = @chosen?.fitted_to(@cells.rows)
     @file_problem = ""
+  }
+
+  fn choose(picked: Layout) {
+    @chosen = if picked.date == @layout.date { picked } else { picked.fitted_to(@cells.rows) }
   }
 
   action open(files: List<File>) {
@@ -101,7 +106,7 @@ pub view PasteDialog(on.close) {
         if not problem.is_empty() { <p class="alert danger" role="alert">{problem}</p> }
       }
       if @cells.rows.first() is some(top) {
-        <LayoutFields top={top} layout={@layout} on.choose={@chosen = value}/>
+        <LayoutFields top={top} layout={@layout} on.choose={choose(value)}/>
         <Preview found={@found}/>
       }
       <footer>

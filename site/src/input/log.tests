@@ -128,6 +128,11 @@ test "each row that can't be read is reported, even the first" {
     == ["1 has “2026-02-30” for a date", "4 has no lead", "5 has no status", "6 has no date"]
 }
 
+test "a first row with a word for its date isn't taken for a header" {
+  log = pasted("A,unknown,New\nA,2026-11-02,Called")
+  expect log.problems.map(it => "{it.line} {it.reason}") == ["1 has “unknown” for a date"]
+}
+
 test "no text makes the reader panic" (text: Text) {
   rows = rows_of(text) catch _ { return }
   _ = read(rows, guess_layout(rows)).usual_order()

@@ -151,6 +151,29 @@ fn line(entry: Entry, is_respelled: Bool = false) -> Text {
   }
 }
 
+type Flaw = word_for_date | impossible_date | no_date | no_lead | no_status
+
+table flawed(entry: Entry, flaw: Flaw) -> Text {
+  _ | :word_for_date   => "{entry.lead.name},N/A,{entry.status.name}\n"
+  _ | :impossible_date => "{entry.lead.name},2026-02-30,{entry.status.name}\n"
+  _ | :no_date         => "{entry.lead.name},,{entry.status.name}\n"
+  _ | :no_lead         => ",N/A,{entry.status.name}\n"
+  _ | :no_status       => "{entry.lead.name},N/A,\n"
+}
+
+test "every row but the header is a change, a repeat or reported" (
+  drawn: List<(Entry, Flaw)>,
+  has_header: Bool,
+) {
+  header = if has_header { "Lead,Changed,Status\n" } else { "" }
+  lines = drawn.map(((entry, flaw)) => flawed(entry, flaw) + line(entry))
+  rows = rows_of(header + lines.join(""))
+  log = read(rows, Layout { lead: 0, date: 1, status: 2, order: :month_first })
+  expect log.times().size + log.repeats == drawn.size
+  expect log.problems.map(it => it.line)
+    == List.filled_by(drawn.size, i => 2 * i + 1 + Int(has_header))
+}
+
 // The page's figures depend on nothing else that's in a paste.
 fn expect_same_twice_over(text: Str) {
   (once, twice) = (pasted(text), pasted("{text}{text}"))

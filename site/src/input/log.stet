@@ -27,9 +27,12 @@ pub fn read(rows: [Row], layout: Layout) -> ChangeLog {
   }
 
   var log = ChangeLog {}
-  for i, row in rows {
-    if i == 0 and is_header(row, layout) { continue }
+  for row in rows {
     log.add(row, layout) catch problem { log.problems.push(problem) }
+  }
+
+  if rows.first() is some(top) and log.is_header(top, layout) {
+    log.problems.retain(problem => problem.line != top.line)
   }
 
   log.put_in_order()
@@ -117,9 +120,13 @@ fn without_repeats(changes: [Change]) -> List<Change> {
   kept.keys().reversed()
 }
 
-pub fn is_header(first_row: Row, layout: Layout) -> Bool {
+// A row that names one of the leads or the statuses is a change with a bad date, and no header.
+fn ChangeLog.is_header(self, first_row: Row, layout: Layout) -> Bool {
   title = first_row.cell(layout.date)
-  not title.is_empty() and not title.bytes.any(byte => byte.is_digit())
+  not title.is_empty()
+    and not title.bytes.any(byte => byte.is_digit())
+    and not @leads.has(first_row.cell(layout.lead))
+    and not @names.has(status_id(first_row.cell(layout.status)))
 }
 
 fn ChangeLog.add(edit self, row: Row, layout: Layout) {

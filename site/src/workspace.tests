@@ -29,6 +29,8 @@ expect arranged().endings.keys() == ["status:closed - won"]
 expect arranged().baseline is none
 expect likely_ending("Closed - Not Converted") == :lost
 expect likely_ending("Wondering") is none
+expect likely_ending("Not Won") == :lost
+expect likely_ending("Not yet converted") is none
 
 test "newer histories keep the outline, add their new statuses, and drop loose ones that they lack" {
   var workspace = arranged()

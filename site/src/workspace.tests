@@ -32,6 +32,19 @@ expect likely_ending("Wondering") is none
 expect likely_ending("Not Won") == :lost
 expect likely_ending("Not yet converted") is none
 
+test "a status never means what its name denies" {
+  (word, ending) = each(
+    ("Won", Ending.won),
+    ("converted", Ending.won),
+    ("Lost", Ending.lost),
+    ("junk", Ending.lost),
+  )
+  (start, gap) = (each("", "Closed - ", "No demo - "), each(" ", "-", "_"))
+  expect likely_ending("{start}{word}") == ending
+  expect likely_ending("{start}{each("Not", "never", "Non")}{gap}{word}") != ending
+  expect likely_ending("{start}Not{gap}yet{gap}{word}") is none
+}
+
 test "newer histories keep the outline, add their new statuses, and drop loose ones that they lack" {
   var workspace = arranged()
   paste(edit workspace, "C,2026-12-01,NEW\nC,2026-12-02,Demo")

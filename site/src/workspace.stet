@@ -259,14 +259,22 @@ fn Workspace.adopt_statuses(edit self, log: ChangeLog) {
 
 fn likely_ending(name: Str) -> Ending? {
   words = name.lower_ascii().replace("-", " ").replace("_", " ")
-  if words.contains("not converted") { return :lost }
-  for word in words.split(' ') {
-    match word {
-      "won" | "closedwon" | "converted" => return :won
-      "lost" | "closedlost" | "disqualified" | "unqualified" | "junk" => return :lost
-      else => {}
+  var previous = ""
+  for word in words.words() {
+    if ending_in(word) is some(ending) {
+      if previous == "yet" { return none }
+      if previous is not "not" | "never" | "non" { return ending }
+      return if ending == :won { :lost } else { none }
     }
+
+    previous = word
   }
 
   none
+}
+
+table ending_in(word: Str) -> Ending? {
+  "won" or "closedwon" or "converted" => :won
+  "lost" or "closedlost" or "disqualified" or "unqualified" or "junk" => :lost
+  else                                => none
 }

@@ -66,6 +66,7 @@ pub fn Workspace.move(edit self, id: Str, parent: Text?, before: Text?) -> Bool 
 }
 
 pub fn Workspace.dissolve(edit self, id: Str) {
+  claim every other, _ in old @outline.nodes { @outline.nodes.has(other) == (other != id) }
   claim if old @origin().nodes.get(id)?.kind != Kind.status { @is_compared_with(old @origin()) }
   claim @remembers(old @origin())
   claim every status, deadline in old @deadlines {

@@ -2,12 +2,24 @@
 
 Marketing says that it passes leads on within a day. Sales says that they arrive a week old. This page shows where the time goes, from the leads' own histories, and counts it all again whenever you regroup the statuses. It has no server, and keeps your work in the browser.
 
+## Open questions
+
+The spec doesn't settle these, and in each the page gives no warning.
+
+1. **Should the paste dialog show which way the rows run, and let you change it?** It matters for changes on the same day, when there are only dates. A newest-first export is read backward if no lead has two dates, and daily or weekly ones that are pasted together can be. Their handoffs then count as bounces. An export that has its oldest row first, with newer exports after it, is safe.
+2. **Should a second header mark a new export?** Rows that read New, Junk, New on one day are taken as a lead that was reopened. They can also be a lead that was junked, followed by an export from earlier that day. A real trip out and back within a day loses its first change too, and any bounce with it.
+3. **Should a time in a column of its own be read?** It's ignored, so each change is put at the start of its day.
+4. **Should dates in the future be left out?** One row that says 2062 for 2026 moves the report there, and every waiting lead gains 36 years. For now, choose a date to count up to.
+5. **Does any office work while the clocks change?** Hours go by the wall clock. So an office that's open all Sunday night counts an hour too many in spring, and none of the repeated hour in autumn.
+6. **Should a dialog notice another tab?** Saving the working hours or a paste replaces whatever another tab saved for them while the dialog was open.
+7. **Should the page say when its saved work can't be read?** It opens on the example. The next change copies the old text to "workspace.unread" in the browser's storage, where the page doesn't offer it.
+
 ## Using it
 
 It opens on an invented company. Press **Try it under Marketing** to see the idea, and then:
 
-1. **Paste histories**, or open a CSV file, with one row for each change: the lead, the date and the status that it entered. The page guesses the columns, and reports the rows that it can't read, and how many are repeats. A paste can have up to 200 different statuses. The first paste leaves the example's outline and deadlines behind. Pasting again replaces the histories, keeps what you've grouped, and clears any date that you chose to count up to.
-2. **Nest the statuses** under stages and teams, by dragging or with *Belongs to*, in the order in which leads should pass through them. *Belongs to* takes the place that changes that order least. Give a status a response deadline, or say that it means won or lost.
+1. **Paste histories**, or open a CSV file, with one row for each change: the lead, the date and the status that it entered. The page guesses the columns, and whether the day or the month comes first, so check those. It reports the rows that it can't read, and how many are repeats. A paste can have up to 200 different statuses. The first paste leaves the example's outline and deadlines behind. Pasting again replaces the histories, keeps what you've grouped, and clears any date that you chose to count up to.
+2. **Nest the statuses** under stages and teams, by dragging or with *Belongs to*, in the order in which leads should pass through them. *Belongs to* takes the place that changes that order least. Give a status a response deadline, or say that it means won or lost, which the page first guesses from its name.
 3. **Hoist** a team or a stage to see the delays and handoffs inside it. The map says when it has more cards than fit, and scrolls sideways.
 4. **Move a status** that has a deadline to another team. The page shows which misses would change hands, until you keep the move or put it back. Several moves make one trial. Putting it back leaves new names and groups, and doesn't bring back a status that you removed. Pasting keeps the move.
 
@@ -38,7 +50,7 @@ Select a row to list the leads behind its figures, and a lead to see its history
 | Every hour of a history belongs to exactly one status | Each second is in exactly one stay, and their working times add up to the whole. Each change up to the report's time begins one stay. Of several with the same time, the hours go to the one with the latest moment, and of those, to the one listed last. If all the leads' rows run the same way, and some lead has two moments, they're listed oldest first. | Reading the dates. The direction of an export whose rows run both ways, which is a guess. |
 | An export that's pasted twice over gives the same figures | No lead is left with the same change twice. Dropping repeats loses no change, and invents none. If a lead's rows are in order of time, the last copy of each change is kept, in its place. | That the figures are the same: reading two spellings as one, and guessing the columns and the direction of a doubled export. The order of a day that two exports share. The count of repeats. |
 | Pasting keeps your work, and none of the example's deadlines | No deadline outlasts the example, and a paste adds none. Pasting again keeps every group, and every status that's grouped or has a deadline or a meaning, as it was. | That the rows keep their order. |
-| Only working hours count | A second counts just when it's in opening hours, on a workday that isn't a holiday. No wait is negative, or longer than on the calendar. | |
+| Only working hours count | A second counts just when it's in opening hours, on a workday that isn't a holiday. No wait is negative, or longer than by the wall clock. | Moving a time to the device's zone. |
 | A move shows which misses would be someone else's | The misses are exactly the visits that ran over their own status's deadline, each once. Those that change hands are exactly the ones whose team differs, and they account for the whole change in a team's count. A status that didn't move keeps its team, and moving or ungrouping loses no other row. | How late a miss is. |
 | A trial is compared with the outline from before its first move | Each move that the outline allows is made. After it, there's a trial just when some deadline's team differs from that outline's. Moving, ungrouping, renaming, adding a group, and setting a deadline or a meaning never change the team that a deadline is said to come from. Putting back restores the remembered outline, and keeping changes no row. | A trial across Undo, a reload, or a saved row that becomes readable. |
 
@@ -46,7 +58,7 @@ The proofs cover calls that return, and stop at the functions in rules/, input/l
 
 Two rules are checked as the page runs. A saved outline is checked for its nesting when it's read. A status that has a deadline, or that a lead is handed to or from, has to be in the outline, or the count stops with an error.
 
-The page's tests read its figures back for a few leads, whose answers were worked out by hand, starting from site/src/office.tests. Visits, repeats, the map's counts, the closed leads and trials are also compared with slow models, on drawn histories and moves. The map's labels are measured against its arcs for up to four cards. With more, an arc can pass behind another's label.
+The page's tests read its figures back for a few leads, whose answers were worked out by hand, starting from site/src/office.tests. Visits, repeats, the map's counts, the closed leads and trials are also compared with slow models, on drawn histories and moves. The map's labels are measured against its arcs for up to four cards. With more, an arc can pass behind another's label. The tips that explain the outline's columns, and the full labels of narrow bands in a lead's history, need a pointer.
 
 ## The code
 

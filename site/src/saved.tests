@@ -1,0 +1,31 @@
+// What the page makes of the work that it finds in the browser.
+import test_tabs { BrowserTab, open_blank_tab }
+import ./office { figures }
+
+with test_tabs
+
+fn opened_on(saved: Str) -> BrowserTab {
+  tab = open_blank_tab()
+  tab.store(:local, "workspace", saved)
+  tab.visit("/")
+  tab
+}
+
+// The first release saved this, with the rows in place of ROWS. It's never to be brought up to
+// date.
+const first_release = `{"source":{"text":"ROWS","layout":{"lead":0,"date":1,"status":3,"order":"month_first"}},"is_example":false,"outline":{"nodes":{"group:1":{"id":"group:1","name":"Marketing","kind":"team"},"group:2":{"id":"group:2","name":"Sales","kind":"team"},"status:fresh":{"id":"status:fresh","name":"Fresh","kind":"status","parent":"group:1"},"status:called":{"id":"status:called","name":"Called","kind":"status","parent":"group:2"},"status:lost":{"id":"status:lost","name":"Lost","kind":"status"}},"order":["group:1","group:2","status:lost","status:fresh","status:called"]},"endings":{"status:lost":"lost"},"deadlines":{},"week":{"workdays":[true,true,true,true,true,false,false],"opens":32400,"closes":61200,"holidays":[]}}`
+
+fn saved_by_first_release(rows: Str) -> Text {
+  first_release.replace("ROWS", rows.replace("\n", `\n`))
+}
+
+test "older work keeps its figures: its direction is guessed, and its times' column isn't read" {
+  tab = opened_on(saved_by_first_release("""
+    Lead,Date,Time,Status
+    Acme,2026-11-03,10:00,Lost
+    Acme,2026-11-02,2:30 PM,Called
+    Acme,2026-11-02,09:00,Fresh
+    """))
+  expect figures(tab, "Marketing") == "1 | 0 min | 100% | 0 | 0 | 0 | 0"
+  expect figures(tab, "Sales") == "1 | 8 h | 0% | 0 | 0 | 0 | 0"
+}

@@ -30,6 +30,21 @@ pub fn paste(tab: BrowserTab, text: Str) {
   tab.click("Use these histories")
 }
 
+// The paste dialog is left open.
+pub fn previewing(text: Str) -> BrowserTab {
+  tab = open_tab("/")
+  tab.click("Paste histories")
+  tab.type("Status changes", text)
+  tab
+}
+
+// Uses what's in the paste dialog, and gives Fresh to Marketing and Called to Sales.
+pub fn use_and_arrange(tab: BrowserTab) {
+  tab.click("Use these histories")
+  move(tab, "Fresh", "Marketing")
+  move(tab, "Called", "Sales")
+}
+
 pub fn pasted() -> BrowserTab {
   tab = open_tab("/")
   paste(tab, four_leads)

@@ -1,0 +1,47 @@
+// Which way the page takes a paste's rows to run.
+import test_tabs { css }
+import ./office { figures, previewing, use_and_arrange }
+
+with test_tabs
+
+// No lead has two dates, so nothing in these rows shows that the newest is first.
+const same_day = "C,2026-11-04,Called\nC,2026-11-04,Fresh\nB,2026-11-03,Called\nB,2026-11-03,Fresh"
+
+test "a direction that's picked orders each day's changes, and is saved with the paste" {
+  tab = previewing(same_day)
+  expect tab.value("Rows run") == "oldest_first"
+  use_and_arrange(tab)
+  expect tab.texts(css(".map text")) == ["2 bounced back"]
+  tab.click("Paste histories")
+  tab.type("Rows run", "Newest first")
+  tab.click("Use these histories")
+  for _ in 0..2 {
+    expect figures(tab, "Marketing") == "2 | 0 min | 100% | 0 | 0 | 0 | 0"
+    expect figures(tab, "Sales") == "0 | – | – | 0 | 0 | 0 | 2"
+    expect tab.texts(css(".map text")) == ["2 handed on"]
+    tab.reload()
+  }
+
+  tab.click("Paste histories")
+  expect tab.value("Rows run") == "newest_first"
+}
+
+test "the guess follows the rows until there's a pick, which lasts as long as the columns do" {
+  rows = "Lead,Changed,Status\nA,2026-11-03,Called\n"
+  tab = previewing(rows)
+  tab.type("Dates like 3/4/26", "Day first")
+  tab.click("Use these histories")
+  tab.click("Paste histories")
+  expect tab.value("Rows run") == "oldest_first"
+  tab.type("Status changes", "{rows}A,2026-11-02,Fresh")
+  expect tab.value("Rows run") == "newest_first"
+
+  tab.type("Rows run", "Oldest first")
+  tab.type("Dates like 3/4/26", "Day first")
+  tab.add_file("more.csv", "text/csv", "{rows}A,2026-11-01,Fresh".bytes)
+  tab.drop_files(css(".drop-zone"), ["more.csv"])
+  expect tab.value("Rows run") == "oldest_first"
+  tab.add_file("other.csv", "text/csv", "B,2026-11-03,Called\nB,2026-11-02,Fresh".bytes)
+  tab.drop_files(css(".drop-zone"), ["other.csv"])
+  expect tab.value("Rows run") == "newest_first"
+}

@@ -1,12 +1,12 @@
 import messages
 import random
-import ./sheet { guess_layout, rows_of }
+import ./sheet { Direction, guess_layout, rows_of }
 
 with Intl = messages.English { offset: 0s }
 
-fn pasted(text: Str) -> ChangeLog {
+fn pasted(text: Str, direction: Direction? = none) -> ChangeLog {
   rows = rows_of(text) catch e { panic("{e}") }
-  read(rows, guess_layout(rows))
+  read(rows, Layout { ..guess_layout(rows), direction })
 }
 
 fn stories(log: ChangeLog) -> List<Text> {
@@ -176,9 +176,11 @@ test "every row but the header is a change, a repeat or reported" (
 
 // The page's figures depend on nothing else that's in a paste.
 fn expect_same_twice_over(text: Str) {
-  (once, twice) = (pasted(text), pasted("{text}{text}"))
-  expect twice.leads == once.leads
-  expect twice.names == once.names and twice.usual_order() == once.usual_order()
+  for picked in [none, some(Direction.oldest_first), some(Direction.newest_first)] {
+    (once, twice) = (pasted(text, direction: picked), pasted("{text}{text}", direction: picked))
+    expect twice.leads == once.leads
+    expect twice.names == once.names and twice.usual_order() == once.usual_order()
+  }
 }
 
 test "any export, in any order, reads the same twice over" (
@@ -258,8 +260,35 @@ fn export(entries: [Entry], from: Int, is_newest_first: Bool) -> Text {
   "Lead,Changed,Status\n" + (if is_newest_first { lines.reversed() } else { lines }).join("")
 }
 
-fn histories(text: Str) -> Map<Text, List<Change>> {
-  Map.of(pasted(text).leads.entry_list(), it => (it.key, it.value.sorted_by(at => at.moment())))
+fn histories(text: Str, direction: Direction? = none) -> Map<Text, List<Change>> {
+  leads = pasted(text, direction: direction).leads
+  Map.of(leads.entry_list(), it => (it.key, it.value.sorted_by(at => at.moment())))
+}
+
+fn listed(entries: [Entry], direction: Direction) -> Text {
+  lines = entries.map(entry => line(entry))
+  "Lead,Changed,Status\n"
+    + (if direction == :newest_first { lines.reversed() } else { lines }).join("")
+}
+
+test "any rows, turned round, give the same histories if the other direction is picked" (
+  entries: List<Entry>,
+) {
+  expect histories(listed(entries, :newest_first), direction: :newest_first)
+    == histories(listed(entries, :oldest_first), direction: :oldest_first)
+}
+
+test "with their direction picked, exports of an hour each read as one, in whatever order" (
+  entries: List<Entry>,
+  direction: Direction,
+  seed: u8,
+) {
+  whole = entries.sorted_by(entry => entry.hour)
+  var exports = List.filled_by(4, i => listed(whole.filter(it => it.hour == 9 + i), direction))
+  var rng = random.new(seed)
+  rng.shuffle(edit exports)
+  expect histories(exports.join(""), direction: direction)
+    == histories(listed(whole, :oldest_first))
 }
 
 type FewEntries = List<Entry> where it.size <= 10

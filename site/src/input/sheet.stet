@@ -8,8 +8,23 @@ pub data Row { line: Int, cells: List<Text> }
 
 pub fn Row.cell(self, column: Int) -> Str { @cells.get(column) else "" }
 
+// Which way the rows run. That orders a lead's changes with the same moment.
+pub table Direction | label: Str {
+  oldest_first | "Oldest first"
+  newest_first | "Newest first"
+}
+
+pub Direction is Json
+
 // Says which column has what.
-pub data Layout { lead: Int, date: Int, status: Int, order: DateOrder }
+pub data Layout {
+  lead: Int,
+  date: Int,
+  status: Int,
+  order: DateOrder,
+  direction: Direction? = none,  // Until someone picks one, it's guessed as the rows are read.
+}
+
 pub Layout is Json
 
 pub fn rows_of(text: Str) -> List<Row> {

@@ -10,6 +10,7 @@ const same_day = "C,2026-11-04,Called\nC,2026-11-04,Fresh\nB,2026-11-03,Called\n
 test "a direction that's picked orders each day's changes, and is saved with the paste" {
   tab = previewing(same_day)
   expect tab.value("Rows run") == "oldest_first"
+  expect tab.is_visible("This orders a lead's changes with the same time.")
   use_and_arrange(tab)
   expect tab.texts(css(".map text")) == ["2 bounced back"]
   tab.click("Paste histories")

@@ -3,7 +3,7 @@ import unicode
 import ../rules/history { Change }
 import ../rules/workweek { Time }
 import ./dates
-import ./sheet { Layout, Row }
+import ./sheet { Direction, Layout, Row }
 
 pub data Problem { key line: Int, reason: Text }
 
@@ -13,6 +13,7 @@ pub data ChangeLog {
   names: Map<Text, Text> = Map(),
   problems: List<Problem> = [],
   repeats: Int = 0,  // This many rows were ignored, for saying what another row says.
+  direction: Direction = :oldest_first,  // This is the way that the rows were taken to run.
 }
 
 // Statuses match whatever their case. Leads don't, since some CRMs' ids differ only in that.
@@ -26,6 +27,9 @@ pub fn read(rows: [Row], layout: Layout) -> ChangeLog {
     }
   }
 
+  // A direction that someone has picked is never overruled.
+  claim layout.direction is none or layout.direction == result.direction
+
   var log = ChangeLog {}
   for row in rows {
     log.add(row, layout) catch problem { log.problems.push(problem) }
@@ -35,21 +39,23 @@ pub fn read(rows: [Row], layout: Layout) -> ChangeLog {
     log.problems.retain(problem => problem.line != top.line)
   }
 
+  log.direction = layout.direction else log.likeliest_direction()
   log.put_in_order()
   log
 }
 
 // Changes made at the same moment stay in this order, so it matters which way the export runs.
 fn ChangeLog.put_in_order(edit self) {
+  claim @direction == old @direction
   claim every lead, _ in old @leads { @leads.has(lead) }
   claim every lead, changes in @leads {
     old @leads.get(lead) is some(listed)
       and changes == without_repeats(
-        without_cut_copies(if (old self).is_newest_first() { listed.reversed() } else { listed })
+        without_cut_copies(if @direction == :newest_first { listed.reversed() } else { listed })
       )
   }
 
-  is_reversed = @is_newest_first()
+  is_reversed = @direction == :newest_first
   for _, edit changes in @leads {
     if is_reversed { changes.reverse() }
     kept = without_repeats(without_cut_copies(changes))
@@ -154,14 +160,14 @@ spec fn never_rises(changes: [Change]) -> Bool {
   }
 }
 
-fn ChangeLog.is_newest_first(self) -> Bool {
+fn ChangeLog.likeliest_direction(self) -> Direction {
   // If every lead's rows run the same way, and some lead has two moments, the guess is right.
-  claim if every _, changes in @leads { never_falls(changes) } { not result }
+  claim if every _, changes in @leads { never_falls(changes) } { result == :oldest_first }
   claim if every _, changes in @leads { never_rises(changes) } {
-    result == any _, changes in @leads { not never_falls(changes) }
+    (result == :newest_first) == any _, changes in @leads { not never_falls(changes) }
   }
 
-  @leads.map((_, changes) => trend(changes)).sum() < 0
+  if @leads.map((_, changes) => trend(changes)).sum() < 0 { :newest_first } else { :oldest_first }
 }
 
 // Returns how many more of a lead's steps go forward in time than go back.

@@ -3,7 +3,7 @@ import uploads
 import widgets/dialog
 import ../input/dates { DateOrder }
 import ../input/log { ChangeLog }
-import ../input/sheet { Layout, Row }
+import ../input/sheet { Direction, Layout, Row }
 import ../state
 import ../words
 import ../workspace { Source }
@@ -49,7 +49,7 @@ pub view PasteDialog(on.close) {
   live found = log.read(@cells.rows, @layout)
   live objection = column_problem(@layout, @found)
 
-  // The chosen columns hold for as long as the first line does.
+  // The chosen columns and direction hold for as long as the first line does.
   fn set_text(typed: Str) {
     if typed.cut('\n').0.trim() != @text.cut('\n').0.trim() { @chosen = none }
     @text = typed
@@ -106,7 +106,7 @@ pub view PasteDialog(on.close) {
         if not problem.is_empty() { <p class="alert danger" role="alert">{problem}</p> }
       }
       if @cells.rows.first() is some(top) {
-        <LayoutFields top={top} layout={@layout} on.choose={choose(value)}/>
+        <LayoutFields top={top} layout={@layout} direction={@found.direction} on.choose={choose(value)}/>
         <Preview found={@found}/>
       }
       <footer>
@@ -119,7 +119,7 @@ pub view PasteDialog(on.close) {
   </dialog.AlertDialog>
 }
 
-view LayoutFields(top: Row, layout: Layout, on.choose: Layout) {
+view LayoutFields(top: Row, layout: Layout, direction: Direction, on.choose: Layout) {
   <div class="fields">
     <ColumnField
       label="Lead column"
@@ -139,12 +139,23 @@ view LayoutFields(top: Row, layout: Layout, on.choose: Layout) {
       column={layout.status}
       on.choose={on.choose(Layout { ..layout, status: value })}
     />
+  </div>
+  <div class="fields">
     <label>
       "Dates like 3/4/26"
       <select value={layout.order} on.change={on.choose(Layout { ..layout, order: value })}>
         for order in DateOrder.all { <option value={order.name}>{order.label}</option> }
       </select>
     </label>
+    <div>
+      <label>
+        "Rows run"
+        <select aria-describedby="direction-hint" value={direction} on.change={on.choose(Layout { ..layout, direction: value })}>
+          for way in Direction.all { <option value={way.name}>{way.label}</option> }
+        </select>
+      </label>
+      <small id="direction-hint" class="muted">"This orders a lead's changes with the same time."</small>
+    </div>
   </div>
 }
 

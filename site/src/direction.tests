@@ -46,3 +46,20 @@ test "the guess follows the rows until there's a pick, which lasts as long as th
   tab.drop_files(css(".drop-zone"), ["other.csv"])
   expect tab.value("Rows run") == "newest_first"
 }
+
+test "daily exports are read as one, and their headers aren't reported" {
+  tab = previewing("""
+    Lead,Changed,Status
+    Acme,2026-11-02 09:00,Called
+    Acme,2026-11-02 09:00,Fresh
+    Lead,Changed,Status
+    Acme,2026-11-03 11:00,Lost
+    """)
+  tab.type("Rows run", "Newest first")
+  expect tab.texts(css("dialog .alert"))
+    == ["3 changes to 1 lead in 3 statuses, from 2 Nov 2026 to 3 Nov 2026."]
+  use_and_arrange(tab)
+  expect tab.texts(css(".dataset")) == ["1 lead, as of 3 Nov 2026"]
+  expect figures(tab, "Marketing") == "1 | 0 min | 100% | 0 | 0 | 0 | 0"
+  expect figures(tab, "Sales") == "1 | 10 h | 0% | 0 | 0 | 0 | 0"
+}

@@ -174,6 +174,30 @@ test "every row but the header is a change, a repeat or reported" (
     == List.filled_by(drawn.size, i => 2 * i + 1 + Int(has_header))
 }
 
+test "a header that's repeated anywhere changes nothing, and hides no flaw" (
+  drawn: List<(Entry, Flaw?, Bool)>,
+) {
+  header = "Lead,Changed,Status\n"
+  var with_headers: Text = header, without: Text = header
+  for (entry, flaw, follows_header) in drawn {
+    row = flaw.map(it => flawed(entry, it)) else line(entry)
+    with_headers += if follows_header { header + row } else { row }
+
+    // An empty line keeps the other rows' numbers the same.
+    without += if follows_header { "\n{row}" } else { row }
+  }
+
+  layout = Layout { lead: 0, date: 1, status: 2, order: :month_first }
+  log = read(rows_of(with_headers), layout)
+  expect log == read(rows_of(without), layout)
+  expect log.problems.size == drawn.count(row => row.1 is not none)
+}
+
+test "a header that differs from the first is reported, since its columns may too" {
+  log = pasted("Lead,Changed,Status\nA,2026-11-02,New\nStatus,Changed,Lead")
+  expect log.problems.map(it => it.line) == [3]
+}
+
 // The page's figures depend on nothing else that's in a paste.
 fn expect_same_twice_over(text: Str) {
   for picked in [none, some(Direction.oldest_first), some(Direction.newest_first)] {

@@ -36,7 +36,8 @@ pub fn read(rows: [Row], layout: Layout) -> ChangeLog {
   }
 
   if rows.first() is some(top) and log.is_header(top, layout) {
-    log.problems.retain(problem => problem.line != top.line)
+    headers = Set.of(rows.filter(row => row.cells == top.cells).map(row => row.line))
+    log.problems.retain(problem => not headers.has(problem.line))
   }
 
   log.direction = layout.direction else log.likeliest_direction()

@@ -10,8 +10,8 @@ pub fn Row.cell(self, column: Int) -> Str { @cells.get(column) else "" }
 
 // Which way the rows run. That orders a lead's changes with the same moment.
 pub table Direction | label: Str {
-  oldest_first | "Oldest first"
-  newest_first | "Newest first"
+  oldest_first      | "Oldest first"
+  newest_first      | "Newest first"
 }
 
 pub Direction is Json
@@ -20,6 +20,7 @@ pub Direction is Json
 pub data Layout {
   lead: Int,
   date: Int,
+  time: Int? = none,
   status: Int,
   order: DateOrder,
   direction: Direction? = none,  // Until someone picks one, it's guessed as the rows are read.

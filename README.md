@@ -6,11 +6,10 @@ Marketing says that it passes leads on within a day. Sales says that they arrive
 
 The spec doesn't settle these, and in each the page gives no warning.
 
-1. **Should a time in a column of its own be read?** It's ignored, so each change is put at the start of its day.
-2. **Should dates in the future be left out?** One row that says 2062 for 2026 moves the report there, and every waiting lead gains 36 years. For now, choose a date to count up to.
-3. **Does any office work while the clocks change?** Hours go by the wall clock. So an office that's open all Sunday night counts an hour too many in spring, and none of the repeated hour in autumn.
-4. **Should a dialog notice another tab?** Saving the working hours or a paste replaces whatever another tab saved for them while the dialog was open.
-5. **Should the page say when its saved work can't be read?** It opens on the example. The next change copies the old text to "workspace.unread" in the browser's storage, where the page doesn't offer it.
+1. **Should dates in the future be left out?** One row that says 2062 for 2026 moves the report there, and every waiting lead gains 36 years. For now, choose a date to count up to.
+2. **Does any office work while the clocks change?** Hours go by the wall clock. So an office that's open all Sunday night counts an hour too many in spring, and none of the repeated hour in autumn.
+3. **Should a dialog notice another tab?** Saving the working hours or a paste replaces whatever another tab saved for them while the dialog was open.
+4. **Should the page say when its saved work can't be read?** It opens on the example. The next change copies the old text to "workspace.unread" in the browser's storage, where the page doesn't offer it.
 
 ## Using it
 
@@ -31,6 +30,7 @@ Select a row to list the leads behind its figures, and a lead to see its history
 - A visit is **complete** once the lead has left its last open status. It was won or lost if that was for a closing status, whatever follows. Otherwise it **went on** if the lead moved down the outline, and **bounced back** if it moved up. Won visits count as going on. Leaving a closing status is never a bounce or a handoff. Any visit after a lead's first is a **return**.
 - A **deadline** belongs to a status, and its misses to the team that holds that status. A lead that's still waiting has missed it as soon as it has passed.
 - All times are **working hours**: weekdays from 9 to 5, unless you change that or add holidays. There's one calendar for everyone, and a shift can't cross midnight. A time that names its zone is moved to the device's, and a date alone means the start of that day.
+- With a **time column**, a row is read as its date, as written, followed by that time, in place of any time or zone in the date's cell. A blank time leaves that cell as it is, and one that can't be read leaves its row out, and is reported. If none of the dates has a time, the page guesses the first column in which more than half of the rows have a time of day, and otherwise None.
 - A history runs from the lead's first change until it's closed, or else to the latest change in the paste, or to a date that you choose. Changes go by their moments, even a fraction of a second apart, or in the hour that the clocks repeat. Those at the same moment keep the order of the export, whichever way that runs. *Rows run* says which, for the whole paste. Until you pick, the page goes by the way most steps go within each lead's rows, and takes it to be oldest first if they don't show. That's often wrong for daily exports that are pasted together.
 - Rows with the same lead, moment and status are one change, however the date or the status's case is written, so exports may overlap. The last in the lead's history is kept, and the others are **repeats**. An export that was taken partway through a day doesn't reorder that day's changes, wherever it's pasted, unless that day has all of the lead's rows. A real trip out and back within one timestamp can't be told from a repeat, and is treated as one: of Fresh, Called and Fresh, all at 10:00, the first Fresh is ignored. With dates alone, that goes for a whole day. A row that repeats the header, cell for cell, is skipped and isn't reported. It doesn't mark a new export.
 

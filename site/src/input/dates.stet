@@ -46,6 +46,24 @@ pub fn read(text: Str, order: DateOrder) -> Stamp? {
   on_day(midnight, try first_match(times, words[cut..].join(" ")))
 }
 
+// Returns the date as it's written, without any time or zone that follows it.
+pub fn without_time(text: Str) -> Text {
+  // An ISO time may follow a T, and needs no colon.
+  iso = text.cut(' ').0.cut('T').0.cut('t').0
+  if zone.parse_iso8601(iso) is not none { return iso }
+  if not text.has(':') { return text }
+  text.cut(':').0.replace("\u{202f}", " ").cut_last(' ').0
+}
+
+// Reads a date that has no time, followed by a time from another cell, just as if they shared one.
+pub fn read_with_time(date: Str, time: Str, order: DateOrder) -> Stamp? {
+  // A dash or a dot would be skipped as part of the date.
+  if not has_digit(time) { return none }
+  read("{date} {time}", order)
+}
+
+pub fn has_digit(text: Str) -> Bool { text.bytes.any(byte => byte.is_digit()) }
+
 fn with_spaces(date: Str) -> Text {
   date.replace("/", " ").replace(".", " ").replace("-", " ").replace(",", " ").trim()
 }

@@ -2,7 +2,7 @@
 import unicode
 import ../rules/history { Change }
 import ../rules/workweek { Time }
-import ./dates
+import ./dates { Stamp }
 import ./sheet { Direction, Layout, Row }
 
 pub data Problem { key line: Int, reason: Text }
@@ -131,22 +131,35 @@ fn without_repeats(changes: [Change]) -> List<Change> {
 fn ChangeLog.is_header(self, first_row: Row, layout: Layout) -> Bool {
   title = first_row.cell(layout.date)
   not title.is_empty()
-    and not title.bytes.any(byte => byte.is_digit())
+    and not dates.has_digit(title)
     and not @leads.has(first_row.cell(layout.lead))
     and not @names.has(status_id(first_row.cell(layout.status)))
 }
 
 fn ChangeLog.add(edit self, row: Row, layout: Layout) {
-  (lead, date, name) = (row.cell(layout.lead), row.cell(layout.date), row.cell(layout.status))
+  (lead, name) = (row.cell(layout.lead), row.cell(layout.status))
   if lead.is_empty() { fail Problem { line: row.line, reason: "has no lead" } }
   if name.is_empty() { fail Problem { line: row.line, reason: "has no status" } }
-  if date.is_empty() { fail Problem { line: row.line, reason: "has no date" } }
-  stamp = dates.read(date, layout.order)
-    else fail Problem { line: row.line, reason: "has “{date.first_bytes(40)}” for a date" }
+  stamp = stamp_of(row, layout)
 
   status = status_id(name)
   if not @names.has(status) { @names[status] = name }
   @leads.get_or_insert(lead, []).push(Change { status, at: stamp.at, leftover: stamp.leftover })
+}
+
+fn stamp_of(row: Row, layout: Layout) -> Stamp {
+  cell = row.cell(layout.date)
+  if cell.is_empty() { fail Problem { line: row.line, reason: "has no date" } }
+  time: Str = if layout.time is some(column) { row.cell(column) } else { "" }
+  if time.is_empty() { return dates.read(cell, layout.order) else fail misread(row, cell, "date") }
+
+  date = dates.without_time(cell)
+  if dates.read(date, layout.order) is none { fail misread(row, cell, "date") }
+  dates.read_with_time(date, time, layout.order) else fail misread(row, time, "time")
+}
+
+fn misread(row: Row, cell: Str, noun: Str) -> Problem {
+  Problem { line: row.line, reason: "has “{cell.first_bytes(40)}” for a {noun}" }
 }
 
 spec fn never_falls(changes: [Change]) -> Bool {

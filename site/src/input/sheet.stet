@@ -59,12 +59,17 @@ pub fn guess_layout(rows: [Row]) -> Layout {
   names = if header.any(cell => is_date(cell)) { [] } else { header.map(name => in_words(name)) }
 
   date = likeliest_date(top, columns, names)
+  time = likeliest_time(rows, columns, date)
   fitting = names.map(name => unless_misleading(name))
-  others = columns.filter(column => column != date).sorted_by(column => variety(top, column))
+  var others = columns.filter(column => column != date and time != column)
+
+  // If the times took one of just three columns, an empty fourth stands in.
+  if others.size < 2 { others.push(columns.size) }
+  others.sort_by(column => variety(top, column))
   status = named(fitting, others, status_hints) else likeliest_status(top, others)
   rest = others.filter(column => column != status)
   lead = named(fitting, rest.reversed(), lead_hints) else rest[rest.size - 1]
-  Layout { lead, date, status, order: :month_first }.fitted_to(rows)
+  Layout { lead, date, time, status, order: :month_first }.fitted_to(rows)
 }
 
 // Repeated rows are left out, or a short list would pass for a long one when it's pasted twice.
@@ -113,6 +118,24 @@ fn likeliest_date(rows: [Row], columns: [Int], names: [Text]) -> Int {
   named(names, columns.filter(column => counts[column] > 0), date_hints)
     else columns.first_where(column => 2 * counts[column] > most)
     else 1
+}
+
+fn likeliest_time(rows: [Row], columns: [Int], date: Int) -> Int? {
+  if rows.any(row => is_date_with_time(row.cell(date))) { return none }
+
+  // This leaves out any headers.
+  dated = rows.count(row => dates.has_digit(row.cell(date)))
+  columns.first_where(i => i != date and 2 * rows.count(row => is_time_of_day(row.cell(i))) > dated)
+}
+
+fn is_date_with_time(cell: Str) -> Bool {
+  date = dates.without_time(cell)
+  date != cell and is_date(date)
+}
+
+// After an ISO date, a bare number would pass for an hour, so this asks for a colon.
+fn is_time_of_day(cell: Str) -> Bool {
+  cell.has(':') and dates.read_with_time("2000-01-01", cell, :month_first) is not none
 }
 
 fn variety(rows: [Row], column: Int) -> Int { Set.of(rows.map(row => "{row.cell(column)}")).size }

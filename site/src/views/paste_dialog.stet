@@ -26,8 +26,10 @@ fn split(text: Str) -> Split {
 
 // Taking the leads' column for the statuses' would make an outline too long to count or to draw.
 fn column_problem(layout: Layout, found: ChangeLog) -> Text {
-  if Set.of([layout.lead, layout.date, layout.status]).size < 3 {
-    return "The lead, the date and the status each need a column of their own."
+  taken = Set.of([layout.lead, layout.date, layout.status])
+  if taken.size < 3 { return "The lead, the date and the status each need a column of their own." }
+  if layout.time is some(time) and taken.has(time) {
+    return "The time needs a column of its own, or else None."
   }
 
   if found.names.size <= max_statuses { return "" }
@@ -133,6 +135,13 @@ view LayoutFields(top: Row, layout: Layout, direction: Direction, on.choose: Lay
       column={layout.date}
       on.choose={on.choose(Layout { ..layout, date: value })}
     />
+    <label>
+      "Time column"
+      <select value={layout.time} on.change={on.choose(Layout { ..layout, time: value })}>
+        <option value="">"None"</option>
+        <ColumnOptions top={top} chosen={layout.time else 0}/>
+      </select>
+    </label>
     <ColumnField
       label="Status column"
       top={top}
@@ -163,11 +172,15 @@ view ColumnField(label: Str, top: Row, column: Int, on.choose: Int) {
   <label>
     {label}
     <select value={column} on.change={on.choose(value)}>
-      for i in 0..max(top.cells.size, column + 1) {
-        <option value="{i}">"{i + 1}: {top.cell(i)}"</option>
-      }
+      <ColumnOptions top={top} chosen={column}/>
     </select>
   </label>
+}
+
+view ColumnOptions(top: Row, chosen: Int) {
+  for i in 0..max(top.cells.size, chosen + 1) {
+    <option value="{i}">"{i + 1}: {top.cell(i)}"</option>
+  }
 }
 
 view Preview(found: ChangeLog) {

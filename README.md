@@ -6,16 +6,15 @@ Marketing says that it passes leads on within a day. Sales says that they arrive
 
 The spec doesn't settle these, and in each the page gives no warning.
 
-1. **Should dates in the future be left out?** One row that says 2062 for 2026 moves the report there, and every waiting lead gains 36 years. For now, choose a date to count up to.
-2. **Does any office work while the clocks change?** Hours go by the wall clock. So an office that's open all Sunday night counts an hour too many in spring, and none of the repeated hour in autumn.
-3. **Should a dialog notice another tab?** Saving the working hours or a paste replaces whatever another tab saved for them while the dialog was open.
-4. **Should the page say when its saved work can't be read?** It opens on the example. The next change copies the old text to "workspace.unread" in the browser's storage, where the page doesn't offer it.
+1. **Does any office work while the clocks change?** Hours go by the wall clock. So an office that's open all Sunday night counts an hour too many in spring, and none of the repeated hour in autumn.
+2. **Should a dialog notice another tab?** Saving the working hours or a paste replaces whatever another tab saved for them while the dialog was open.
+3. **Should the page say when its saved work can't be read?** It opens on the example. The next change copies the old text to "workspace.unread" in the browser's storage, where the page doesn't offer it.
 
 ## Using it
 
 It opens on an invented company. Press **Try it under Marketing** to see the idea, and then:
 
-1. **Paste histories**, or open a CSV file, with one row for each change: the lead, the date and the status that it entered. The page guesses the columns, whether the day or the month comes first, and which way the rows run, so check those. What you pick is saved with the paste, and lasts until its first line changes. It reports the rows that it can't read, and how many are repeats. A paste can have up to 200 different statuses. The first paste leaves the example's outline and deadlines behind. Pasting again replaces the histories, keeps what you've grouped, and clears any date that you chose to count up to.
+1. **Paste histories**, or open a CSV file, with one row for each change: the lead, the date and the status that it entered. The page guesses the columns, whether the day or the month comes first, and which way the rows run, so check those. What you pick is saved with the paste, and lasts until its first line changes. It reports the rows that it can't read, and how many are repeats. It also warns of changes that are dated after today on the device, each by its first line, and they still count. A paste can have up to 200 different statuses. The first paste leaves the example's outline and deadlines behind. Pasting again replaces the histories, keeps what you've grouped, and clears any date that you chose to count up to.
 2. **Nest the statuses** under stages and teams, by dragging or with *Belongs to*, in the order in which leads should pass through them. *Belongs to* takes the place that changes that order least. Give a status a response deadline, or say that it means won or lost, which the page first guesses from its name.
 3. **Hoist** a team or a stage to see the delays and handoffs inside it. The map says when it has more cards than fit, and scrolls sideways.
 4. **Move a status** that has a deadline to another team. The page shows which misses would change hands, until you keep the move or put it back. Several moves make one trial. Putting it back leaves new names and groups, and doesn't bring back a status that you removed. Pasting keeps the move.

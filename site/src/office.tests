@@ -34,7 +34,7 @@ pub fn paste(tab: BrowserTab, text: Str) {
 pub fn previewing(text: Str) -> BrowserTab {
   tab = open_tab("/")
   tab.click("Paste histories")
-  tab.type("Status changes", text)
+  tab.paste("Status changes", text)
   tab
 }
 

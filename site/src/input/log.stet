@@ -1,7 +1,8 @@
 // Gathers pasted rows into each lead's status changes.
+import time
 import unicode
 import ../rules/history { Change }
-import ../rules/workweek { Time }
+import ../rules/workweek { Time, date_of }
 import ./dates { Stamp }
 import ./sheet { Direction, Layout, Row }
 
@@ -137,14 +138,17 @@ fn ChangeLog.is_header(self, first_row: Row, layout: Layout) -> Bool {
 }
 
 fn ChangeLog.add(edit self, row: Row, layout: Layout) {
+  change = change_in(row, layout)
+  if not @names.has(change.status) { @names[change.status] = row.cell(layout.status) }
+  @leads.get_or_insert(row.cell(layout.lead), []).push(change)
+}
+
+fn change_in(row: Row, layout: Layout) -> Change {
   (lead, name) = (row.cell(layout.lead), row.cell(layout.status))
   if lead.is_empty() { fail Problem { line: row.line, reason: "has no lead" } }
   if name.is_empty() { fail Problem { line: row.line, reason: "has no status" } }
   stamp = stamp_of(row, layout)
-
-  status = status_id(name)
-  if not @names.has(status) { @names[status] = name }
-  @leads.get_or_insert(lead, []).push(Change { status, at: stamp.at, leftover: stamp.leftover })
+  Change { status: status_id(name), at: stamp.at, leftover: stamp.leftover }
 }
 
 fn stamp_of(row: Row, layout: Layout) -> Stamp {
@@ -202,6 +206,21 @@ fn trend(changes: [Change]) -> Int {
 
 pub fn ChangeLog.times(self) -> List<Time> {
   @leads.values().flat_map(changes => changes.map(change => change.at))
+}
+
+// Returns the line on which each change that's dated after `today` first appears. The log has no
+// lines, so this takes the rows that it was read from, and reads them again if it has to.
+pub fn ChangeLog.lines_after(self, today: time.Date, rows: [Row], layout: Layout) -> List<Int> {
+  latest = @times().max() else return []
+  if date_of(latest) <= today { return [] }
+
+  var seen = Set<(Text, Change)>(), lines = List<Int>()
+  for row in rows {
+    change = change_in(row, layout) catch _ { continue }
+    if date_of(change.at) > today and seen.add((row.cell(layout.lead), change)) { lines.push(row.line) }
+  }
+
+  lines
 }
 
 // Returns the statuses' ids, ordered by how many steps leads take to first reach each, on average.

@@ -1,4 +1,6 @@
 // Takes pasted histories, and shows how they'll be read before they replace what's there.
+import locale
+import time
 import uploads
 import widgets/dialog
 import ../input/dates { DateOrder }
@@ -11,7 +13,7 @@ import ../workspace { Source }
 const placeholder =
   "Lead,Changed,Status\nAcme,2026-11-02 09:15,New\nAcme,2026-11-03 14:00,Contacted"
 
-const problems_listed = 5
+const lines_listed = 5
 const max_statuses = 200
 
 data Split { rows: List<Row> = [], problem: Text = "" }
@@ -36,6 +38,10 @@ fn column_problem(layout: Layout, found: ChangeLog) -> Text {
   "That's {found.names.size.with_commas()} different statuses, and the limit is {max_statuses}. Is the status column the right one?"
 }
 
+fn device_date() -> time.Date {
+  locale.local_date(Clock.now()) else panic("the device knows its own zone")
+}
+
 pub view PasteDialog(on.close) {
   // The last line is ended, so that more rows can be pasted straight after it.
   var text: Text = if state.current.is_example {
@@ -46,10 +52,12 @@ pub view PasteDialog(on.close) {
 
   var chosen: Layout? = if state.current.is_example { none } else { state.source.layout }
   var file_problem = ""
+  var today = device_date()
   live cells = split(@text)
   live layout: Layout = @chosen else sheet.guess_layout(@cells.rows)
   live found = log.read(@cells.rows, @layout)
   live objection = column_problem(@layout, @found)
+  live future_lines = @found.lines_after(@today, @cells.rows, @layout)
 
   // The chosen columns and direction hold for as long as the first line does.
   fn set_text(typed: Str) {
@@ -57,6 +65,7 @@ pub view PasteDialog(on.close) {
     @text = typed
     @chosen = @chosen?.fitted_to(@cells.rows)
     @file_problem = ""
+    @today = device_date()
   }
 
   fn choose(picked: Layout) {
@@ -110,6 +119,7 @@ pub view PasteDialog(on.close) {
       if @cells.rows.first() is some(top) {
         <LayoutFields top={top} layout={@layout} direction={@found.direction} on.choose={choose(value)}/>
         <Preview found={@found}/>
+        if not @future_lines.is_empty() { <FutureWarning lines={@future_lines}/> }
       }
       <footer>
         <button type="button" on.click={on.close()}>"Cancel"</button>
@@ -201,10 +211,22 @@ view Preview(found: ChangeLog) {
     <div class="alert warning problems">
       <div>
         <strong>"{found.problems.size.with_noun("row", "rows")} will be left out"</strong>
-        for problem in found.problems[..min(found.problems.size, problems_listed)] {
+        for problem in found.problems[..min(found.problems.size, lines_listed)] {
           <p>"Line {problem.line} {problem.reason}."</p>
         }
       </div>
     </div>
   }
+}
+
+view FutureWarning(lines: List<Int>) {
+  listed = lines[..min(lines.size, lines_listed)].map(line => "{line}").join(", ")
+  rest = if lines.size > lines_listed { " and others" } else { "" }
+
+  <div class="alert warning future">
+    <div>
+      <strong>"{lines.size.with_noun("change is", "changes are")} in the future, and will still count"</strong>
+      <p>"Check {if lines.size == 1 { "line" } else { "lines" }} {listed}{rest}."</p>
+    </div>
+  </div>
 }

@@ -19,7 +19,7 @@ It opens on an invented company. Press **Try it under Marketing** to see the ide
 3. **Hoist** a team or a stage to see the delays and handoffs inside it. The map says when it has more cards than fit, and scrolls sideways.
 4. **Move a status** that has a deadline to another team. The page shows which misses would change hands, until you keep the move or put it back. Several moves make one trial. Putting it back leaves new names and groups, and doesn't bring back a status that you removed. Pasting keeps the move.
 
-Select a row to list the leads behind its figures, and a lead to see its history. Undo takes back any change until the page is reloaded.
+Select a row to list the leads behind its figures, and a lead to see its history. A status that means won or lost has no histogram, and lists just the leads that stand closed in it, by their last change up to the report's time, latest first. Undo takes back any change until the page is reloaded.
 
 ## How it counts
 
@@ -43,7 +43,7 @@ Select a row to list the leads behind its figures, and a lead to see its history
 | The map counts handoffs and bounces | Two branches have one count for each direction in which leads went, and it's the number of changes from an open status in one to an open status in the other. | Which cards are shown, and that a count is drawn as a bounce just when its visits bounced. |
 | Returns and the age on arrival come from each lead's own visits | All of a lead's visits but its first are returns. Its age is the working time from its first change to its arrival, and a branch shows the median over first visits. | |
 | Each branch's median comes from its own complete visits | It's worked out from those visits alone, and is the middle one, or halfway between the middle two, to the second. "9 in 10" is the shortest time that nine in ten of them didn't exceed. | The histogram. |
-| Leads still waiting are shown separately | A visit is waiting just when its lead has neither left nor been closed, and it's never in the median visit. Every visit is counted in one way. Each lead is counted once in its last status, as closed if that's a closing one, and otherwise as waiting. | |
+| Leads still waiting are shown separately | A visit is waiting just when its lead has neither left nor been closed, and it's never in the median visit. Every visit is counted in one way. Each lead is counted once in its last status, as closed if that's a closing one, and otherwise as waiting. A closing status lists just the leads that it counts, each with the start of its last stay. | The order of that list. |
 | Every hour of a history belongs to exactly one status | Each second is in exactly one stay, and their working times add up to the whole. Each change up to the report's time begins one stay. Of several with the same time, the hours go to the one with the latest moment, and of those, to the one listed last. If all the leads' rows run the same way, and some lead has two moments, they're listed oldest first. | Reading the dates. The direction of an export whose rows run both ways, which is a guess. |
 | An export that's pasted twice over gives the same figures | No lead is left with the same change twice. Dropping repeats loses no change, and invents none. If a lead's rows are in order of time, the last copy of each change is kept, in its place. | That the figures are the same: reading two spellings as one, and guessing the columns and the direction of a doubled export. The order of a day that two exports share. The count of repeats. |
 | Pasting keeps your work, and none of the example's deadlines | No deadline outlasts the example, and a paste adds none. Pasting again keeps every group, and every status that's grouped or has a deadline or a meaning, as it was. | That the rows keep their order. |

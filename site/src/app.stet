@@ -38,7 +38,9 @@ view Page() {
         <aside>
           if state.selected is some(branch) { <Inspector key={branch.node.id} node={branch.node}/> }
           if state.current.baseline is some(before) { <Trial before={before}/> }
-          if state.selected is some(branch) { <Histogram branch={branch}/> }
+          if state.selected is some(branch) and not state.endings.has(branch.node.id) {
+            <Histogram branch={branch}/>
+          }
         </aside>
       </div>
       if state.selected is some(branch) { <LeadLists branch={branch}/> }

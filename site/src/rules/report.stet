@@ -3,6 +3,7 @@ import ./history { History }
 import ./outline { Node, Outline }
 import ./summary { Summary, median, summarize }
 import ./visits { Route, Visit, exit_of, exits_from, is_waiting_in, visits_of }
+import ./workweek { Time }
 
 pub data Branch { node: Node, visits: List<Visit>, summary: Summary }
 
@@ -95,7 +96,34 @@ pub fn closed_in(status: Str, histories: [History]) -> Int {
     it => it.stays.last() is some(stay) and stay.status == status and stay.ending is not none
   )
 
-  histories.count(history => history.ending is not none and history.stays.last()?.status == status)
+  histories.count(history => is_closed_in(status, history))
+}
+
+fn is_closed_in(status: Str, history: History) -> Bool {
+  history.ending is not none and history.stays.last()?.status == status
+}
+
+// Returns the leads that `closed_in` counts, each with the time of its last change.
+pub fn closed_leads(status: Str, histories: [History]) -> List<(Text, Time)> {
+  claim result.size == closed_in(status, histories)
+  claim every it in histories {
+    if it.stays.last() is some(stay) and stay.status == status and stay.ending is not none {
+      result.has((it.lead, stay.from))
+    }
+  }
+
+  claim every entry in result {
+    any it in histories {
+      it.stays.last() is some(stay)
+        and stay.status == status
+        and stay.ending is not none
+        and entry == (it.lead, stay.from)
+    }
+  }
+
+  histories
+    .filter(history => is_closed_in(status, history))
+    .map(history => (history.lead, history.stays[history.stays.size - 1].from))
 }
 
 // No lead drops off the page, or shows twice: whoever is in a status now is either waiting there or

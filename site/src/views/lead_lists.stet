@@ -2,6 +2,7 @@
 import widgets/tabs
 import ../rules/report { Branch }
 import ../state
+import ./closed_table { ClosedTable }
 import ./visit_table { VisitRow, VisitTable, row_for }
 
 table Listing | title: Str         | when_empty: Str {
@@ -34,30 +35,39 @@ fn count_of(branch: Branch, listing: Listing) -> Int {
 
 pub view LeadLists(branch: Branch) {
   var listing = Listing.waiting
-  live rows = rows_of(branch, @listing)
 
   <section class="lists panel stack">
     <h2>"Leads in {branch.node.name}"</h2>
-    <tabs.Tabs
-      id="lists"
-      aria-label="Which leads"
-      items={Listing.all}
-      selected={@listing}
-      on.select={@listing = value}
-    >
-      view label(it) { "{it.title} ({count_of(branch, it).with_commas()})" }
-    </tabs.Tabs>
-    <tabs.Panel id="lists">
-      if @rows.is_empty() {
-        <p class="empty">{@listing.when_empty}</p>
-      } else {
-        <VisitTable
-          key={(branch.node.id, @listing)}
-          rows={@rows}
-          label={@listing.title}
-          shows_lateness={@listing == :missed}
-        />
-      }
-    </tabs.Panel>
+    if state.endings.has(branch.node.id) {
+      <ClosedTable key={branch.node.id} status={branch.node.id}/>
+    } else {
+      <VisitLists branch={branch} listing={edit @listing}/>
+    }
   </section>
+}
+
+view VisitLists(branch: Branch, edit listing: Listing) {
+  live rows = rows_of(branch, @listing)
+
+  <tabs.Tabs
+    id="lists"
+    aria-label="Which leads"
+    items={Listing.all}
+    selected={@listing}
+    on.select={@listing = value}
+  >
+    view label(it) { "{it.title} ({count_of(branch, it).with_commas()})" }
+  </tabs.Tabs>
+  <tabs.Panel id="lists">
+    if @rows.is_empty() {
+      <p class="empty">{@listing.when_empty}</p>
+    } else {
+      <VisitTable
+        key={(branch.node.id, @listing)}
+        rows={@rows}
+        label={@listing.title}
+        shows_lateness={@listing == :missed}
+      />
+    }
+  </tabs.Panel>
 }

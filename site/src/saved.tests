@@ -1,6 +1,6 @@
 // What the page makes of the work that it finds in the browser.
-import test_tabs { BrowserTab, open_blank_tab }
-import ./office { figures }
+import test_tabs { BrowserTab, open_blank_tab, open_tab }
+import ./office { figures, paste }
 
 with test_tabs
 
@@ -28,4 +28,20 @@ test "older work keeps its figures: its direction is guessed, and its times' col
     """))
   expect figures(tab, "Marketing") == "1 | 0 min | 100% | 0 | 0 | 0 | 0"
   expect figures(tab, "Sales") == "1 | 8 h | 0% | 0 | 0 | 0 | 0"
+}
+
+const notice = "Your saved work couldn't be read, so this is the example instead."
+
+test "saved work that can't be read is owned up to, until something new is saved" {
+  tab = opened_on("oops")
+  expect tab.is_visible("Invented example") and tab.is_visible(notice)
+  paste(tab, "A,2026-11-02,New")
+  expect not tab.is_visible(notice)
+  tab.reload()
+  expect not tab.is_visible(notice) and tab.stored(:local, "workspace.unread") == "oops"
+}
+
+test "a first visit has no such notice" {
+  tab = open_tab("/")
+  expect tab.is_visible("Invented example") and not tab.is_visible(notice)
 }

@@ -45,3 +45,32 @@ test "a first visit has no such notice" {
   tab = open_tab("/")
   expect tab.is_visible("Invented example") and not tab.is_visible(notice)
 }
+
+test "however saved work is damaged, the page shows the example and says why" {
+  set_time_limit(2m)
+  whole = saved_by_first_release("Acme,2026-11-02,,Fresh")
+  damaged: Text = each(
+    "",
+    "null",
+    whole.first_bytes(200),
+    whole.replace("month_first", "year_first"),
+    whole.replace(`"parent":"group:1"`, `"parent":"group:9"`),
+    whole.replace("32400", "70000"),
+    whole.replace("Acme", `\"Acme`),
+  )
+  tab = opened_on(damaged)
+  expect tab.is_visible("Invented example") and tab.is_visible(notice)
+
+  // Another tab may mend it, or damage it again.
+  tab.store(:local, "workspace", whole)
+  expect not tab.is_visible("Invented example") and not tab.is_visible(notice)
+  tab.store(:local, "workspace", damaged)
+  expect tab.is_visible("Invented example") and tab.is_visible(notice)
+}
+
+test "a paste that there's no room to save isn't called the example" {
+  tab = opened_on("oops")
+  tab.set_storage_full(true)
+  paste(tab, "A,2026-11-02,New")
+  expect not tab.is_visible("Invented example") and not tab.is_visible(notice)
+}

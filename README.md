@@ -8,7 +8,6 @@ The spec doesn't settle these, and in each the page gives no warning.
 
 1. **Does any office work while the clocks change?** Hours go by the wall clock. So an office that's open all Sunday night counts an hour too many in spring, and none of the repeated hour in autumn.
 2. **Should a dialog notice another tab?** Saving the working hours or a paste replaces whatever another tab saved for them while the dialog was open.
-3. **Should the page say when its saved work can't be read?** It opens on the example. The next change copies the old text to "workspace.unread" in the browser's storage, where the page doesn't offer it.
 
 ## Using it
 
@@ -20,6 +19,8 @@ It opens on an invented company. Press **Try it under Marketing** to see the ide
 4. **Move a status** that has a deadline to another team. The page shows which misses would change hands, until you keep the move or put it back. Several moves make one trial. Putting it back leaves new names and groups, and doesn't bring back a status that you removed. Pasting keeps the move.
 
 Select a row to list the leads behind its figures, and a lead to see its history. A status that means won or lost has no histogram, and lists just the leads that stand closed in it, by their last change up to the report's time, latest first. Undo takes back any change until the page is reloaded.
+
+If your saved work can't be read, the page says so and shows the example. The notice goes once something new is saved. That copies the old text to "workspace.unread" in the browser's storage, where the page doesn't offer it.
 
 ## How it counts
 

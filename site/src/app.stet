@@ -32,6 +32,11 @@ view Page() {
   <div class="page" on.keydown={press(event)}>
     <Masthead/>
     <main>
+      if state.is_saved_work_unreadable {
+        <p class="alert warning" role="alert">
+          "Your saved work couldn't be read, so this is the example instead."
+        </p>
+      }
       <Overview/>
       <div class="workbench">
         <OutlineView/>

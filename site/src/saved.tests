@@ -61,10 +61,12 @@ test "however saved work is damaged, the page shows the example and says why" {
   tab = opened_on(damaged)
   expect tab.is_visible("Invented example") and tab.is_visible(notice)
 
-  // Another tab may mend it, or damage it again.
+  // Another tab may mend it. If that damages it again, this one has the work until it's reloaded.
   tab.store(:local, "workspace", whole)
   expect not tab.is_visible("Invented example") and not tab.is_visible(notice)
   tab.store(:local, "workspace", damaged)
+  expect not tab.is_visible("Invented example") and not tab.is_visible(notice)
+  tab.reload()
   expect tab.is_visible("Invented example") and tab.is_visible(notice)
 }
 

@@ -1,4 +1,5 @@
 // What the page knows, and everything that follows from it.
+import json
 import storage
 import extra/undo
 import widgets/toasts
@@ -12,7 +13,12 @@ import ./rules/report { Branch, measure }
 import ./rules/workweek { Time, day, start_of }
 import ./workspace { Source, Workspace }
 
-live saved = storage.slot("workspace", example(), on.outside_change: @past.clear())
+live saved =
+  storage.slot("workspace", example(), from_text: read_saved, on.outside_change: @past.clear())
+
+// A tab that already has work goes on showing it, even if what's in storage can't be read.
+pub live is_saved_work_unreadable = @saved.is_unreadable and @current.is_example
+
 pub var past = undo.History<Workspace>.new(max_steps: 100)
 pub live current: Workspace = @saved.value.covering(@changes)
 
@@ -54,6 +60,13 @@ pub live open_statuses: List<Branch> = @outline.below(@hoisted)
 
 var opened_lead: Text? = none
 pub live opened: History? = @histories.first_where(history => @opened_lead == history.lead)
+
+// Saved work is no use unless its paste can be split into rows.
+fn read_saved(text: Str) -> Workspace? {
+  workspace = try json.try_decode<Workspace>(text)
+  _ = sheet.rows_of(workspace.source.text) catch _ { return none }
+  workspace
+}
 
 fn read_source(pasted: Source) -> ChangeLog {
   rows = sheet.rows_of(pasted.text) catch _ { panic("only text that could be read is saved") }

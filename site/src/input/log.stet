@@ -155,7 +155,9 @@ fn stamp_of(row: Row, layout: Layout) -> Stamp {
   cell = row.cell(layout.date)
   if cell.is_empty() { fail Problem { line: row.line, reason: "has no date" } }
   time: Str = if layout.time is some(column) { row.cell(column) } else { "" }
-  if time.is_empty() { return dates.read(cell, layout.order) else fail misread(row, cell, "date") }
+  if time.is_empty() {
+    return dates.read(cell, layout.order) else fail misread(row, cell, "date")
+  }
 
   date = dates.without_time(cell)
   if dates.read(date, layout.order) is none { fail misread(row, cell, "date") }
@@ -217,7 +219,9 @@ pub fn ChangeLog.lines_after(self, today: time.Date, rows: [Row], layout: Layout
   var seen = Set<(Text, Change)>(), lines = List<Int>()
   for row in rows {
     change = change_in(row, layout) catch _ { continue }
-    if date_of(change.at) > today and seen.add((row.cell(layout.lead), change)) { lines.push(row.line) }
+    if date_of(change.at) > today and seen.add((row.cell(layout.lead), change)) {
+      lines.push(row.line)
+    }
   }
 
   lines

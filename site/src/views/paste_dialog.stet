@@ -29,7 +29,10 @@ fn split(text: Str) -> Split {
 // Taking the leads' column for the statuses' would make an outline too long to count or to draw.
 fn column_problem(layout: Layout, found: ChangeLog) -> Text {
   taken = Set.of([layout.lead, layout.date, layout.status])
-  if taken.size < 3 { return "The lead, the date and the status each need a column of their own." }
+  if taken.size < 3 {
+    return "The lead, the date and the status each need a column of their own."
+  }
+
   if layout.time is some(time) and taken.has(time) {
     return "The time needs a column of its own, or else None."
   }
@@ -117,7 +120,12 @@ pub view PasteDialog(on.close) {
         if not problem.is_empty() { <p class="alert danger" role="alert">{problem}</p> }
       }
       if @cells.rows.first() is some(top) {
-        <LayoutFields top={top} layout={@layout} direction={@found.direction} on.choose={choose(value)}/>
+        <LayoutFields
+          top={top}
+          layout={@layout}
+          direction={@found.direction}
+          on.choose={choose(value)}
+        />
         <Preview found={@found}/>
         if not @future_lines.is_empty() { <FutureWarning lines={@future_lines}/> }
       }
@@ -169,11 +177,17 @@ view LayoutFields(top: Row, layout: Layout, direction: Direction, on.choose: Lay
     <div>
       <label>
         "Rows run"
-        <select aria-describedby="direction-hint" value={direction} on.change={on.choose(Layout { ..layout, direction: value })}>
+        <select
+          aria-describedby="direction-hint"
+          value={direction}
+          on.change={on.choose(Layout { ..layout, direction: value })}
+        >
           for way in Direction.all { <option value={way.name}>{way.label}</option> }
         </select>
       </label>
-      <small id="direction-hint" class="muted">"This orders a lead's changes with the same time."</small>
+      <small id="direction-hint" class="muted">
+        "This orders a lead's changes with the same time."
+      </small>
     </div>
   </div>
 }
@@ -225,7 +239,9 @@ view FutureWarning(lines: List<Int>) {
 
   <div class="alert warning future">
     <div>
-      <strong>"{lines.size.with_noun("change is", "changes are")} in the future, and will still count"</strong>
+      <strong>
+        "{lines.size.with_noun("change is", "changes are")} in the future, and will still count"
+      </strong>
       <p>"Check {if lines.size == 1 { "line" } else { "lines" }} {listed}{rest}."</p>
     </div>
   </div>

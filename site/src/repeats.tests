@@ -1,7 +1,8 @@
 // What the page shows when a paste has the same change more than once.
 import test_tabs { css, open_blank_tab, open_tab }
 import ./office {
-  ages_on_arrival, closed_count, figures, paste, two_lost_leads, with_lost_in_sales,
+  ages_on_arrival, closed_count, figures, move, paste, previewing, two_lost_leads, use_and_arrange,
+  with_lost_in_sales,
 }
 
 with test_tabs
@@ -63,6 +64,26 @@ test "an export that was taken partway through a day doesn't turn that day round
   tab = with_lost_in_sales("{earlier}\nEon,2026-11-04,Lost\n{earlier}")
   expect closed_count(tab, "Lost") == "1 lead closed as lost"
   expect figures(tab, "Sales") == "1 | 0 min | 0% | 0 | 0 | 0 | 0"
+}
+
+const eon: List<Text> = [
+  "Eon,2026-11-03,Fresh\n", "Eon,2026-11-04,Called\n", "Eon,2026-11-04,Demo\n",
+  "Eon,2026-11-04,Lost\n",
+]
+
+fn expect_eon_lost(rows: [Text], repeats: Int) {
+  tab = previewing(rows.join(""))
+  expect tab.texts(css("dialog .alert")) == [
+    "4 changes to 1 lead in 4 statuses, from 3 Nov 2026 to 4 Nov 2026. {repeats} repeats will be ignored.",
+  ]
+  use_and_arrange(tab)
+  move(tab, "Demo", "Sales")
+  expect closed_count(tab, "Lost") == "1 lead closed as lost"
+  expect figures(tab, "Sales") == "1 | 0 min | 0% | 0 | 0 | 0 | 0"
+}
+
+test "nor do two such exports, on either side of a full one" {
+  expect_eon_lost(eon[..2] + eon + eon[..3], 5)
 }
 
 test "histories that were saved with repeats are read without them" {

@@ -332,6 +332,24 @@ test "an earlier export adds nothing, whenever it was taken and wherever it's pa
   }
 }
 
+type Cuts = List<u8> where it.size <= 5
+
+test "nor do any number of earlier exports, in any order" (
+  entries: FewEntries,
+  cuts: Cuts,
+  direction: Direction,
+) {
+  whole = entries.sorted_by(entry => entry.hour)
+  is_newest_first = direction == :newest_first
+  full = export(whole, 8, is_newest_first)
+  right = histories(full, direction: direction)
+  earlier = cuts.map(cut => export(whole[..cut % (whole.size + 1)], 8, is_newest_first))
+  for at in 0..=earlier.size {
+    text = earlier[..at].join("") + full + earlier[at..].join("")
+    expect histories(text, direction: direction) == right
+  }
+}
+
 test "changes that are a fraction of a second apart aren't repeats" {
   (early, middle, late) = each((".1", ".4", ".900"), (".000001", ".000002", ".000003"))
   at = each("2026-11-02T09:00:00", "11/2/2026 9:00:00")

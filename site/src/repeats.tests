@@ -86,6 +86,10 @@ test "nor do two such exports, on either side of a full one" {
   expect_eon_lost(eon[..2] + eon + eon[..3], 5)
 }
 
+test "nor does it matter if the full one begins on the day that another ends" {
+  expect_eon_lost(eon[..2] + eon[1..] + eon[..3], 4)
+}
+
 test "histories that were saved with repeats are read without them" {
   tab = with_lost_in_sales(cog)
   in_json = cog.replace("\n", `\n`)

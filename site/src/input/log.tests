@@ -350,6 +350,55 @@ test "nor do any number of earlier exports, in any order" (
   }
 }
 
+// An export of one lead, which has the rows from the start of an hour up to any later row.
+data Window { from: Int, to: Int }
+
+const rows_an_hour = 3
+
+fn hour_of(row: Int) -> Int { row / rows_an_hour }
+
+// Fresh, Called and then Fresh again, with no other time between, can't be told from a real trip.
+fn looks_like_a_trip(first: Window, second: Window, all: [Window]) -> Bool {
+  hour = hour_of(first.to - 1)
+  is_fullest =
+    all.all(it => hour_of(it.from) > hour or min(it.to, (hour + 1) * rows_an_hour) <= first.to)
+  is_fullest and hour_of(second.from) == hour and second.to < first.to
+}
+
+type Windows = List<(u8, u8)> where it.size <= 7
+
+test "exports that begin at any hour and stop anywhere keep each hour in order" (
+  drawn: Windows,
+  direction: Direction,
+) {
+  history = List.filled_by(2 * rows_an_hour, i => "A,2026-11-02 {9 + hour_of(i)}:00,S{i}\n")
+  windows = drawn.map(((hour, length)) => {
+    from = hour % 2 * rows_an_hour
+    Window { from, to: from + 1 + length % (history.size - from) }
+  })
+
+  // Each rotation is another order of pasting.
+  for turn in 0..windows.size {
+    order = windows[turn..] + windows[..turn]
+    if List
+        .filled_by(order.size - 1, i => i)
+        .any(i => looks_like_a_trip(order[i], order[i + 1], order)) {
+      continue
+    }
+
+    rows = order.flat_map(it => history[it.from..it.to])
+    text = (if direction == :newest_first { rows.reversed() } else { rows }).join("")
+    expect histories(text, direction: direction)
+      == histories(history.filter(row => rows.has(row)).join(""))
+  }
+}
+
+test "a trip out and back within one timestamp is a repeat, across exports too" {
+  header = "Lead,Changed,Status\n"
+  text = "{header}A,2026-11-02,New\nA,2026-11-02,Junk\n{each("", header)}A,2026-11-02,New"
+  expect stories(pasted(text)) == ["A: Junk New"] and pasted(text).repeats == 1
+}
+
 test "changes that are a fraction of a second apart aren't repeats" {
   (early, middle, late) = each((".1", ".4", ".900"), (".000001", ".000002", ".000003"))
   at = each("2026-11-02T09:00:00", "11/2/2026 9:00:00")

@@ -2,13 +2,6 @@
 
 Marketing says that it passes leads on within a day. Sales says that they arrive a week old. This page shows where the time goes, from the leads' own histories, and counts it all again whenever you regroup the statuses. It has no server, and keeps your work in the browser.
 
-## Open questions
-
-The spec doesn't settle these, and in each the page gives no warning.
-
-1. **Does any office work while the clocks change?** Hours go by the wall clock. So an office that's open all Sunday night counts an hour too many in spring, and none of the repeated hour in autumn.
-2. **Should a dialog notice another tab?** Saving the working hours or a paste replaces whatever another tab saved for them while the dialog was open.
-
 ## Using it
 
 It opens on an invented company. Press **Try it under Marketing** to see the idea, and then:
@@ -32,7 +25,13 @@ If your saved work can't be read, the page says so and shows the example. The no
 - All times are **working hours**: weekdays from 9 to 5, unless you change that or add holidays. There's one calendar for everyone, and a shift can't cross midnight. A time that names its zone is moved to the device's, and a date alone means the start of that day.
 - With a **time column**, a row is read as its date, as written, followed by that time, in place of any time or zone in the date's cell. A blank time leaves that cell as it is, and one that can't be read leaves its row out, and is reported. If none of the dates has a time, the page guesses the first column in which more than half of the rows have a time of day, and otherwise None.
 - A history runs from the lead's first change until it's closed, or else to the latest change in the paste, or to a date that you choose. Changes go by their moments, even a fraction of a second apart, or in the hour that the clocks repeat. Those at the same moment keep the order of the export, whichever way that runs. *Rows run* says which, for the whole paste. Until you pick, the page goes by the way most steps go within each lead's rows, and takes it to be oldest first if they don't show. That's often wrong for daily exports that are pasted together.
-- Rows with the same lead, moment and status are one change, however the date or the status's case is written, so exports may overlap. The last in the lead's history is kept, and the others are **repeats**. An export that was taken partway through a day doesn't reorder that day's changes, wherever it's pasted, unless that day has all of the lead's rows. A real trip out and back within one timestamp can't be told from a repeat, and is treated as one: of Fresh, Called and Fresh, all at 10:00, the first Fresh is ignored. With dates alone, that goes for a whole day. A row that repeats the header, cell for cell, is skipped and isn't reported. It doesn't mark a new export.
+- Rows with the same lead, moment and status are one change, however the date or the status's case is written, so exports may overlap. The last in the lead's history is kept, and the others are **repeats**. An export that was taken partway through a day doesn't reorder that day's changes, among any number of exports in any order, unless the rows then show a trip out and back (see the limits). Work that an older page saved keeps its figures until it's pasted again, and there three or more exports may reorder a day on which one ends and the next begins. A row that repeats the header, cell for cell, is skipped and isn't reported. It doesn't mark a new export.
+
+## Limits
+
+- A real trip out and back within one timestamp can't be told from a repeat, and is treated as one: of Fresh, Called and Fresh, all at 10:00, the first Fresh is ignored, and any bounce with it. With dates alone, that goes for a whole day. It holds across exports too. So a lead that was junked reads as reopened if its New and Junk are followed by New again from an earlier export, with no row of another time between them.
+- Hours go by the wall clock, even while the clocks change. An office that's open all Sunday night counts an hour too many in spring, and none of the repeated hour in autumn.
+- Between two tabs, the last save wins. Saving the working hours or a paste replaces whatever another tab saved for them while the dialog was open.
 
 ## The rules, and what's proved
 

@@ -1,6 +1,6 @@
 // What the page makes of the work that it finds in the browser.
 import test_tabs { BrowserTab, open_blank_tab, open_tab }
-import ./office { figures, paste }
+import ./office { closed_count, figures, paste }
 
 with test_tabs
 
@@ -28,6 +28,17 @@ test "older work keeps its figures: its direction is guessed, and its times' col
     """))
   expect figures(tab, "Marketing") == "1 | 0 min | 100% | 0 | 0 | 0 | 0"
   expect figures(tab, "Sales") == "1 | 8 h | 0% | 0 | 0 | 0 | 0"
+}
+
+test "older work keeps even a day that three exports put out of order, until it's pasted again" {
+  (fresh, called, lost) =
+    ("A,2026-11-03,,Fresh\n", "A,2026-11-04,,Called\n", "A,2026-11-04,,Lost\n")
+  tab = opened_on(saved_by_first_release([fresh, called, lost, fresh, called, called].join("")))
+  expect closed_count(tab, "Lost") == "0 leads closed as lost"
+  tab.click("Paste histories")
+  tab.click("Use these histories")
+  tab.reload()
+  expect closed_count(tab, "Lost") == "1 lead closed as lost"
 }
 
 const notice = "Your saved work couldn't be read, so this is the example instead."

@@ -1,4 +1,5 @@
 // Gathers pasted rows into each lead's status changes.
+import json { Json }
 import time
 import unicode
 import ../rules/history { Change }
@@ -8,6 +9,11 @@ import ./sheet { Direction, Layout, Row }
 
 pub data Problem { key line: Int, reason: Text }
 
+// Saved work keeps its figures, so a paste is always read by the edition that first read it. They
+// differ only in `is_cut_copy`.
+pub type Edition = first | second
+pub Edition is Json
+
 pub data ChangeLog {
   leads: Map<Text, List<Change>> = Map(),
   // This has each status's name as it was first spelled, by its id.
@@ -15,12 +21,13 @@ pub data ChangeLog {
   problems: List<Problem> = [],
   repeats: Int = 0,  // This many rows were ignored, for saying what another row says.
   direction: Direction = :oldest_first,  // This is the way that the rows were taken to run.
+  edition: Edition,
 }
 
 // Statuses match whatever their case. Leads don't, since some CRMs' ids differ only in that.
 pub fn status_id(name: Str) -> Text { "status:{unicode.name_key(name)}" }
 
-pub fn read(rows: [Row], layout: Layout) -> ChangeLog {
+pub fn read(rows: [Row], layout: Layout, edition: Edition = :second) -> ChangeLog {
   // No lead is left with the same change twice.
   claim every _, changes in result.leads {
     every later in 0..changes.size {
@@ -31,7 +38,7 @@ pub fn read(rows: [Row], layout: Layout) -> ChangeLog {
   // A direction that someone has picked is never overruled.
   claim layout.direction is none or layout.direction == result.direction
 
-  var log = ChangeLog {}
+  var log = ChangeLog { edition }
   for row in rows {
     log.add(row, layout) catch problem { log.problems.push(problem) }
   }
@@ -53,14 +60,17 @@ fn ChangeLog.put_in_order(edit self) {
   claim every lead, changes in @leads {
     old @leads.get(lead) is some(listed)
       and changes == without_repeats(
-        without_cut_copies(if @direction == :newest_first { listed.reversed() } else { listed })
+        without_cut_copies(
+          if @direction == :newest_first { listed.reversed() } else { listed },
+          @edition,
+        )
       )
   }
 
-  is_reversed = @direction == :newest_first
+  (is_reversed, edition) = (@direction == :newest_first, @edition)
   for _, edit changes in @leads {
     if is_reversed { changes.reverse() }
-    kept = without_repeats(without_cut_copies(changes))
+    kept = without_repeats(without_cut_copies(changes, edition))
     @repeats += changes.size - kept.size
     changes = kept
   }
@@ -68,7 +78,7 @@ fn ChangeLog.put_in_order(edit self) {
 
 // An export that was taken partway through a timestamp has only the first of its changes. If it's
 // listed after a fuller one, those copies mustn't pass for the last, so this drops them.
-fn without_cut_copies(changes: [Change]) -> List<Change> {
+fn without_cut_copies(changes: [Change], edition: Edition) -> List<Change> {
   claim every change in changes { result.has(change) }
   claim every change in result { changes.has(change) }
 
@@ -79,7 +89,7 @@ fn without_cut_copies(changes: [Change]) -> List<Change> {
 
   // Where an unsorted export is pasted twice, its last rows could join its first in one batch.
   half = changes.size / 2
-  if changes[..half] == changes[half..] { return without_cut_copies(changes[..half]) }
+  if changes[..half] == changes[half..] { return without_cut_copies(changes[..half], edition) }
 
   batches = changes.chunks_by(change => change.moment())
   var kept = List<Change>(), latest = Map<(Time, Int), Int>()
@@ -90,12 +100,23 @@ fn without_cut_copies(changes: [Change]) -> List<Change> {
     }
 
     moment = batch[0].moment()
-    if latest.get(moment) is some(i) and batches[i].starts_with(batch) { continue }
+    if latest.get(moment) is some(i) and is_cut_copy(batch, batches[i], edition) { continue }
     latest[moment] = at
     kept.extend(batch)
   }
 
   kept
+}
+
+// Each of these is a run of changes with the same moment.
+fn is_cut_copy(batch: [Change], fuller: [Change], edition: Edition) -> Bool {
+  if fuller.starts_with(batch) { return true }
+
+  // Where one export ends at the moment that the next begins, a run has the rows of both.
+  edition != :first
+    and batch.first() == fuller.first()
+    and batch.all(change => fuller.has(change))
+    and fuller.any(change => not batch.has(change))
 }
 
 // A change is a repeat if the same one follows it.

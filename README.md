@@ -44,14 +44,15 @@ If your saved work can't be read, the page says so and shows the example. The no
 | Returns and the age on arrival come from each lead's own visits | All of a lead's visits but its first are returns. Its age is the working time from its first change to its arrival, and a branch shows the median over first visits. | |
 | Each branch's median comes from its own complete visits | It's worked out from those visits alone, and is the middle one, or halfway between the middle two, to the second. "9 in 10" is the shortest time that nine in ten of them didn't exceed. | The histogram. |
 | Leads still waiting are shown separately | A visit is waiting just when its lead has neither left nor been closed, and it's never in the median visit. Every visit is counted in one way. Each lead is counted once in its last status, as closed if that's a closing one, and otherwise as waiting. A closing status lists just the leads that it counts, each with the start of its last stay. | The order of that list. |
-| Every hour of a history belongs to exactly one status | Each second is in exactly one stay, and their working times add up to the whole. Each change up to the report's time begins one stay. Of several with the same time, the hours go to the one with the latest moment, and of those, to the one listed last. If all the leads' rows run the same way, and some lead has two moments, they're listed oldest first. | Reading the dates. The direction of an export whose rows run both ways, which is a guess. |
-| An export that's pasted twice over gives the same figures | No lead is left with the same change twice. Dropping repeats loses no change, and invents none. If a lead's rows are in order of time, the last copy of each change is kept, in its place. | That the figures are the same: reading two spellings as one, and guessing the columns and the direction of a doubled export. The order of a day that two exports share. The count of repeats. |
+| Every hour of a history belongs to exactly one status | Each second is in exactly one stay, and their working times add up to the whole. Each change up to the report's time begins one stay. Of several with the same time, the hours go to the one with the latest moment, and of those, to the one listed last. A direction that you pick is the one that's used, for every lead. Without one, if all the leads' rows run the same way, and some lead has two moments, they're listed oldest first. | Reading the dates, and that a date and a time read the same in two columns as in one. That rows which are turned round give the same histories in the other direction. The direction of an export whose rows run both ways, which is a guess. |
+| An export that's pasted twice over gives the same figures | No lead is left with the same change twice. Dropping repeats loses no change, and invents none. | That the figures are the same: reading two spellings as one, and guessing the columns and the direction of a doubled export. The count of repeats. |
+| Dropping repeats doesn't reorder a day | Changes that a lead has just once keep their order, so a lead with no repeats keeps its rows as they are. If its rows are in order of time, the last copy of each change is kept, in its place. The rest holds unless they're one list twice over. The last copies are also kept if no run of rows starts a moment over without adding to it. And if every run of a moment's rows is the start of the fullest one, the moment has that one's order, however many runs there are and wherever they're pasted. | Rows that are one list twice over. A day on which one export ends and the next begins, so that their rows make one run. |
 | Pasting keeps your work, and none of the example's deadlines | No deadline outlasts the example, and a paste adds none. Pasting again keeps every group, and every status that's grouped or has a deadline or a meaning, as it was. | That the rows keep their order. |
 | Only working hours count | A second counts just when it's in opening hours, on a workday that isn't a holiday. No wait is negative, or longer than by the wall clock. | Moving a time to the device's zone. |
 | A move shows which misses would be someone else's | The misses are exactly the visits that ran over their own status's deadline, each once. Those that change hands are exactly the ones whose team differs, and they account for the whole change in a team's count. A status that didn't move keeps its team, and moving or ungrouping loses no other row. | How late a miss is. |
 | A trial is compared with the outline from before its first move | Each move that the outline allows is made. After it, there's a trial just when some deadline's team differs from that outline's. Moving, ungrouping, renaming, adding a group, and setting a deadline or a meaning never change the team that a deadline is said to come from. Putting back restores the remembered outline, and keeping changes no row. | A trial across Undo, a reload, or a saved row that becomes readable. |
 
-The proofs cover calls that return, and stop at the functions in rules/, input/log.stet and workspace.stet. That state.stet and the views pass those the right values is only tested, as are the rest of reading a paste, saving, Undo and everything that's drawn. The claims about a trial are on each way of changing the workspace, so a new way needs its own.
+The proofs cover calls that return, and stop at the functions in rules/, input/log.stet and workspace.stet. That state.stet and the views pass those the right values is only tested, as are the rest of reading a paste, the warning of future dates, saving, opening older work, Undo and everything that's drawn. The claims about a trial are on each way of changing the workspace, so a new way needs its own.
 
 Two rules are checked as the page runs. A saved outline is checked for its nesting when it's read. A status that has a deadline, or that a lead is handed to or from, has to be in the outline, or the count stops with an error.
 

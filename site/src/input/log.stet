@@ -5,6 +5,11 @@ import unicode
 import ../rules/history { Change }
 import ../rules/workweek { Time, date_of }
 import ./dates { Stamp }
+import ./row_order {
+  at_moment_of, batches_of, copies_are_not_single, filter_last_copies, fullest_is_last,
+  has_no_cut_copies, is_doubled, is_fullest, is_single, keeps_the_order_of, last_copies, moment_of,
+  never_falls, singles_are_last_copies,
+}
 import ./sheet { Direction, Layout, Row }
 
 pub data Problem { key line: Int, reason: Text }
@@ -59,21 +64,53 @@ fn ChangeLog.put_in_order(edit self) {
   claim every lead, _ in old @leads { @leads.has(lead) }
   claim every lead, changes in @leads {
     old @leads.get(lead) is some(listed)
-      and changes == without_repeats(
-        without_cut_copies(
-          if @direction == :newest_first { listed.reversed() } else { listed },
-          @edition,
-        )
-      )
+      and changes == tidied(oldest_first(listed, @direction), @edition)
   }
 
-  (is_reversed, edition) = (@direction == :newest_first, @edition)
+  claim every lead, changes in @leads {
+    old @leads.get(lead) is some(listed)
+      and keeps_the_order_of(changes, oldest_first(listed, @direction))
+  }
+
+  (direction, edition) = (@direction, @edition)
   for _, edit changes in @leads {
-    if is_reversed { changes.reverse() }
-    kept = without_repeats(without_cut_copies(changes, edition))
+    kept = tidied(oldest_first(changes, direction), edition)
     @repeats += changes.size - kept.size
     changes = kept
   }
+}
+
+fn oldest_first(listed: [Change], direction: Direction) -> List<Change> {
+  claim result.size == listed.size
+  claim every i, change in result {
+    change == listed[if direction == :oldest_first { i } else { listed.size - 1 - i }]
+  }
+
+  if direction == :newest_first { listed.reversed() } else { listed }
+}
+
+fn tidied(listed: [Change], edition: Edition) -> List<Change> {
+  claim keeps_the_order_of(result, listed)
+
+  whole = without_cut_copies(listed, edition)
+  kept = without_repeats(whole)
+  proof filter_last_copies(whole, it => is_single(it, listed))
+  proof singles_are_last_copies(listed, it => is_single(it, listed))
+  prove kept.filter(it => is_single(it, listed)) == listed.filter(it => is_single(it, listed))
+  prove if every change in listed { is_single(change, listed) } { kept == listed } by {
+    filter_all(kept, it => is_single(it, listed))
+    filter_all(listed, it => is_single(it, listed))
+  }
+
+  prove every batch in batches_of(listed) {
+    if is_fullest(batch, batches_of(listed)) and at_moment_of(batch, whole).ends_with(batch) {
+      at_moment_of(batch, kept) == last_copies(batch)
+    }
+  } by {
+    fullest_is_last(batch, whole, listed)
+  }
+
+  kept
 }
 
 // An export that was taken partway through a timestamp has only the first of its changes. If it's
@@ -83,24 +120,61 @@ fn without_cut_copies(changes: [Change], edition: Edition) -> List<Change> {
   claim every change in result { changes.has(change) }
 
   // A trip out and back within one export is never taken for such a copy.
-  claim if never_falls(changes) { result == changes }
+  claim if has_no_cut_copies(changes) { result == changes }
+  claim result.filter(it => is_single(it, changes)) == changes.filter(it => is_single(it, changes))
+  claim if not never_falls(changes) and not is_doubled(changes) {
+    every batch in batches_of(changes) {
+      if is_fullest(batch, batches_of(changes)) { at_moment_of(batch, result).ends_with(batch) }
+    }
+  }
 
   if changes.is_sorted_by(change => change.moment()) { return changes }
 
   // Where an unsorted export is pasted twice, its last rows could join its first in one batch.
   half = changes.size / 2
-  if changes[..half] == changes[half..] { return without_cut_copies(changes[..half], edition) }
+  if changes[..half] == changes[half..] {
+    prove changes == changes[..half] + changes[..half]
+    prove every change in changes { not is_single(change, changes) }
+    once = without_cut_copies(changes[..half], edition)
+    proof filter_none(once, it => is_single(it, changes))
+    proof filter_none(changes, it => is_single(it, changes))
+    return once
+  }
 
   batches = changes.chunks_by(change => change.moment())
   var kept = List<Change>(), latest = Map<(Time, Int), Int>()
   for at, batch in batches {
-    invariant every _, i in latest { 0 <= i < at }
+    invariant every moment, i in latest { 0 <= i < at and moment_of(batches[i]) == moment }
     invariant every i in 0..at {
       every change in batches[i] { kept.has(change) }
     }
 
+    invariant if has_no_cut_copies(changes) { kept == batches[..at].flat_map(it => it) }
+    invariant kept.filter(it => is_single(it, changes))
+      == batches[..at].flat_map(it => it).filter(it => is_single(it, changes))
+    invariant every _, i in latest { at_moment_of(batches[i], kept).ends_with(batches[i]) }
+    invariant every full in batches[..at] {
+      if is_fullest(full, batches) {
+        latest.get(full[0].moment()) is some(i) and batches[i] == full
+      }
+    }
+
     moment = batch[0].moment()
-    if latest.get(moment) is some(i) and is_cut_copy(batch, batches[i], edition) { continue }
+    if latest.get(moment) is some(i) and is_cut_copy(batch, batches[i], edition) {
+      prove batches.flat_map(it => it) == changes
+      prove every change in batch { not is_single(change, changes) } by {
+        copies_are_not_single(batches, i, at, change)
+      }
+
+      proof filter_none(batch, it => is_single(it, changes))
+      continue
+    }
+
+    prove at_moment_of(batch, batch) == batch
+    prove every other in batches {
+      moment_of(other) == moment or at_moment_of(other, batch).size == 0
+    }
+
     latest[moment] = at
     kept.extend(batch)
   }
@@ -117,16 +191,6 @@ fn is_cut_copy(batch: [Change], fuller: [Change], edition: Edition) -> Bool {
     and batch.first() == fuller.first()
     and batch.all(change => fuller.has(change))
     and fuller.any(change => not batch.has(change))
-}
-
-// A change is a repeat if the same one follows it.
-spec fn last_copies(changes: [Change]) -> [Change] {
-  first = changes.first() else return []
-  if changes[1..].has(first) {
-    last_copies(changes[1..])
-  } else {
-    [first] + last_copies(changes[1..])
-  }
 }
 
 // Of the copies of a change, this keeps the last.
@@ -187,12 +251,6 @@ fn stamp_of(row: Row, layout: Layout) -> Stamp {
 
 fn misread(row: Row, cell: Str, noun: Str) -> Problem {
   Problem { line: row.line, reason: "has “{cell.first_bytes(40)}” for a {noun}" }
-}
-
-spec fn never_falls(changes: [Change]) -> Bool {
-  every later in 0..changes.size {
-    every earlier in 0..later { changes[earlier].moment() <= changes[later].moment() }
-  }
 }
 
 spec fn never_rises(changes: [Change]) -> Bool {

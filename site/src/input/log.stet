@@ -96,10 +96,8 @@ fn tidied(listed: [Change], edition: Edition) -> List<Change> {
   kept = without_repeats(whole)
   proof filter_last_copies(whole, it => is_single(it, listed))
   proof singles_are_last_copies(listed, it => is_single(it, listed))
-  prove kept.filter(it => is_single(it, listed)) == listed.filter(it => is_single(it, listed))
   prove if every change in listed { is_single(change, listed) } { kept == listed } by {
     filter_all(kept, it => is_single(it, listed))
-    filter_all(listed, it => is_single(it, listed))
   }
 
   prove every batch in batches_of(listed) {

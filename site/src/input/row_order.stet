@@ -86,7 +86,6 @@ pub proof fn fullest_is_last(batch: [Change], whole: [Change], listed: [Change])
       is_in_a_batch(change, listed)
     }
 
-    prove every change in at_moment_of(batch, whole) { batch.has(change) }
     filter_last_copies(whole, change => moment_of(batch) == change.moment())
     only_the_end_counts(at_moment_of(batch, whole), batch)
   }
@@ -102,13 +101,7 @@ proof fn is_in_a_batch(change: Change, changes: [Change]) {
 
   first = batches_of(changes)[0]
   rest = changes[first.size..]
-  prove identical(batches_of(changes), [first] + batches_of(rest))
-  prove identical(first, changes[..first.size])
-  prove every i in 0..first.size {
-    changes.map(it => it.moment())[i] == changes.map(it => it.moment())[0]
-  }
 
-  prove every it in first { moment_of(first) == it.moment() }
   if not first.has(change) { is_in_a_batch(change, rest) }
 }
 
@@ -125,9 +118,6 @@ pub proof fn singles_are_last_copies(changes: [Change], keep: fn(Change) -> Bool
   if changes.size > 0 {
     singles_are_last_copies(changes[1..], keep)
     prove if keep(changes[0]) { not changes[1..].filter(keep).has(changes[0]) }
-    prove if keep(changes[0]) {
-      identical(changes.filter(keep)[1..], changes[1..].filter(keep))
-    }
   }
 }
 
@@ -144,6 +134,4 @@ pub proof fn copies_are_not_single(batches: [[Change]], earlier: Int, later: Int
   claim not is_single(change, batches.flat_map(it => it))
 
   flat_map_join(batches[..later], batches[later..], it => it)
-  prove batches[..later].flat_map(it => it).has(change)
-  prove batches[later..].flat_map(it => it).has(change)
 }

@@ -6,7 +6,7 @@ Marketing says that it passes leads on within a day. Sales says that they arrive
 
 It opens on an invented company. Press **Try it under Marketing** to see the idea, and then:
 
-1. **Paste histories**, or open a CSV file, with one row for each change: the lead, the date and the status that it entered. The page guesses the columns, whether the day or the month comes first, and which way the rows run, so check those. What you pick is saved with the paste, and lasts until its first line changes. It reports the rows that it can't read, and how many are repeats. It also warns of changes that are dated after today on the device, each by its first line, and they still count. A paste can have up to 200 different statuses. The first paste leaves the example's outline and deadlines behind. Pasting again replaces the histories, keeps what you've grouped, and clears any date that you chose to count up to.
+1. **Paste histories**, or open a CSV file, with one row for each change: the lead, the date and the status that it entered. The page guesses the columns, whether the day or the month comes first, and which way the rows run, so check those. What you pick is saved with the paste, and lasts until its first line changes. The preview reports the rows that it can't read, and how many are repeats. It also warns of changes that are dated after today on the device, each by its first line, and they still count. A paste can have up to 200 different statuses. The first paste leaves the example's outline and deadlines behind. Pasting again replaces the histories, keeps what you've grouped, and clears any date that you chose to count up to.
 2. **Nest the statuses** under stages and teams, by dragging or with *Belongs to*, in the order in which leads should pass through them. *Belongs to* takes the place that changes that order least. Give a status a response deadline, or say that it means won or lost, which the page first guesses from its name.
 3. **Hoist** a team or a stage to see the delays and handoffs inside it. The map says when it has more cards than fit, and scrolls sideways.
 4. **Move a status** that has a deadline to another team. The page shows which misses would change hands, until you keep the move or put it back. Several moves make one trial. Putting it back leaves new names and groups, and doesn't bring back a status that you removed. Pasting keeps the move.
@@ -46,7 +46,7 @@ If your saved work can't be read, the page says so and shows the example. The no
 | Leads still waiting are shown separately | A visit is waiting just when its lead has neither left nor been closed, and it's never in the median visit. Every visit is counted in one way. Each lead is counted once in its last status, as closed if that's a closing one, and otherwise as waiting. A closing status lists just the leads that it counts, each with the start of its last stay. | The order of that list. |
 | Every hour of a history belongs to exactly one status | Each second is in exactly one stay, and their working times add up to the whole. Each change up to the report's time begins one stay. Of several with the same time, the hours go to the one with the latest moment, and of those, to the one listed last. A direction that you pick is the one that's used, for every lead. Without one, if all the leads' rows run the same way, and some lead has two moments, they're listed oldest first. | Reading the dates, and that a date and a time read the same in two columns as in one. That rows which are turned round give the same histories in the other direction. The direction of an export whose rows run both ways, which is a guess. |
 | An export that's pasted twice over gives the same figures | No lead is left with the same change twice. Dropping repeats loses no change, and invents none. | That the figures are the same: reading two spellings as one, and guessing the columns and the direction of a doubled export. The count of repeats. |
-| Dropping repeats doesn't reorder a day | Changes that a lead has just once keep their order, so a lead with no repeats keeps its rows as they are. If its rows are in order of time, the last copy of each change is kept, in its place. The rest holds unless they're one list twice over. The last copies are also kept if no run of rows starts a moment over without adding to it. And if every run of a moment's rows is the start of the fullest one, the moment has that one's order, however many runs there are and wherever they're pasted. | Rows that are one list twice over. A day on which one export ends and the next begins, so that their rows make one run. |
+| Dropping repeats doesn't reorder a day | Changes that a lead has just once keep their order, so a lead with no repeats keeps its rows as they are. If its rows are in order of time, the last copy of each change is kept, in its place. Unless they're one list twice over, that also holds if no run of rows starts a moment over without adding to it, and if every run of a moment's rows is the start of the fullest one, the moment has that one's order, however many runs there are and wherever they're pasted. | Rows that are one list twice over. A day on which one export ends and the next begins, so that their rows make one run. |
 | Pasting keeps your work, and none of the example's deadlines | No deadline outlasts the example, and a paste adds none. Pasting again keeps every group, and every status that's grouped or has a deadline or a meaning, as it was. | That the rows keep their order. |
 | Only working hours count | A second counts just when it's in opening hours, on a workday that isn't a holiday. No wait is negative, or longer than by the wall clock. | Moving a time to the device's zone. |
 | A move shows which misses would be someone else's | The misses are exactly the visits that ran over their own status's deadline, each once. Those that change hands are exactly the ones whose team differs, and they account for the whole change in a team's count. A status that didn't move keeps its team, and moving or ungrouping loses no other row. | How late a miss is. |

@@ -53,14 +53,13 @@ pub fn read(rows: [Row], layout: Layout, edition: Edition = :second) -> ChangeLo
     log.problems.retain(problem => not headers.has(problem.line))
   }
 
-  log.direction = layout.direction else log.likeliest_direction()
-  log.put_in_order()
+  log.put_in_order(layout.direction)
   log
 }
 
 // Changes made at the same moment stay in this order, so it matters which way the export runs.
-fn ChangeLog.put_in_order(edit self) {
-  claim @direction == old @direction
+fn ChangeLog.put_in_order(edit self, picked: Direction?) {
+  claim @direction == (picked else (old self).likeliest_direction())
   claim every lead, _ in old @leads { @leads.has(lead) }
   claim every lead, changes in @leads {
     old @leads.get(lead) is some(listed)
@@ -72,6 +71,7 @@ fn ChangeLog.put_in_order(edit self) {
       and keeps_the_order_of(changes, oldest_first(listed, @direction))
   }
 
+  @direction = picked else @likeliest_direction()
   (direction, edition) = (@direction, @edition)
   for _, edit changes in @leads {
     kept = tidied(oldest_first(changes, direction), edition)
@@ -89,7 +89,10 @@ fn oldest_first(listed: [Change], direction: Direction) -> List<Change> {
   if direction == :newest_first { listed.reversed() } else { listed }
 }
 
+// Returns a lead's changes, each once.
 fn tidied(listed: [Change], edition: Edition) -> List<Change> {
+  claim every change in listed { result.has(change) }
+  claim every change in result { listed.has(change) }
   claim keeps_the_order_of(result, listed)
 
   whole = without_cut_copies(listed, edition)

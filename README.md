@@ -6,10 +6,12 @@ Marketing says that it passes leads on within a day. Sales says that they arrive
 
 It opens on an invented company. Press **Try it under Marketing** to see the idea, and then:
 
-1. **Paste histories**, or open a CSV file, with one row for each change: the lead, the date and the status that it entered. The page guesses the columns, whether the day or the month comes first, and which way the rows run, so check those. What you pick is saved with the paste, and lasts until its first line changes. The preview reports the rows that it can't read, and how many are repeats. It also warns of changes that are dated after today on the device, each by its first line, and they still count. A paste can have up to 200 different statuses. The first paste leaves the example's outline and deadlines behind. Pasting again replaces the histories, keeps what you've grouped, and clears any date that you chose to count up to.
+1. **Paste histories**, or open a CSV file, with one row for each change: the lead, the date and the status that it entered. The page guesses the columns, whether the day or the month comes first, and which way the rows run, so check those. What you pick is saved with the paste, and lasts until its first line changes. The preview reports the rows that it can't read, and how many are repeats. It also warns of changes that are dated after today on the device, each by its first line, and they still count. A paste can have up to 200 different statuses. The first paste leaves the example's outline and deadlines behind. Pasting again replaces the histories, keeps what you've grouped, and clears the period.
 2. **Nest the statuses** under stages and teams, by dragging or with *Belongs to*, in the order in which leads should pass through them. *Belongs to* takes the place that changes that order least. Give a status a response deadline, or say that it means won or lost, which the page first guesses from its name.
-3. **Hoist** a team or a stage to see the delays and handoffs inside it. The map says when it has more cards than fit, and scrolls sideways.
+3. **Hoist** a team or a stage to see the delays and handoffs inside it. Five of the map's cards fit a window of 1280 px. It says when it has more than fit, and scrolls sideways.
 4. **Move a status** that has a deadline to another team. The page shows which misses would change hands, until you keep the move or put it back. Several moves make one trial. Putting it back leaves new names and groups, and doesn't bring back a status that you removed. Pasting keeps the move.
+5. **Pick a period** with *From* and *To*, and press *Apply*. Both days are included, either may be blank, and *All time* clears both. The report's time is the end of To, or else the latest change, and a From that's after it is refused. The period is saved, and changing it doesn't end a trial. Dates that you haven't applied are forgotten at your next change.
+6. **See whether waits are getting shorter** in *Over time*, which has the selected row's figures for each week, from Monday to Sunday, or each calendar month. Whatever the period, it runs from the paste's first change to its latest, and shows the latest 26 lines. The last stops at the latest change, and says "so far". Select a line to make it the period, with To blank for the last. A line is marked when the period has just its dates.
 
 Select a row to list the leads behind its figures, and a lead to see its history. A status that means won or lost has no histogram, and lists just the leads that stand closed in it, by their last change up to the report's time, latest first. Undo takes back any change until the page is reloaded.
 
@@ -24,8 +26,20 @@ If your saved work can't be read, the page says so and shows the example. The no
 - A **deadline** belongs to a status, and its misses to the team that holds that status. A lead that's still waiting has missed it as soon as it has passed.
 - All times are **working hours**: weekdays from 9 to 5, unless you change that or add holidays. There's one calendar for everyone, and a shift can't cross midnight. A time that names its zone is moved to the device's, and a date alone means the start of that day.
 - With a **time column**, a row is read as its date, as written, followed by that time, in place of any time or zone in the date's cell. A blank time leaves that cell as it is, and one that can't be read leaves its row out, and is reported. If none of the dates has a time, the page guesses the first column in which more than half of the rows have a time of day, and otherwise None.
-- A history runs from the lead's first change until it's closed, or else to the latest change in the paste, or to a date that you choose. Changes go by their moments, even a fraction of a second apart, or in the hour that the clocks repeat. Those at the same moment keep the order of the export, whichever way that runs. *Rows run* says which, for the whole paste. Until you pick, the page goes by the way most steps go within each lead's rows, and takes it to be oldest first if they don't show. That's often wrong for daily exports that are pasted together.
-- Rows with the same lead, moment and status are one change, however the date or the status's case is written, so exports may overlap. The last in the lead's history is kept, and the others are **repeats**. An export that was taken partway through a day doesn't reorder that day's changes, among any number of exports in any order, unless the rows then show a trip out and back (see the limits). Work that an older page saved keeps its figures until it's pasted again, and there three or more exports may reorder a day on which one ends and the next begins. A row that repeats the header, cell for cell, is skipped and isn't reported. It doesn't mark a new export.
+- A history runs from the lead's first change until it's closed, or else to the report's time. Changes go by their moments, even a fraction of a second apart, or in the hour that the clocks repeat. Those at the same moment keep the order of the export, whichever way that runs. *Rows run* says which, for the whole paste. Until you pick, the page goes by the way most steps go within each lead's rows, and takes it to be oldest first if they don't show. That's often wrong for daily exports that are pasted together.
+- Rows with the same lead, moment and status are one change, however the date or the status's case is written, so exports may overlap. The last in the lead's history is kept, and the others are **repeats**. An export that was taken partway through a day doesn't reorder that day's changes, among any number of exports in any order, unless the rows then show a trip out and back (see the limits). That goes for work that an older page saved, too. A row that repeats the header, cell for cell, is skipped and isn't reported. It doesn't mark a new export.
+
+### With a From
+
+Histories still run from their first change, and open from there. So From never shortens or splits a visit, or makes a return look like a first visit. If it's blank, or no later than the first change, it leaves nothing out. The outline, the map, the histogram, the lists and both sides of a trial all follow these rules.
+
+- A **complete visit** counts if it ended in the period, with all its hours. Its outcome, and its handoff or bounce, go with it. **Still waiting** means at the report's time, whenever the lead arrived.
+- **Returns** and **ages on arrival** come from arrivals in the period. Earlier history still decides a lead's age, and which visit is its first.
+- A **miss** counts in the period in which its deadline passed: it's missed by the report's time, and wasn't by the end of the day before From. It's as late as it is without a From.
+- A **closing status** counts the leads that stand closed in it whose last change was in the period.
+- The **headline's** slowest status and its share use only hours inside the period. The **top line** counts the leads that changed in the period, or are waiting at its end.
+- Split a period at any midnight, and each row's misses, bounces and returns, and the map's counts, **add up** to the whole period's. So do complete visits, except where a lead was closed and reopened without leaving the branch. That's still one visit, which can be complete in both parts.
+- A line in **Over time** has exactly what the outline shows for that period.
 
 ## Limits
 

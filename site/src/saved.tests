@@ -30,14 +30,12 @@ test "older work keeps its figures: its direction is guessed, and its times' col
   expect figures(tab, "Sales") == "1 | 8 h | 0% | 0 | 0 | 0 | 0"
 }
 
-test "older work keeps even a day that three exports put out of order, until it's pasted again" {
+test "older work has a day of three exports put in order, whichever reader it was saved with" {
   (fresh, called, lost) =
     ("A,2026-11-03,,Fresh\n", "A,2026-11-04,,Called\n", "A,2026-11-04,,Lost\n")
-  tab = opened_on(saved_by_first_release([fresh, called, lost, fresh, called, called].join("")))
-  expect closed_count(tab, "Lost") == "0 leads closed as lost"
-  tab.click("Paste histories")
-  tab.click("Use these histories")
-  tab.reload()
+  saved = saved_by_first_release([fresh, called, lost, fresh, called, called].join(""))
+  edition = each("", `"edition":"first",`, `"edition":"second",`)
+  tab = opened_on(saved.replace(`"layout":`, edition + `"layout":`))
   expect closed_count(tab, "Lost") == "1 lead closed as lost"
 }
 

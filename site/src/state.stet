@@ -70,7 +70,7 @@ fn read_saved(text: Str) -> Workspace? {
 
 fn read_source(pasted: Source) -> ChangeLog {
   rows = sheet.rows_of(pasted.text) catch _ { panic("only text that could be read is saved") }
-  log.read(rows, pasted.layout, edition: pasted.edition)
+  log.read(rows, pasted.layout)
 }
 
 pub fn misses_in(branch: Str) -> List<Miss> { misses_within(@misses, @outline, branch) }

@@ -2,14 +2,15 @@
 import json { Json }
 import time
 import unicode
-import ./input/log { ChangeLog, Edition }
+import ./input/log { ChangeLog }
 import ./input/sheet { Layout }
 import ./rules/deadlines { owner }
 import ./rules/history { Ending }
 import ./rules/outline { Kind, Node, Outline }
 import ./rules/workweek { Workweek }
 
-pub data Source { text: Text, layout: Layout, edition: Edition = :first }
+pub data Source { text: Text, layout: Layout }
+pub Source is Json { removed = ["edition"] }
 
 pub data Workspace {
   source: Source,

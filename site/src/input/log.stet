@@ -1,5 +1,4 @@
 // Gathers pasted rows into each lead's status changes.
-import json { Json }
 import time
 import unicode
 import ../rules/history { Change }
@@ -14,11 +13,6 @@ import ./sheet { Direction, Layout, Row }
 
 pub data Problem { key line: Int, reason: Text }
 
-// Saved work keeps its figures, so a paste is always read by the edition that first read it. They
-// differ only in `is_cut_copy`.
-pub type Edition = first | second
-pub Edition is Json
-
 pub data ChangeLog {
   leads: Map<Text, List<Change>> = Map(),
   // This has each status's name as it was first spelled, by its id.
@@ -26,13 +20,12 @@ pub data ChangeLog {
   problems: List<Problem> = [],
   repeats: Int = 0,  // This many rows were ignored, for saying what another row says.
   direction: Direction = :oldest_first,  // This is the way that the rows were taken to run.
-  edition: Edition,
 }
 
 // Statuses match whatever their case. Leads don't, since some CRMs' ids differ only in that.
 pub fn status_id(name: Str) -> Text { "status:{unicode.name_key(name)}" }
 
-pub fn read(rows: [Row], layout: Layout, edition: Edition = :second) -> ChangeLog {
+pub fn read(rows: [Row], layout: Layout) -> ChangeLog {
   // No lead is left with the same change twice.
   claim every _, changes in result.leads {
     every later in 0..changes.size {
@@ -43,7 +36,7 @@ pub fn read(rows: [Row], layout: Layout, edition: Edition = :second) -> ChangeLo
   // A direction that someone has picked is never overruled.
   claim layout.direction is none or layout.direction == result.direction
 
-  var log = ChangeLog { edition }
+  var log = ChangeLog {}
   for row in rows {
     log.add(row, layout) catch problem { log.problems.push(problem) }
   }
@@ -62,8 +55,7 @@ fn ChangeLog.put_in_order(edit self, picked: Direction?) {
   claim @direction == (picked else (old self).likeliest_direction())
   claim every lead, _ in old @leads { @leads.has(lead) }
   claim every lead, changes in @leads {
-    old @leads.get(lead) is some(listed)
-      and changes == tidied(oldest_first(listed, @direction), @edition)
+    old @leads.get(lead) is some(listed) and changes == tidied(oldest_first(listed, @direction))
   }
 
   claim every lead, changes in @leads {
@@ -72,9 +64,9 @@ fn ChangeLog.put_in_order(edit self, picked: Direction?) {
   }
 
   @direction = picked else @likeliest_direction()
-  (direction, edition) = (@direction, @edition)
+  direction = @direction
   for _, edit changes in @leads {
-    kept = tidied(oldest_first(changes, direction), edition)
+    kept = tidied(oldest_first(changes, direction))
     @repeats += changes.size - kept.size
     changes = kept
   }
@@ -90,12 +82,12 @@ fn oldest_first(listed: [Change], direction: Direction) -> List<Change> {
 }
 
 // Returns a lead's changes, each once.
-fn tidied(listed: [Change], edition: Edition) -> List<Change> {
+fn tidied(listed: [Change]) -> List<Change> {
   claim every change in listed { result.has(change) }
   claim every change in result { listed.has(change) }
   claim keeps_the_order_of(result, listed)
 
-  whole = without_cut_copies(listed, edition)
+  whole = without_cut_copies(listed)
   kept = without_repeats(whole)
   proof filter_last_copies(whole, it => is_single(it, listed))
   proof singles_are_last_copies(listed, it => is_single(it, listed))
@@ -116,7 +108,7 @@ fn tidied(listed: [Change], edition: Edition) -> List<Change> {
 
 // An export that was taken partway through a timestamp has only the first of its changes. If it's
 // listed after a fuller one, those copies mustn't pass for the last, so this drops them.
-fn without_cut_copies(changes: [Change], edition: Edition) -> List<Change> {
+fn without_cut_copies(changes: [Change]) -> List<Change> {
   claim every change in changes { result.has(change) }
   claim every change in result { changes.has(change) }
 
@@ -136,7 +128,7 @@ fn without_cut_copies(changes: [Change], edition: Edition) -> List<Change> {
   if changes[..half] == changes[half..] {
     prove changes == changes[..half] + changes[..half]
     prove every change in changes { not is_single(change, changes) }
-    once = without_cut_copies(changes[..half], edition)
+    once = without_cut_copies(changes[..half])
     proof filter_none(once, it => is_single(it, changes))
     proof filter_none(changes, it => is_single(it, changes))
     return once
@@ -161,7 +153,7 @@ fn without_cut_copies(changes: [Change], edition: Edition) -> List<Change> {
     }
 
     moment = batch[0].moment()
-    if latest.get(moment) is some(i) and is_cut_copy(batch, batches[i], edition) {
+    if latest.get(moment) is some(i) and is_cut_copy(batch, batches[i]) {
       prove batches.flat_map(it => it) == changes
       prove every change in batch { not is_single(change, changes) } by {
         copies_are_not_single(batches, i, at, change)
@@ -184,12 +176,11 @@ fn without_cut_copies(changes: [Change], edition: Edition) -> List<Change> {
 }
 
 // Each of these is a run of changes with the same moment.
-fn is_cut_copy(batch: [Change], fuller: [Change], edition: Edition) -> Bool {
+fn is_cut_copy(batch: [Change], fuller: [Change]) -> Bool {
   if fuller.starts_with(batch) { return true }
 
   // Where one export ends at the moment that the next begins, a run has the rows of both.
-  edition != :first
-    and batch.first() == fuller.first()
+  batch.first() == fuller.first()
     and batch.all(change => fuller.has(change))
     and fuller.any(change => not batch.has(change))
 }

@@ -88,7 +88,7 @@ pub view PasteDialog(on.close) {
   }
 
   fn submit() {
-    state.load(Source { text: @text, layout: @layout, edition: @found.edition }, @found)
+    state.load(Source { text: @text, layout: @layout }, @found)
     on.close()
   }
 

@@ -15,7 +15,7 @@
 .part b { color: var(--foreground); font: 700 1.6rem / 1.3 var(--font-heading); }
 .part .waiting { color: var(--warning); }
 
-@container (width < 13rem) { .ghost span { display: none; } }
+@container (width < 12rem) { .ghost span { display: none; } }
 
 svg[role="group"] { display: block; width: 100%; color: var(--input); fill: currentColor; }
 svg[role="group"].back { color: var(--destructive); }

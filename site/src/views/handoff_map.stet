@@ -4,20 +4,29 @@ import ../rules/report { Branch, Handoff, handoffs }
 import ../state
 import ../words { hours_or_dash }
 
-const column_width = 280
+// These are in the arcs' own units, in which a label always has the same size.
+const widest_column = 280
+const narrowest_column = 190
+const narrowest_arc = 142  // This leaves room for a label inside it.
+
+// Where there's room, every map has the same scale. So to fit five cards, the columns get narrower.
+fn column_width(cards: Int) -> Int {
+  (5 * narrowest_column / max(cards, 1)).clamp(narrowest_column, widest_column)
+}
 
 pub view HandoffMap(parts: List<Branch>) {
   live all = handoffs(state.outline, state.branches, parts.map(part => part.node))
   live busiest = @all.map(handoff => handoff.count).max() else 1
 
-  least_width = parts.size * 16
+  full_width = 22.0 * F64(parts.size * column_width(parts.size)) / F64(widest_column)
+  least_width = parts.size * if parts.size <= 3 { 16 } else { 14 }
 
   <div class="map-frame" style.--least-width="{least_width}rem">
     <p class="scroll-hint" aria-hidden="true">
       "Scroll sideways for more"<Icon name={icons.move_horizontal}/>
     </p>
     <div class="map">
-      <div style.min-width="{least_width}rem" style.max-width="{parts.size * 22}rem">
+      <div style.min-width="{least_width}rem" style.max-width="{full_width}rem">
         <Arcs
           arcs={@all.filter(it => it.to > it.from)}
           parts={parts}
@@ -75,19 +84,20 @@ fn label_rise(arc: Handoff) -> Int {
 }
 
 view Arcs(arcs: List<Handoff>, parts: List<Branch>, busiest: Int, is_back: Bool) {
+  column = column_width(parts.size)
   height = 8 + (arcs.map(arc => rise(arc)).max() else 0)
   (base, outward, verb) = if is_back { (0, 1, "bounced back") } else { (height, -1, "handed on") }
 
   <svg
-    viewBox="0 0 {parts.size * column_width} {height}"
+    viewBox="0 0 {parts.size * column} {height}"
     class.back={is_back}
     role="group"
     aria-label="Leads {verb}"
   >
     for arc in arcs key (arc.from, arc.to) {
-      inset = outward * 48 / reach(arc)
-      start = arc.from * column_width + column_width / 2 - inset
-      end = arc.to * column_width + column_width / 2 + inset
+      inset = outward * min(48, (column - narrowest_arc) / 2) / reach(arc)
+      start = arc.from * column + column / 2 - inset
+      end = arc.to * column + column / 2 + inset
       (pull, neck) = (base + outward * rise(arc) * 4 / 3, base + outward * 10)
       thickness = 1.5 + 6.0 * F64(arc.count) / F64(busiest)
       <g
@@ -104,7 +114,7 @@ view Arcs(arcs: List<Handoff>, parts: List<Branch>, busiest: Int, is_back: Bool)
     }
     // On a crowded map some arcs have to cross, so the labels are drawn over them all.
     for arc in arcs key (arc.from, arc.to) {
-      middle = (arc.from + arc.to + 1) * column_width / 2
+      middle = (arc.from + arc.to + 1) * column / 2
       <text x={middle} y={base + outward * label_rise(arc)} aria-hidden="true">
         "{arc.count.with_commas()} {verb}"
       </text>

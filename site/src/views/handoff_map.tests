@@ -64,9 +64,30 @@ fn says_to_scroll(tab: BrowserTab) -> Bool {
   tab.is_visible(hint) and tab.bounding_box(hint).height > 10.0
 }
 
-test "five cards don't fit, and the map says to scroll" {
-  tab = with_traffic(1, "A B C D E")
-  tab.resize(1400, 800)
+fn heights_of_labels(tab: BrowserTab) -> Set<Text> {
+  tab.resize(1280, 800)
+  boxes = tab.bounding_boxes(css(".map text, .part .title, .part b"))
+  Set.of(boxes.map(box => box.height.to_fixed(1)))
+}
+
+test "at 1280 px, up to five cards fit, with labels as large as for two" {
+  set_time_limit(2m)
+  for_two = heights_of_labels(with_traffic(1, "A B A"))
+  (route, cards) = each(("A B C D C B A", 4), ("A B C D E D C B A", 5))
+  tab = with_traffic(1000, route)
+  expect heights_of_labels(tab) == for_two and tab.count(css(".part")) == cards
+  expect labels_that_touch_an_arc(tab) == []
+
+  // A scroll bar may take 17 px of the window.
+  for width in [1280, 1263] {
+    tab.resize(width, 800)
+    expect not tab.overflows_horizontally(css(".map")) and not says_to_scroll(tab)
+  }
+}
+
+test "six cards don't fit, and the map says to scroll" {
+  tab = with_traffic(1, "A B C D E F")
+  tab.resize(1280, 800)
   expect tab.overflows_horizontally(css(".map")) and says_to_scroll(tab)
   expect tab.texts(css(".scroll-hint")) == ["Scroll sideways for more"]
 }

@@ -11,7 +11,7 @@ pub view Overview() {
     .filter(node => state.open_statuses.any(it => state.outline.holds(node.id, it.node.id)))
     .map(node => state.branches[node.id])
 
-  <section class="overview">
+  <section class="overview" class.stacked={@parts.size > 3}>
     <div class="finding">
       <Trail/>
       if state.slowest_status is some(slowest) and slowest.summary.total > 0 {

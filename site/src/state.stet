@@ -9,8 +9,9 @@ import ./input/sheet
 import ./rules/deadlines { Miss, all_misses, misses_within }
 import ./rules/history { History }
 import ./rules/outline { Kind }
+import ./rules/period { Period, waits_since }
 import ./rules/report { Branch, measure }
-import ./rules/workweek { Time, day, start_of }
+import ./rules/workweek { Time }
 import ./workspace { Source, Workspace }
 
 live saved =
@@ -31,19 +32,19 @@ pub live week = @current.week
 pub live changes = read_source(@source)
 live latest_change: Time = @changes.times().max() else 0
 
-pub live as_of: Time = if @current.as_of is some(date) {
-  start_of(date) + day - 1
-} else {
-  @latest_change
-}
+pub live report_period = Period { to: @current.as_of }
+pub live since: Time = @report_period.start()
+pub live as_of: Time = @report_period.end(@latest_change)
 
 pub live histories = @changes.leads
   .map((lead, its) => History.of(lead, its, @as_of, @week, @endings))
   .filter_map(it => it)
 
-pub live branches = measure(@outline, @histories)
+pub live branches = measure(@outline, @histories, @since)
 
-pub live misses = all_misses(@current.deadlines, @branches)
+pub live misses = all_misses(@current.deadlines, @branches, @since, @week)
+
+live waits = waits_since(@since, @histories, @week)
 
 // A hoisted branch stands in for the whole pipeline, until it's lowered or ungrouped.
 var raised: Text? = none
@@ -52,7 +53,7 @@ pub live hoisted: Text? = if @raised is some(id) and @outline.nodes.has(id) { id
 // Until someone picks a branch, or if theirs has gone, the status with the most time is selected.
 var picked = ""
 pub live selected: Branch? = @branches.get(@picked) else @slowest_status
-pub live slowest_status: Branch? = @open_statuses.max_by(branch => branch.summary.total)
+pub live slowest_status: Branch? = @open_statuses.max_by(branch => time_in(branch))
 
 pub live open_statuses: List<Branch> = @outline.below(@hoisted)
   .filter(node => node.kind == :status and not @endings.has(node.id))
@@ -72,6 +73,9 @@ fn read_source(pasted: Source) -> ChangeLog {
   rows = sheet.rows_of(pasted.text) catch _ { panic("only text that could be read is saved") }
   log.read(rows, pasted.layout)
 }
+
+// Returns the working time that leads waited in a status during the period.
+pub fn time_in(status: Branch) -> Int { @waits.get(status.node.id) else 0 }
 
 pub fn misses_in(branch: Str) -> List<Miss> { misses_within(@misses, @outline, branch) }
 

@@ -2,6 +2,7 @@
 import ./input/sheet { Layout }
 import ./rules/deadlines { all_misses, changing_hands, owner }
 import ./rules/fixtures { Home, Status, endings, lead, pipeline }
+import ./rules/period { earliest }
 import ./rules/report { measure }
 import ./rules/workweek { hour }
 import ./workspace { Source, Workspace }
@@ -96,7 +97,12 @@ fn apply(edit workspace: Workspace, action: Action) {
 fn handovers(workspace: Workspace) -> List<Text> {
   before = workspace.baseline else return []
   after = workspace.outline
-  misses = all_misses(workspace.deadlines, measure(after, [lead("Acme", trip)]))
+  misses = all_misses(
+    workspace.deadlines,
+    measure(after, [lead("Acme", trip)], earliest),
+    earliest,
+    workspace.week,
+  )
   changing_hands(misses, before, after)
     .map(miss => {
       from = owner(before, miss.status) else "nowhere"

@@ -3,34 +3,58 @@
 import ./outline { Kind, Outline }
 import ./report { Branch }
 import ./visits { Visit }
+import ./workweek { Time, Workweek }
 
 pub data Miss { status: Text, deadline: Int, visit: Visit }
 
 pub fn Miss.late_by(self) -> Int { @visit.worked - @deadline }
 
+// Whether a visit to a status has missed its deadline, and hadn't by the second before `since`.
+spec fn is_missed_since(visit: Visit, deadline: Int, since: Time, week: Workweek) -> Bool {
+  visit.worked > deadline
+    and not (visit.from < since and week.between(visit.from, since - 1) > deadline)
+}
+
 // A lead that's still waiting has missed its deadline as soon as that has passed.
-pub fn misses_at(status: Str, deadline: Int, visits: [Visit]) -> List<Miss> {
-  claim result.map(miss => miss.visit) == visits.filter(visit => visit.worked > deadline)
+pub fn misses_at(
+  status: Str,
+  deadline: Int,
+  visits: [Visit],
+  since: Time,
+  week: Workweek,
+) -> List<Miss> {
+  claim result.map(miss => miss.visit)
+    == visits.filter(visit => is_missed_since(visit, deadline, since, week))
   claim every miss in result { miss.status == status and miss.deadline == deadline }
 
-  visits.filter(visit => visit.worked > deadline).map(visit => Miss { status, deadline, visit })
+  visits
+    .filter(visit => {
+      visit.worked > deadline
+        and (visit.from >= since or week.between(visit.from, since - 1) <= deadline)
+    })
+    .map(visit => Miss { status, deadline, visit })
 }
 
 // Gathers the misses of every status that has a deadline.
-pub fn all_misses(deadlines: Map<Text, Int>, branches: Map<Text, Branch>) -> List<Miss> {
+pub fn all_misses(
+  deadlines: Map<Text, Int>,
+  branches: Map<Text, Branch>,
+  since: Time,
+  week: Workweek,
+) -> List<Miss> {
   // A miss is held to its own status's deadline, so a status without one has none.
   claim every miss in result { deadlines.get(miss.status) == miss.deadline }
 
-  // Each of a status's own visits that ran over is there once, and nothing else is.
+  // Each of a status's own visits that ran over in the period is there once, and nothing else is.
   claim every status, deadline in deadlines {
     branches.get(status) is some(branch)
       and result.filter(miss => miss.status == status).map(miss => miss.visit)
-        == branch.visits.filter(visit => visit.worked > deadline)
+        == branch.visits.filter(visit => is_missed_since(visit, deadline, since, week))
   }
 
   var misses = List<Miss>()
   for status, deadline in deadlines {
-    misses.append(misses_at(status, deadline, branches[status].visits))
+    misses.append(misses_at(status, deadline, branches[status].visits, since, week))
   }
 
   misses

@@ -1,4 +1,5 @@
-import ./fixtures { lead, pipeline }
+import ./fixtures { always_open, lead, pipeline }
+import ./period { earliest }
 import ./report { measure }
 import ./workweek { hour }
 
@@ -11,7 +12,9 @@ fn misses() -> List<Miss> {
   ]
   all_misses(
     Map.of(["new", "queued"], status => ("{status}", 4 * hour)),
-    measure(pipeline(), leads),
+    measure(pipeline(), leads, earliest),
+    earliest,
+    always_open,
   )
 }
 

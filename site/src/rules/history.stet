@@ -155,6 +155,8 @@ fn lay_end_to_end(
 
 pub fn History.start(self) -> Time { @stays[0].from }
 
+pub fn History.last_change(self) -> Time { @stays[@stays.size - 1].from }
+
 pub fn History.end(self) -> Time { @stays[@stays.size - 1].to }
 
 // Every second of a lead's history belongs to exactly one stay, and so to exactly one status.

@@ -2,7 +2,7 @@
 import ./history { History }
 import ./outline { Node, Outline }
 import ./summary { Summary, median, summarize }
-import ./visits { Route, Visit, exit_of, exits_from, is_waiting_in, visits_of }
+import ./visits { Exit, Route, Visit, exit_of, exits_from, is_waiting_in, visits_of }
 import ./workweek { Time }
 
 pub data Branch { node: Node, visits: List<Visit>, summary: Summary }
@@ -10,104 +10,116 @@ pub data Branch { node: Node, visits: List<Visit>, summary: Summary }
 // How many times leads went straight from one branch to another. Each is a position in a list.
 pub data Handoff { from: Size, to: Size, count: Int }
 
-pub fn measure(outline: Outline, histories: [History]) -> Map<Text, Branch> {
-  // A branch's figures come from its own visits, and never from its children's figures.
+// The histories stop at the period's end, and `since` is its start.
+pub fn measure(outline: Outline, histories: [History], since: Time) -> Map<Text, Branch> {
+  // A branch's figures come from its own visits, and never from its children's figures. The period
+  // only picks among whole visits, so it can't shorten, split or renumber one.
   claim every id, _ in outline.nodes { result.has(id) }
   claim every id, branch in result { outline.nodes.get(id) == branch.node }
   claim every id, branch in result {
-    branch.summary == summarize(branch.visits)
-      and branch.visits == histories.flat_map(
-        history => visits_of(history, outline.statuses_in(id), Route(outline))
-      )
+    branch.summary == summarize(branch.visits, since)
+      and branch.visits
+        == histories
+          .flat_map(history => visits_of(history, outline.statuses_in(id), Route(outline)))
+          .filter(visit => visit.outcome == :waiting or visit.to >= since)
   }
 
-  // Its visits end in just the handoffs and bounces that the histories show.
+  // Its visits end in just the handoffs and bounces that the histories show in the period.
   claim every id, branch in result {
     branch.visits.flat_map(exit_of)
-      == histories.flat_map(it => exits_from(it.stays, outline.statuses_in(id), Route(outline)))
+      == histories.flat_map(it => exits_since(since, it, outline.statuses_in(id), Route(outline)))
   }
 
   route = Route(outline)
   var branches = Map<Text, Branch>()
   for id, node in outline.nodes {
-    branches[id] = branch_for(node, outline.statuses_in(id), route, histories)
+    branches[id] = branch_for(node, outline.statuses_in(id), route, histories, since)
   }
 
   branches
 }
 
-fn branch_for(node: Node, inside: Set<Text>, route: Route, histories: [History]) -> Branch {
-  claim result.node == node and result.summary == summarize(result.visits)
-  claim result.visits == histories.flat_map(it => visits_of(it, inside, route))
+fn branch_for(
+  node: Node,
+  inside: Set<Text>,
+  route: Route,
+  histories: [History],
+  since: Time,
+) -> Branch {
+  claim result.node == node and result.summary == summarize(result.visits, since)
+  claim result.visits
+    == histories.flat_map(it => visits_of(it, inside, route)).filter(it => it.counts_since(since))
   claim result.visits.flat_map(exit_of)
-    == histories.flat_map(it => exits_from(it.stays, inside, route))
+    == histories.flat_map(it => exits_since(since, it, inside, route))
 
-  // Each change that sends a lead out of the branch and up the outline is one bounce.
-  claim result.summary.bounced == histories.sum(it => bounces_from(it, inside, route))
+  // Each change in the period that sends a lead out of the branch and up the outline is one bounce.
+  claim result.summary.bounced == histories.sum(it => bounces_since(since, it, inside, route))
 
   // Each lead whose last status is an open one in the branch is waiting there, once.
   claim result.summary.waiting == histories.count(it => is_waiting_in(it, inside))
 
-  // All of a lead's visits but its first are returns.
-  claim result.summary.returns == histories.sum(it => max(visits_of(it, inside, route).size - 1, 0))
+  // All of a lead's visits but its very first are returns, if it arrived for them in the period.
+  claim result.summary.returns
+    == histories.sum(it => returns_since(since, visits_of(it, inside, route)))
 
-  // Each lead that has visited gives one age on arrival, which is that of its first visit.
+  // Each lead whose very first visit began in the period gives its age at that arrival.
   claim result.summary.arrival_age
-    == median(histories.filter_map(it => visits_of(it, inside, route).first()?.age))
+    == median(histories.filter_map(it => first_age_since(since, visits_of(it, inside, route))))
 
   var visits = List<Visit>()
   for at, history in histories {
-    invariant visits == histories[..at].flat_map(it => visits_of(it, inside, route))
-    invariant visits.flat_map(exit_of)
-      == histories[..at].flat_map(it => exits_from(it.stays, inside, route))
-    invariant visits.count(it => it.outcome == :back)
-      == histories[..at].sum(it => bounces_from(it, inside, route))
-    invariant visits.count(it => it.outcome == :waiting)
-      == histories[..at].count(it => is_waiting_in(it, inside))
-    invariant visits.count(it => it.number > 1)
-      == histories[..at].sum(it => max(visits_of(it, inside, route).size - 1, 0))
-    invariant visits.filter(it => it.number == 1).map(it => it.age)
-      == histories[..at].filter_map(it => visits_of(it, inside, route).first()?.age)
-
-    its = visits_of(history, inside, route)
-    prove its.count(it => it.outcome == :back) == its.flat_map(exit_of).count(it => it.is_back)
-    proof only_one_is_first(its)
-    visits.append(its)
+    for visit in take visits_of(history, inside, route) {
+      if visit.counts_since(since) { visits.push(visit) }
+    }
   }
 
-  Branch { node, summary: summarize(visits), visits }
+  Branch { node, summary: summarize(visits, since), visits }
 }
 
-spec fn bounces_from(history: History, inside: Set<Text>, route: Route) -> Int {
-  exits_from(history.stays, inside, route).count(exit => exit.is_back)
+spec fn exits_since(since: Time, history: History, inside: Set<Text>, route: Route) -> List<Exit> {
+  exits_from(history.stays, inside, route).filter(exit => exit.at >= since)
 }
 
-proof fn only_one_is_first(visits: [Visit]) {
-  require every n, visit in visits { visit.number == n + 1 }
-  claim visits.count(it => it.number > 1) == max(visits.size - 1, 0)
-  claim visits.filter(it => it.number == 1) == visits[..min(visits.size, 1)]
-
-  if visits.size > 0 { only_one_is_first(visits[..visits.size - 1]) }
+spec fn bounces_since(since: Time, history: History, inside: Set<Text>, route: Route) -> Int {
+  exits_since(since, history, inside, route).count(exit => exit.is_back)
 }
 
-// Counts the leads that stand closed in a status at the report's time.
-pub fn closed_in(status: Str, histories: [History]) -> Int {
+// These two take all the visits of one lead.
+spec fn returns_since(since: Time, visits: [Visit]) -> Int {
+  visits[min(visits.size, 1)..].count(visit => visit.from >= since)
+}
+
+spec fn first_age_since(since: Time, visits: [Visit]) -> Int? {
+  if visits.first() is some(first) and first.from >= since { first.age } else { none }
+}
+
+// Counts the leads that stand closed in a status at the report's time, and last changed in the
+// period.
+pub fn closed_in(status: Str, histories: [History], since: Time) -> Int {
   claim result == histories.count(
-    it => it.stays.last() is some(stay) and stay.status == status and stay.ending is not none
+    it => it.stays.last() is some(stay)
+      and stay.status == status
+      and stay.ending is not none
+      and stay.from >= since
   )
 
-  histories.count(history => is_closed_in(status, history))
+  histories.count(history => is_closed_in(status, history, since))
 }
 
-fn is_closed_in(status: Str, history: History) -> Bool {
-  history.ending is not none and history.stays.last()?.status == status
+fn is_closed_in(status: Str, history: History, since: Time) -> Bool {
+  history.ending is not none
+    and history.stays.last()?.status == status
+    and history.last_change() >= since
 }
 
 // Returns the leads that `closed_in` counts, each with the time of its last change.
-pub fn closed_leads(status: Str, histories: [History]) -> List<(Text, Time)> {
-  claim result.size == closed_in(status, histories)
+pub fn closed_leads(status: Str, histories: [History], since: Time) -> List<(Text, Time)> {
+  claim result.size == closed_in(status, histories, since)
   claim every it in histories {
-    if it.stays.last() is some(stay) and stay.status == status and stay.ending is not none {
+    if it.stays.last() is some(stay)
+        and stay.status == status
+        and stay.ending is not none
+        and stay.from >= since {
       result.has((it.lead, stay.from))
     }
   }
@@ -117,21 +129,31 @@ pub fn closed_leads(status: Str, histories: [History]) -> List<(Text, Time)> {
       it.stays.last() is some(stay)
         and stay.status == status
         and stay.ending is not none
+        and stay.from >= since
         and entry == (it.lead, stay.from)
     }
   }
 
   histories
-    .filter(history => is_closed_in(status, history))
-    .map(history => (history.lead, history.stays[history.stays.size - 1].from))
+    .filter(history => is_closed_in(status, history, since))
+    .map(history => (history.lead, history.last_change()))
 }
 
 // No lead drops off the page, or shows twice: whoever is in a status now is either waiting there or
-// closed there.
-pub proof fn each_lead_is_waiting_or_closed(status: Text, inside: Set<Text>, histories: [History]) {
+// closed there, unless it was closed before the period.
+pub proof fn each_lead_is_waiting_or_closed(
+  status: Text,
+  inside: Set<Text>,
+  histories: [History],
+  since: Time,
+) {
   require every other: Text { inside.has(other) == (other == status) }
-  claim histories.count(it => is_waiting_in(it, inside)) + closed_in(status, histories)
-    == histories.count(it => it.stays.last()?.status == status)
+  claim histories.count(it => is_waiting_in(it, inside)) + closed_in(status, histories, since)
+    == histories.count(
+      it => it.stays.last() is some(stay)
+        and stay.status == status
+        and (stay.is_open() or stay.from >= since)
+    )
 }
 
 // How many of these visits ended with a handoff or a bounce to a status in `receiver`.

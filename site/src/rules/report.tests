@@ -1,4 +1,5 @@
 import ./fixtures { Status, lead, pipeline }
+import ./period { earliest }
 import ./workweek { hour }
 
 fn four_leads() -> List<History> {
@@ -11,14 +12,16 @@ fn four_leads() -> List<History> {
 }
 
 test "a stage's median isn't the sum of its statuses', and leaves out who is still waiting" {
-  branches = measure(pipeline(), four_leads())
+  branches = measure(pipeline(), four_leads(), earliest)
   expect branches["new"].summary.median == hour and branches["scored"].summary.median == hour
   expect branches["capture"].summary.median == 10 * hour
   expect branches["capture"].summary.longest_wait == 80 * hour
 }
 
 test "a team's figures" {
-  expect measure(pipeline(), four_leads())["sales"].summary == Summary {
+  sales = copy measure(pipeline(), four_leads(), earliest)["sales"]
+  expect sales.visits.sum(visit => visit.worked) == 36 * hour
+  expect sales.summary == Summary {
     complete: 3,
     median: 4 * hour,
     slow: 30 * hour,
@@ -29,17 +32,16 @@ test "a team's figures" {
     arrival_age: 10 * hour,
     waiting: 0,
     longest_wait: none,
-    total: 36 * hour,
   }
 }
 
 test "a closing status counts the leads that are in it now" {
   leads = four_leads() + [lead("E", "lost 0, new 1"), lead("F", "lost 0, won 1, won 2")]
-  expect ["won", "lost", "new"].map(status => closed_in(status, leads)) == [2, 2, 0]
+  expect ["won", "lost", "new"].map(status => closed_in(status, leads, earliest)) == [2, 2, 0]
 }
 
 test "handoffs are counted in each direction, and closing a lead isn't one" {
-  branches = measure(pipeline(), four_leads())
+  branches = measure(pipeline(), four_leads(), earliest)
   expect handoffs(pipeline(), branches, pipeline().children(none))
     == [Handoff { from: 0, to: 1, count: 3 }, Handoff { from: 1, to: 0, count: 1 }]
 }
@@ -55,9 +57,9 @@ test "however statuses are regrouped, the top of the outline has all of a lead's
   story = steps.map(((status, at)) => ", {statuses[status % 6]} {at % 100}").join("")
   history = lead("A", "new 0{story}")
 
-  branches = measure(outline, [history])
+  branches = measure(outline, [history], earliest)
   closed = history.stays.filter(stay => stay.status is "won" | "lost").sum(stay => stay.worked)
-  expect outline.children(none).sum(node => branches[node.id].summary.total)
+  expect outline.children(none).sum(node => branches[node.id].visits.sum(it => it.worked))
     == history.end() - closed
   expect outline.children(none).sum(node => branches[node.id].summary.waiting)
     == Int(history.ending is none)
@@ -96,7 +98,7 @@ test "the map counts every change between two branches, however they're regroupe
     _ = outline.move(ids[id % 9], ids.get(parent % 10), ids.get(before % 10))
   }
 
-  branches = measure(outline, leads_on(trips))
+  branches = measure(outline, leads_on(trips), earliest)
   for hoisted in 0..=ids.size {
     parts = outline.children(ids.get(hoisted))
     var expected = List<Handoff>()
@@ -120,10 +122,10 @@ test "the map counts every change between two branches, however they're regroupe
 
 test "each lead is counted once, as waiting or closed in its last status" (trips: List<Trip>) {
   leads = leads_on(trips)
-  branches = measure(pipeline(), leads)
+  branches = measure(pipeline(), leads, earliest)
   for status in Status.all {
     here = trips.count(trip => trip.last() == status)
-    expect (branches[status.name].summary.waiting, closed_in(status.name, leads))
+    expect (branches[status.name].summary.waiting, closed_in(status.name, leads, earliest))
       == if status is :won | :lost { (0, here) } else { (here, 0) }
   }
 }

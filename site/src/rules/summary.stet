@@ -1,5 +1,6 @@
 // The figures for one branch, which come from its own visits and from nothing else.
 import ./visits { Visit }
+import ./workweek { Time }
 
 pub data Summary {
   complete: Int,
@@ -12,10 +13,10 @@ pub data Summary {
   arrival_age: Int?,  // This is the median age of leads at their first visit.
   waiting: Int,
   longest_wait: Int?,
-  total: Int,  // This is the time of all the visits, including those still going on.
 }
 
-pub fn summarize(visits: [Visit]) -> Summary {
+// Some of the visits may have begun before the period, which starts at `since`.
+pub fn summarize(visits: [Visit], since: Time) -> Summary {
   // The median is that of the complete visits, so no lead that's still waiting can move it.
   claim result.median
     == median(visits.filter(visit => visit.outcome != :waiting).map(visit => visit.worked))
@@ -25,17 +26,18 @@ pub fn summarize(visits: [Visit]) -> Summary {
   claim result.waiting == visits.count(visit => visit.outcome == :waiting)
   claim result.longest_wait
     == visits.filter(visit => visit.outcome == :waiting).map(visit => visit.worked).max()
-  claim result.total == visits.sum(visit => visit.worked)
 
   // Each outcome has its own figure, except that a win counts as going on.
   claim result.onward == visits.count(visit => visit.outcome is :onward | :won)
   claim result.bounced == visits.count(visit => visit.outcome == :back)
   claim result.lost == visits.count(visit => visit.outcome == :lost)
 
-  // A lead's first visit gives its age on arrival, and each of its others is a return.
-  claim result.returns == visits.count(visit => visit.number > 1)
-  claim result.arrival_age
-    == median(visits.filter(visit => visit.number == 1).map(visit => visit.age))
+  // A lead's first visit gives its age on arrival, and each of its others is a return. Both
+  // count only if it arrived in the period.
+  claim result.returns == visits.count(visit => visit.number > 1 and visit.from >= since)
+  claim result.arrival_age == median(
+    visits.filter(visit => visit.number == 1 and visit.from >= since).map(visit => visit.age)
+  )
 
   // Every visit is counted in just one way.
   claim result.complete == result.onward + result.bounced + result.lost
@@ -53,11 +55,12 @@ pub fn summarize(visits: [Visit]) -> Summary {
     onward: visits.count(visit => visit.outcome is :onward | :won),
     bounced: visits.count(visit => visit.outcome == :back),
     lost: visits.count(visit => visit.outcome == :lost),
-    returns: visits.count(visit => visit.number > 1),
-    arrival_age: median(visits.filter(visit => visit.number == 1).map(visit => visit.age)),
+    returns: visits.count(visit => visit.number > 1 and visit.from >= since),
+    arrival_age: median(
+      visits.filter(visit => visit.number == 1 and visit.from >= since).map(visit => visit.age)
+    ),
     waiting: waits.size,
     longest_wait: waits.max(),
-    total: visits.sum(visit => visit.worked),
   }
 }
 

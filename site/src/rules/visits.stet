@@ -25,6 +25,9 @@ pub data Visit {
   outcome: Outcome,
 }
 
+// A complete visit belongs to the period in which it ended, and one that's waiting to any period.
+pub fn Visit.counts_since(self, since: Time) -> Bool { @outcome == :waiting or @to >= since }
+
 // Tells which way a lead went.
 pub type Route { positions: Map<Text, Int> }
 
@@ -111,7 +114,7 @@ spec fn is_made_by(visit: Visit, run: Run, stays: [Stay], route: Route) -> Bool 
 }
 
 // A change from an open status inside a branch, straight to an open one outside it.
-pub spec data Exit { to: Text?, is_back: Bool }
+pub spec data Exit { to: Text?, at: Time, is_back: Bool }
 
 // Reads a lead's exits off its stays, without joining them into visits.
 pub spec fn exits_from(stays: [Stay], inside: Set<Text>, route: Route) -> List<Exit> {
@@ -124,12 +127,12 @@ spec fn exit_at(stays: [Stay], at: Int, route: Route) -> List<Exit> {
   from = stays.get(at - 1) else return []
   to = stays.get(at) else return []
   if from.ending is not none or to.ending is not none { return [] }
-  [Exit { to: to.status, is_back: not route.leads_down(from.status, to.status) }]
+  [Exit { to: to.status, at: to.from, is_back: not route.leads_down(from.status, to.status) }]
 }
 
 pub spec fn exit_of(visit: Visit) -> List<Exit> {
   if visit.outcome is :onward | :back {
-    [Exit { to: visit.next_status, is_back: visit.outcome == :back }]
+    [Exit { to: visit.next_status, at: visit.to, is_back: visit.outcome == :back }]
   } else {
     []
   }
@@ -146,6 +149,8 @@ pub fn visits_of(history: History, inside: Set<Text>, route: Route) -> List<Visi
   claim result.size == spells.size
   claim every n, visit in result { is_made_by(visit, spells[n], history.stays, route) }
   claim every n, visit in result { visit.lead == history.lead and visit.number == n + 1 }
+
+  claim every visit in result { history.start() <= visit.from <= visit.to }
 
   // A lead never leaves a branch for a status that's inside it.
   claim every visit in result {

@@ -10,7 +10,7 @@ data ClosedRow { lead: Text, last_change: Time }
 ClosedRow is fields.Fields
 
 pub view ClosedTable(status: Text) {
-  live rows = closed_leads(status, state.histories)
+  live rows = closed_leads(status, state.histories, state.since)
     .map(((lead, last_change)) => ClosedRow { lead, last_change })
   live columns = [column("lead", "Lead"), column("last_change", "Last change", searchable: false)]
   var query = data_table.Query { page_size: 10 }

@@ -3,6 +3,7 @@ import widgets/dialog
 import ../rules/history { History }
 import ../rules/outline { Kind, Node }
 import ../rules/runs { runs_in }
+import ../rules/visits { Route, visits_of }
 import ../state
 import ../words { date_and_time, hours }
 
@@ -10,20 +11,22 @@ import ../words { date_and_time, hours }
 data Band { key start: Int, length: Int, branch: Text, label: Text }
 
 fn bands(history: History, kind: Kind) -> List<Band> {
+  route = Route(state.outline)
   state.outline.nodes.values()
     .filter(node => node.kind == kind)
     .flat_map(node => if state.endings.has(node.id) {
       closed_bands(history, node)
     } else {
-      visit_bands(history, node)
+      visit_bands(history, node, route)
     })
     .filter(band => band.length > 0)
     .sorted_by(band => band.start)
 }
 
-// A visit is drawn across any hours that the lead spent closed in the middle of it.
-fn visit_bands(history: History, node: Node) -> List<Band> {
-  state.branches[node.id].visits.filter(visit => visit.lead == history.lead).map(visit => {
+// Every visit is drawn, whatever the period, and across any hours that the lead spent closed in the
+// middle of it.
+fn visit_bands(history: History, node: Node, route: Route) -> List<Band> {
+  visits_of(history, state.outline.statuses_in(node.id), route).map(visit => {
     length = state.week.between(visit.from, visit.to)
     aside = if length > visit.worked {
       ", apart from {hours(length - visit.worked)} closed"

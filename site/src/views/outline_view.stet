@@ -99,7 +99,7 @@ view Line(branch: Branch, scale: Int) {
     if node.kind != :team and node.parent is none { <span class="loose">"no team"</span> }
     if state.endings.get(node.id) is some(ending) {
       <span class="closed">
-        "{closed_in(node.id, state.histories).with_noun("lead", "leads")} closed as {ending.name}"
+        "{closed_in(node.id, state.histories, state.since).with_noun("lead", "leads")} closed as {ending.name}"
       </span>
     } else {
       <Cell class="cell minor" label="complete visits" text={figures.complete.with_commas()}/>

@@ -14,7 +14,7 @@ pub view Overview() {
   <section class="overview" class.stacked={@parts.size > 3}>
     <div class="finding">
       <Trail/>
-      if state.slowest_status is some(slowest) and slowest.summary.total > 0 {
+      if state.slowest_status is some(slowest) and state.time_in(slowest) > 0 {
         <h2>
           "Leads lose the most time in "
           <em class="team-{state.color_of(slowest.node.id)}">{slowest.node.name}</em>
@@ -52,7 +52,7 @@ view Trail() {
 }
 
 fn share_sentence(slowest: Branch) -> Text {
-  share = percent(slowest.summary.total, state.open_statuses.sum(it => it.summary.total))
+  share = percent(state.time_in(slowest), state.open_statuses.sum(it => state.time_in(it)))
   scope = if state.hoisted is some(id) { " inside {state.name_of(id)}" } else { "" }
   "It has {share} of all the working hours that leads have waited{scope}."
 }

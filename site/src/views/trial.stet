@@ -50,7 +50,7 @@ pub view Trial(before: Outline) {
 }
 
 view TeamChanges(before: Outline) {
-  live earlier = measure(before, state.histories)
+  live earlier = measure(before, state.histories, state.since)
 
   <dl class="team-changes">
     for team in state.outline.children(none).filter(node => node.kind == :team) {

@@ -1,17 +1,11 @@
 // The leads that a closing status lists.
 import random
 import test_tabs { BrowserTab, css }
-import ./office { closed_count, previewing, row }
+import ./office { closed_count, previewing, row, set_period }
 
 with test_tabs
 
 fn listed(tab: BrowserTab) -> Text { tab.texts(css(".lists tbody td")).join(" | ") }
-
-fn count_up_to(tab: BrowserTab, date: Str) {
-  tab.click("Working hours")
-  tab.type("Count up to the end of", date)
-  tab.click("Save")
-}
 
 test "a closing status lists the leads that it counts, latest first, and nothing else" {
   tab = previewing("""
@@ -34,10 +28,10 @@ test "a closing status lists the leads that it counts, latest first, and nothing
     and tab.texts(css("dialog h2")) == ["Acme"]
   tab.press("escape")
 
-  count_up_to(tab, "2026-11-02")
+  set_period(tab, "", "2026-11-02")
   expect closed_count(tab, "Lost") == "2 leads closed as lost"
   expect listed(tab) == "Acme | Mon 2 Nov 2026, 12:00 | Bolt | Mon 2 Nov 2026, 11:00"
-  count_up_to(tab, "2026-11-01")
+  set_period(tab, "", "2026-11-01")
   expect tab.is_visible("No lead is closed here.")
 }
 
@@ -60,7 +54,7 @@ test "each status lists just the leads that are in it at the report's time" {
 
   tab = previewing(rows)
   tab.click("Use these histories")
-  count_up_to(tab, "2026-11-{last_day.zero_pad(2)}")
+  set_period(tab, "", "2026-11-{last_day.zero_pad(2)}")
   for status in Status.all {
     tab.click(row(status.name))
     here = last.entry_list().filter(it => it.value.0 == status).sorted_by(it => -it.value.1)

@@ -15,7 +15,7 @@ import ./rules/workweek { Time }
 import ./workspace { Source, Workspace }
 
 live saved =
-  storage.slot("workspace", example(), from_text: read_saved, on.outside_change: @past.clear())
+  storage.slot("workspace", example(), from_text: read_saved, on.outside_change: forget_changes())
 
 // A tab that already has work goes on showing it, even if what's in storage can't be read.
 pub live is_saved_work_unreadable = @saved.is_unreadable and @current.is_example
@@ -30,11 +30,15 @@ pub live endings = @current.endings
 pub live week = @current.week
 
 pub live changes = read_source(@source)
-live latest_change: Time = @changes.times().max() else 0
+pub live latest_change: Time = @changes.times().max() else 0
 
-pub live report_period = Period { to: @current.as_of }
+pub live report_period = @current.period()
 pub live since: Time = @report_period.start()
 pub live as_of: Time = @report_period.end(@latest_change)
+
+// The period's fields show the saved dates, unless others have been typed since the last change.
+var unapplied: Period? = none
+pub live typed_period: Period = @unapplied else @report_period
 
 pub live histories = @changes.leads
   .map((lead, its) => History.of(lead, its, @as_of, @week, @endings))
@@ -69,6 +73,11 @@ fn read_saved(text: Str) -> Workspace? {
   workspace
 }
 
+fn forget_changes() {
+  @past.clear()
+  @unapplied = none
+}
+
 fn read_source(pasted: Source) -> ChangeLog {
   rows = sheet.rows_of(pasted.text) catch _ { panic("only text that could be read is saved") }
   log.read(rows, pasted.layout)
@@ -88,6 +97,7 @@ pub fn color_of(id: Str) -> Int {
 
 // Every change to the workspace comes through here, and is one step for Undo.
 pub fn change(make: fn(edit Workspace)) {
+  @unapplied = none
   var draft = copy @current
   make(edit draft)
   if draft == @current { return }
@@ -96,11 +106,13 @@ pub fn change(make: fn(edit Workspace)) {
 }
 
 pub fn step_back() {
+  @unapplied = none
   var draft = copy @current
   if @past.undo(edit draft) { @saved.set(draft) }
 }
 
 pub fn step_forward() {
+  @unapplied = none
   var draft = copy @current
   if @past.redo(edit draft) { @saved.set(draft) }
 }
@@ -114,6 +126,10 @@ pub fn start_over() {
   change(it => it = example())
   hoist(none)
 }
+
+pub fn type_period(typed: Period) { @unapplied = typed }
+
+pub fn set_period(chosen: Period) { change(it => it.set_period(chosen, @latest_change)) }
 
 pub fn select(id: Str) { @picked = id }
 

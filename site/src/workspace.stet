@@ -7,7 +7,8 @@ import ./input/sheet { Layout }
 import ./rules/deadlines { owner }
 import ./rules/history { Ending }
 import ./rules/outline { Kind, Node, Outline }
-import ./rules/workweek { Workweek }
+import ./rules/period { Period }
+import ./rules/workweek { Time, Workweek }
 
 pub data Source { text: Text, layout: Layout }
 pub Source is Json { removed = ["edition"] }
@@ -21,10 +22,24 @@ pub data Workspace {
   endings: Map<Text, Ending> = Map(),
   deadlines: Map<Text, Int> = Map(),  // These are working seconds, by status.
   week: Workweek = Workweek {},
-  as_of: time.Date? = none,  // Without a date, the report stops at the latest change.
+  // These are the period's From and To.
+  from: time.Date? = none,
+  as_of: time.Date? = none,
 }
 
 pub Workspace is Json
+
+pub fn Workspace.period(self) -> Period { Period { from: @from, to: @as_of } }
+
+// A period that starts after the report's time is refused.
+pub fn Workspace.set_period(edit self, period: Period, latest_change: Time) {
+  claim @period() == if period.is_allowed(latest_change) { period } else { old @period() }
+
+  // Nothing else changes, so a trial stays open.
+  claim identical(self, Workspace { ..old self, from: @from, as_of: @as_of })
+
+  if period.is_allowed(latest_change) { (@from, @as_of) = (period.from, period.to) }
+}
 
 // The outline that moves are compared with, and that putting them back returns to.
 spec fn Workspace.origin(self) -> Outline { @baseline else @outline }
@@ -198,6 +213,7 @@ spec fn Workspace.keeps_the_work_of(self, earlier: Workspace) -> Bool {
 // Replaces the histories. The outline is kept for them, unless it's the example's.
 pub fn Workspace.load(edit self, source: Source, log: ChangeLog) {
   claim @baseline is none
+  claim @period() == Period {}
 
   // Real leads are never held to an invented deadline.
   claim if old @is_example { @deadlines.is_empty() }
@@ -211,7 +227,7 @@ pub fn Workspace.load(edit self, source: Source, log: ChangeLog) {
     for name in ["Marketing", "Sales"] { _ = @add_group(:team, name, none) }
   }
 
-  (@source, @baseline, @as_of) = (source, none, none)
+  (@source, @baseline, @from, @as_of) = (source, none, none, none)
   for id in @outline.nodes.keys() {
     invariant old @is_example or @keeps_the_work_of(old self)
 

@@ -31,6 +31,16 @@ pub fn Period.end(self, latest_change: Time) -> Time {
   if @to is some(date) { start_of(date) + day - 1 } else { latest_change }
 }
 
+// A period can't start after the report's time.
+pub fn Period.is_allowed(self, latest_change: Time) -> Bool {
+  claim result
+    == if @from is some(first) {
+      first.day_number() <= (@to?.day_number() else latest_change.floor_div(day))
+    }
+
+  @start() <= @end(latest_change)
+}
+
 // Counts the leads that have changed since a time, or are still waiting.
 pub fn leads_since(since: Time, histories: [History]) -> Int {
   claim result == histories.count(it => {

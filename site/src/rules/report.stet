@@ -67,7 +67,7 @@ fn branch_for(
     == median(histories.filter_map(it => first_age_since(since, visits_of(it, inside, route))))
 
   var visits = List<Visit>()
-  for at, history in histories {
+  for history in histories {
     for visit in take visits_of(history, inside, route) {
       if visit.counts_since(since) { visits.push(visit) }
     }

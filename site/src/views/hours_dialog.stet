@@ -1,4 +1,4 @@
-// Sets which hours count, and the day on which the report stops.
+// Sets which hours count.
 import icons { Icon }
 import time
 import widgets/dialog
@@ -14,7 +14,6 @@ pub view HoursDialog(on.close) {
   var closes: Int = state.week.closes
   var holidays = state.week.holidays
   var holiday: time.Date? = none
-  var as_of = state.current.as_of
   live problem = if @opens >= @closes {
     "The office has to open before it closes."
   } else if not @workdays.has(true) {
@@ -31,7 +30,7 @@ pub view HoursDialog(on.close) {
   fn save() {
     add_holiday()  // Someone who has typed a holiday means it, even without pressing Add.
     week = Workweek { workdays: @workdays, opens: @opens, closes: @closes, holidays: @holidays }
-    state.change(it => (it.week, it.as_of) = (week, @as_of))
+    state.change(it => it.week = week)
     on.close()
   }
 
@@ -65,10 +64,6 @@ pub view HoursDialog(on.close) {
           </button>
         }
       </div>
-      <label>"Count up to the end of" <input type="date" value={edit @as_of}/></label>
-      <p class="muted">
-        "Leave that blank to stop at the latest change. Anything after it is left out."
-      </p>
       if not @problem.is_empty() { <p class="alert danger" role="alert">{@problem}</p> }
       <footer>
         <button type="button" on.click={on.close()}>"Cancel"</button>

@@ -1,5 +1,5 @@
 import test_tabs { css }
-import ../office { figures, pasted }
+import ../office { figures, pasted, set_period }
 
 with test_tabs
 
@@ -19,10 +19,10 @@ test "workdays, opening hours and holidays all change a wait" {
   expect tab.texts(wait_so_far) == ["22 h"]
 }
 
-test "an earlier date shows who was waiting then" {
+test "an earlier date shows who was waiting then, and outlasts saving the hours" {
   tab = pasted()
+  set_period(tab, "", "2026-11-02")
   tab.click("Working hours")
-  tab.type("Count up to the end of", "2026-11-02")
   tab.click("Save")
   expect tab.texts(css(".dataset")) == ["2 leads, as of 2 Nov 2026"]
   expect figures(tab, "Queue") == "1 | 1 h | 100% | 0 | 0 | 0 | 1"

@@ -1,10 +1,12 @@
 // The page's title, and the buttons that act on the whole workspace.
 import icons { Icon }
 import widgets/dialog
+import ../rules/period { leads_since }
 import ../state
 import ../words
 import ./hours_dialog { HoursDialog }
 import ./paste_dialog { PasteDialog }
+import ./period_form { PeriodForm }
 
 action start_over() {
   skip if running
@@ -20,15 +22,21 @@ action start_over() {
   }
 }
 
+fn dates_counted() -> Text {
+  if state.report_period.from is none { return "as of {words.date(state.as_of)}" }
+  "from {words.date(state.since)} to {words.date(state.as_of)}"
+}
+
 pub view Masthead() {
   var is_pasting = false
   var is_setting_hours = false
+  live leads = leads_since(state.since, state.histories)
 
   <header class="masthead">
     <h1><Icon name={icons.hourglass}/>"Where Leads Sit Waiting"</h1>
     <p class="dataset">
       if state.current.is_example { <span class="badge warning">"Invented example"</span> " " }
-      "{state.histories.size.with_noun("lead", "leads")}, as of {words.date(state.as_of)}"
+      "{@leads.with_noun("lead", "leads")}, {dates_counted()}"
       if not state.changes.problems.is_empty() {
         " "
         <span class="badge warning">
@@ -71,6 +79,7 @@ pub view Masthead() {
       </button>
     </div>
   </header>
+  <PeriodForm/>
   if @is_setting_hours { <HoursDialog on.close={@is_setting_hours = false}/> }
   <dialog.ConfirmDialog/>
   if @is_pasting { <PasteDialog on.close={@is_pasting = false}/> }

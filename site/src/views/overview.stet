@@ -54,7 +54,8 @@ view Trail() {
 fn share_sentence(slowest: Branch) -> Text {
   share = percent(state.time_in(slowest), state.open_statuses.sum(it => state.time_in(it)))
   scope = if state.hoisted is some(id) { " inside {state.name_of(id)}" } else { "" }
-  "It has {share} of all the working hours that leads have waited{scope}."
+  span = if state.report_period.from is none { "" } else { " in this period" }
+  "It has {share} of all the working hours that leads have waited{scope}{span}."
 }
 
 fn journey_sentence(parts: [Branch]) -> Text {

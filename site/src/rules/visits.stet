@@ -54,7 +54,7 @@ pub spec fn Route.leads_down(self, from: Str, to: Str) -> Bool {
   @positions.get(from) is some(above) and @positions.get(to) is some(below) and above < below
 }
 
-fn Route.step(self, from: Stay, next: Stay?) -> Outcome {
+pub fn Route.step(self, from: Stay, next: Stay?) -> Outcome {
   to = next else return :waiting
   if to.ending is some(ending) { return closed_as(ending) }
   if @position(to.status) > @position(from.status) { :onward } else { :back }

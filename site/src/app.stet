@@ -8,6 +8,7 @@ import ./views/lead_dialog { LeadDialog }
 import ./views/lead_lists { LeadLists }
 import ./views/masthead { Masthead }
 import ./views/outline_view { OutlineView }
+import ./views/over_time { OverTime }
 import ./views/overview { Overview }
 import ./views/trial { Trial }
 
@@ -48,6 +49,11 @@ view Page() {
           }
         </aside>
       </div>
+      if state.selected is some(branch)
+          and not state.endings.has(branch.node.id)
+          and state.first_change is some(first) {
+        <OverTime id={branch.node.id} first_change={first}/>
+      }
       if state.selected is some(branch) { <LeadLists branch={branch}/> }
     </main>
     if state.opened is some(history) {

@@ -11,6 +11,7 @@ import ./rules/history { History }
 import ./rules/outline { Kind }
 import ./rules/period { Period, waits_since }
 import ./rules/report { Branch, measure }
+import ./rules/trend { overruns_in }
 import ./rules/workweek { Time }
 import ./workspace { Source, Workspace }
 
@@ -27,9 +28,11 @@ pub live current: Workspace = @saved.value.covering(@changes)
 pub live source: Source = @saved.value.source
 pub live outline = @current.outline
 pub live endings = @current.endings
+live deadlines = @current.deadlines
 pub live week = @current.week
 
 pub live changes = read_source(@source)
+pub live first_change: Time? = @changes.times().min()
 pub live latest_change: Time = @changes.times().max() else 0
 
 pub live report_period = @current.period()
@@ -40,13 +43,18 @@ pub live as_of: Time = @report_period.end(@latest_change)
 var unapplied: Period? = none
 pub live typed_period: Period = @unapplied else @report_period
 
-pub live histories = @changes.leads
-  .map((lead, its) => History.of(lead, its, @as_of, @week, @endings))
-  .filter_map(it => it)
+// Over time has the whole paste, and everything else stops at the report's time.
+pub live whole_histories = histories_at(@latest_change)
+pub live histories = if @as_of == @latest_change { @whole_histories } else { histories_at(@as_of) }
 
 pub live branches = measure(@outline, @histories, @since)
 
-pub live misses = all_misses(@current.deadlines, @branches, @since, @week)
+pub live misses = all_misses(@deadlines, @branches, @since, @week)
+
+pub live overruns: Map<Text, List<Int>> = Map.of(
+  @deadlines.keys(),
+  status => (status, overruns_in(status, @deadlines[status], @whole_histories, @week)),
+)
 
 live waits = waits_since(@since, @histories, @week)
 
@@ -81,6 +89,12 @@ fn forget_changes() {
 fn read_source(pasted: Source) -> ChangeLog {
   rows = sheet.rows_of(pasted.text) catch _ { panic("only text that could be read is saved") }
   log.read(rows, pasted.layout)
+}
+
+fn histories_at(end: Time) -> List<History> {
+  @changes.leads
+    .map((lead, its) => History.of(lead, its, end, @week, @endings))
+    .filter_map(it => it)
 }
 
 // Returns the working time that leads waited in a status during the period.

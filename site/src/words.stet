@@ -29,6 +29,8 @@ pub fn percent(part: Int, whole: Int) -> Text {
 
 pub fn date(at: Time) -> Text { zone.format("%-d %b %Y", moment(at)) }
 
+pub fn month(at: Time) -> Text { zone.format("%B %Y", moment(at)) }
+
 pub fn date_and_time(at: Time) -> Text { zone.format("%a %-d %b %Y, %H:%M", moment(at)) }
 
 fn moment(at: Time) -> Moment {

@@ -159,6 +159,14 @@ pub fn History.last_change(self) -> Time { @stays[@stays.size - 1].from }
 
 pub fn History.end(self) -> Time { @stays[@stays.size - 1].to }
 
+pub proof fn stays_are_in_order(history: History, earlier: Int, later: Int) {
+  require 0 <= earlier <= later < history.stays.size
+  claim history.stays[earlier].from <= history.stays[later].from
+  decreases later
+
+  if earlier < later { stays_are_in_order(history, earlier, later - 1) }
+}
+
 // Every second of a lead's history belongs to exactly one stay, and so to exactly one status.
 pub proof fn each_second_has_one_status(history: History, at: Time) {
   require history.start() <= at < history.end()

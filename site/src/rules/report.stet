@@ -67,10 +67,26 @@ fn branch_for(
     == median(histories.filter_map(it => first_age_since(since, visits_of(it, inside, route))))
 
   var visits = List<Visit>()
-  for history in histories {
-    for visit in take visits_of(history, inside, route) {
-      if visit.counts_since(since) { visits.push(visit) }
-    }
+  for at, history in histories {
+    invariant visits == histories[..at]
+      .flat_map(it => visits_of(it, inside, route))
+      .filter(it => it.counts_since(since))
+    invariant visits.flat_map(exit_of)
+      == histories[..at].flat_map(it => exits_since(since, it, inside, route))
+    invariant visits.count(it => it.outcome == :back)
+      == histories[..at].sum(it => bounces_since(since, it, inside, route))
+    invariant visits.count(it => it.outcome == :waiting)
+      == histories[..at].count(it => is_waiting_in(it, inside))
+    invariant visits.count(it => it.number > 1 and it.from >= since)
+      == histories[..at].sum(it => returns_since(since, visits_of(it, inside, route)))
+    invariant visits.filter(it => it.number == 1 and it.from >= since).map(it => it.age)
+      == histories[..at].filter_map(it => first_age_since(since, visits_of(it, inside, route)))
+
+    var its = visits_of(history, inside, route)
+    proof exits_go_with_their_visits(its, since)
+    proof only_one_is_first(its, since)
+    its.retain(it => it.counts_since(since))
+    visits.append(its)
   }
 
   Branch { node, summary: summarize(visits, since), visits }
@@ -91,6 +107,40 @@ spec fn returns_since(since: Time, visits: [Visit]) -> Int {
 
 spec fn first_age_since(since: Time, visits: [Visit]) -> Int? {
   if visits.first() is some(first) and first.from >= since { first.age } else { none }
+}
+
+proof fn exits_go_with_their_visits(visits: [Visit], since: Time) {
+  spec counted = visits.filter(it => it.counts_since(since))
+  claim counted.flat_map(exit_of) == visits.flat_map(exit_of).filter(exit => exit.at >= since)
+  claim counted.count(it => it.outcome == :back)
+    == counted.flat_map(exit_of).count(it => it.is_back)
+  claim counted.count(it => it.outcome == :waiting) == visits.count(it => it.outcome == :waiting)
+
+  if visits.size > 0 { exits_go_with_their_visits(visits[..visits.size - 1], since) }
+}
+
+proof fn only_one_is_first(visits: [Visit], since: Time) {
+  require every n, visit in visits { visit.number == n + 1 and visit.from <= visit.to }
+
+  spec counted = visits.filter(it => it.counts_since(since))
+  claim counted.count(it => it.number > 1 and it.from >= since) == returns_since(since, visits)
+  claim counted.filter(it => it.number == 1 and it.from >= since).map(it => it.age)
+    == if first_age_since(since, visits) is some(age) { [age] } else { [] }
+
+  if visits.size > 0 { only_one_is_first(visits[..visits.size - 1], since) }
+}
+
+// A period that starts by a lead's first change has all its visits, and all its arrivals.
+pub proof fn an_early_start_leaves_out_no_visit(
+  history: History,
+  inside: Set<Text>,
+  route: Route,
+  since: Time,
+) {
+  require since <= history.start()
+  claim every visit in visits_of(history, inside, route) {
+    visit.counts_since(since) and visit.from >= since
+  }
 }
 
 // Counts the leads that stand closed in a status at the report's time, and last changed in the

@@ -19,11 +19,37 @@ fn Interval.first_day(self, date: time.Date) -> time.Date {
   if self == :week { date.monday() } else { date.with_day(1) }
 }
 
+spec fn is_followed_by(period: Period, next: Period, interval: Interval) -> Bool {
+  period.to is some(end)
+    and period.from == interval.first_day(end)
+    and next.from == end.plus_days(1)
+}
+
 // Returns the latest of the weeks or months from one day's to another's, oldest first.
 pub fn periods_of(interval: Interval, first: time.Date, last: time.Date) -> List<Period> {
+  // The last is the one that has `last`, and has no end.
+  claim 1 <= result.size <= 26
+  claim result.last() == Period { from: interval.first_day(last) }
+
+  // Each of the others is one week or month, and ends the day before the next begins.
+  claim every i in 1..result.size { is_followed_by(result[i - 1], result[i], interval) }
+
+  // They go back as far as `first` unless there are 26, and none is all before it.
+  claim result.size == 26
+    or (result[0].from is some(start) and start.day_number() <= first.day_number())
+  claim every period in result {
+    if period.to is some(end) { first.day_number() <= end.day_number() }
+  }
+
   var from = interval.first_day(last)
   var periods: List<Period> = [Period { from }]
-  while first < from and periods.size < most_lines {
+  while first.day_number() < from.day_number() and periods.size < most_lines {
+    invariant periods.size > 0 and periods[0].from == from
+    invariant every i in 1..periods.size { is_followed_by(periods[i - 1], periods[i], interval) }
+    invariant every period in periods {
+      if period.to is some(end) { first.day_number() <= end.day_number() }
+    }
+
     to = from.plus_days(-1) else panic("`first` is earlier")
     from = interval.first_day(to)
     periods.insert(0, Period { from, to })

@@ -1,6 +1,6 @@
 // A visit is one unbroken spell that a lead spends in a status, a stage or a team. Only its open
 // statuses count, so a spell in which the lead is closed throughout is no visit.
-import ./history { Ending, History, Stay }
+import ./history { Ending, History, Stay, stays_are_in_order }
 import ./outline { Outline }
 import ./runs { Run, leaves_at, runs_in }
 import ./workweek { Time }
@@ -227,7 +227,7 @@ fn visit_in(run: Run, history: History, number: Int, route: Route) -> Visit? {
   proved require run.waited == history.stays[run.first..run.end].sum(stay => stay.waited())
   claim (result is not none) == makes_a_visit(run, history.stays)
   claim if result is some(visit) {
-    is_made_by(visit, run, history.stays, route)
+    is_made_by(visit, run, history.stays, route) and history.start() <= visit.from <= visit.to
   } else {
     run.waited == 0
   }
@@ -239,6 +239,8 @@ fn visit_in(run: Run, history: History, number: Int, route: Route) -> Visit? {
   spell = stays[run.first..run.end]
   first_open = run.first + try spell.find_where(stay => stay.is_open())
   last_open = run.first + (spell.find_last_where(stay => stay.is_open()) else panic("one is open"))
+  proof stays_are_in_order(history, 0, first_open)
+  proof stays_are_in_order(history, first_open, last_open)
   Visit {
     lead: history.lead,
     number,

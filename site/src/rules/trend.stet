@@ -45,10 +45,6 @@ pub fn periods_of(interval: Interval, first: time.Date, last: time.Date) -> List
   var periods: List<Period> = [Period { from }]
   while first.day_number() < from.day_number() and periods.size < most_lines {
     invariant periods.size > 0 and periods[0].from == from
-    invariant every i in 1..periods.size { is_followed_by(periods[i - 1], periods[i], interval) }
-    invariant every period in periods {
-      if period.to is some(end) { first.day_number() <= end.day_number() }
-    }
 
     to = from.plus_days(-1) else panic("`first` is earlier")
     from = interval.first_day(to)

@@ -1,5 +1,5 @@
 // What the page makes of the work that it finds in the browser.
-import test_tabs { BrowserTab, open_blank_tab, open_tab }
+import test_tabs { BrowserTab, open_blank_tab, open_tab, role }
 import ./office { closed_count, figures, paste }
 
 with test_tabs
@@ -37,6 +37,16 @@ test "older work has a day of three exports put in order, whichever reader it wa
   edition = each("", `"edition":"first",`, `"edition":"second",`)
   tab = opened_on(saved.replace(`"layout":`, edition + `"layout":`))
   expect closed_count(tab, "Lost") == "1 lead closed as lost"
+}
+
+// The latest change can move to the day before when the device's zone changes.
+test "a saved From that has come to be after the report's time is pointed out" {
+  saved = saved_by_first_release("Acme,2026-11-02,,Fresh\nAcme,2026-11-03,,Called")
+  tab = opened_on(saved.replace(`"week":`, `"from":"2026-11-04","week":`))
+  expect tab.has_text(role(:alert), "From can't be after 3 Nov 2026.")
+  expect figures(tab, "Marketing") == "0 | – | – | 0 | 0 | 0 | 0"
+  tab.click("All time")
+  expect figures(tab, "Marketing") == "1 | 8 h | 100% | 0 | 0 | 0 | 0"
 }
 
 const notice = "Your saved work couldn't be read, so this is the example instead."

@@ -6,10 +6,10 @@ Marketing says that it passes leads on within a day. Sales says that they arrive
 
 It opens on an invented company. Press **Try it under Marketing** to see the idea, and then:
 
-1. **Paste histories**, or open a CSV file, with one row for each change: the lead, the date and the status that it entered. The page guesses the columns, whether the day or the month comes first, and which way the rows run, so check those. What you pick is saved with the paste, and lasts until its first line changes. The preview reports the rows that it can't read, and how many are repeats. It also warns of changes that are dated after today on the device, each by its first line, and they still count. A paste can have up to 200 different statuses. The first paste leaves the example's outline and deadlines behind. Pasting again replaces the histories, keeps what you've grouped, and clears the period.
-2. **Nest the statuses** under stages and teams, by dragging or with *Belongs to*, in the order in which leads should pass through them. *Belongs to* takes the place that changes that order least. Give a status a response deadline, or say that it means won or lost, which the page first guesses from its name.
+1. **Paste histories**, or open a CSV file, with one row for each change: the lead, the date and the status that it entered. The page guesses the columns, whether the day or the month comes first, and which way the rows run, so check those. What you pick is saved with the paste, and lasts until its first line changes. The preview reports the rows that it can't read, and how many are repeats. It also warns of changes that are dated after today on the device, each by its first line, and they still count. A paste can have up to 200 different statuses. The first paste leaves the example's outline and deadlines behind. Pasting again replaces the histories, keeps what you've grouped and its deadlines, and clears the period.
+2. **Nest the statuses** under stages and teams, by dragging or with *Belongs to*, in the order in which leads should pass through them. *Belongs to* takes the place that changes that order least. Give a status a response deadline, or say that it means won or lost, which the page first guesses from its name. Give a stage or a team a *Deadline for each status* to type it just once. A status that's held to it keeps its own field blank, and says "8 h, from Sales" beside it.
 3. **Hoist** a team or a stage to see the delays and handoffs inside it. Five of the map's cards fit a window of 1280 px. It says when it has more than fit, and scrolls sideways.
-4. **Move a status** that has a deadline to another team. The page shows which misses would change hands, until you keep the move or put it back. Several moves make one trial. Putting it back leaves new names and groups, and doesn't bring back a status that you removed. Pasting keeps the move.
+4. **Move a status** to another team. If it's held to a deadline in either place, the page shows which misses would change hands, until you keep the move or put it back. If its deadline changes too, the page also says how many misses would no longer count, and how many would be new. Several moves make one trial, and a move within a team starts none. Putting it back leaves new names, groups and deadlines, and doesn't bring back a status that you removed. A group that you ungrouped comes back with its deadline. Pasting keeps the move.
 5. **Pick a period** with *From* and *To*, and press *Apply*. Both days are included, either may be blank, and *All time* clears both. The report's time is the end of To, or else the latest change, and a From that's after it is refused. The period is saved, and changing it doesn't end a trial. Dates that you haven't applied are forgotten at your next change.
 6. **See whether waits are getting shorter** in *Over time*, which has the selected row's figures for each week, from Monday to Sunday, or each calendar month. Whatever the period, it runs from the paste's first change to its latest, and shows the latest 26 lines. The last stops at the latest change, and says "so far". Select a line to make it the period, with To blank for the last. A line is marked when the period has just its dates.
 
@@ -23,7 +23,8 @@ If your saved work can't be read, the page says so and shows the example. The no
 - A **visit** is an unbroken spell in a status, a stage or a team, and its time is that of its open statuses. A spell with no open status is no visit, so a lead that enters a branch only by being closed isn't in its median.
 - A lead **arrives** when the visit's first open status begins. Its age then is all the working time since its first change, closed or not.
 - A visit is **complete** once the lead has left its last open status. It was won or lost if that was for a closing status, whatever follows. Otherwise it **went on** if the lead moved down the outline, and **bounced back** if it moved up. Won visits count as going on. Leaving a closing status is never a bounce or a handoff. Any visit after a lead's first is a **return**.
-- A **deadline** belongs to a status, and its misses to the team that holds that status. A lead that's still waiting has missed it as soon as it has passed.
+- An open status is held to its own **deadline**, or else to its stage's, or else to its team's. The nearest wins, whether it's longer or shorter, and a closing status has none. It applies to each visit to the status, and never to a whole visit to the stage or team. Its misses belong to the team that holds the status. A lead that's still waiting has missed it as soon as it has passed.
+- A stage's or a team's deadline stays with that group. A status that leaves is held to the deadline of its new place, and ungrouping removes the group's. In a trial, a miss **changes hands** if its visit is a miss in both places, and their teams differ. It's listed as late as it would be after the move.
 - All times are **working hours**: weekdays from 9 to 5, unless you change that or add holidays. There's one calendar for everyone, and a shift can't cross midnight. A time that names its zone is moved to the device's, and a date alone means the start of that day.
 - With a **time column**, a row is read as its date, as written, followed by that time, in place of any time or zone in the date's cell. A blank time leaves that cell as it is, and one that can't be read leaves its row out, and is reported. If none of the dates has a time, the page guesses the first column in which more than half of the rows have a time of day, and otherwise None.
 - A history runs from the lead's first change until it's closed, or else to the report's time. Changes go by their moments, even a fraction of a second apart, or in the hour that the clocks repeat. Those at the same moment keep the order of the export, whichever way that runs. *Rows run* says which, for the whole paste. Until you pick, the page goes by the way most steps go within each lead's rows, and takes it to be oldest first if they don't show. That's often wrong for daily exports that are pasted together.

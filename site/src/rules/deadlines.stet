@@ -1,9 +1,45 @@
-// Missed response deadlines, and whose they are. A deadline belongs to a status, so regrouping can
-// hand a miss to another team, but can't make it go away.
-import ./outline { Kind, Outline }
+// Which deadline each status is held to, its misses, and whose they are. Regrouping can hand a miss
+// to another team, but can only make it come or go if the status has no deadline of its own.
+import ./history { Ending }
+import ./outline { Kind, Node, Outline }
 import ./report { Branch }
 import ./visits { Visit }
 import ./workweek { Time, Workweek }
+
+// `from` is the id of the stage or team that has the deadline.
+pub data Inherited { deadline: Int, from: Text }
+
+// Returns what an open status is held to for want of a deadline of its own, which `own` has.
+pub fn inherited_by(
+  status: Str,
+  outline: Outline,
+  own: Map<Text, Int>,
+  endings: Map<Text, Ending>,
+) -> Inherited? {
+  if outline.nodes.get(status)?.kind != Kind.status { return none }
+  if own.has(status) or endings.has(status) { return none }
+  shared_by(outline.holder(status, :stage)) else shared_by(outline.holder(status, :team))
+}
+
+fn shared_by(holder: Node?) -> Inherited? {
+  group = try holder
+  Inherited { deadline: try group.shared_deadline, from: group.id }
+}
+
+// Returns the deadline that each status is held to. Misses are counted from this alone, so it makes
+// no difference to them where a deadline was typed.
+pub fn deadlines_in_force(
+  outline: Outline,
+  own: Map<Text, Int>,
+  endings: Map<Text, Ending>,
+) -> Map<Text, Int> {
+  var deadlines = copy own
+  for id, _ in outline.nodes {
+    if inherited_by(id, outline, own, endings) is some(it) { deadlines[id] = it.deadline }
+  }
+
+  deadlines
+}
 
 pub data Miss { status: Text, deadline: Int, visit: Visit }
 

@@ -1,4 +1,4 @@
-import ./fixtures { always_open, lead, pipeline }
+import ./fixtures { always_open, endings, lead, pipeline }
 import ./period { earliest }
 import ./report { measure }
 import ./workweek { hour }
@@ -40,4 +40,32 @@ test "nothing changes hands inside a team" {
   var after = pipeline()
   expect after.move("queued", "capture", none)
   expect changing_hands(misses(), pipeline(), after).is_empty()
+}
+
+// Lists each status's deadline, and where it's from if it isn't its own.
+fn in_force(outline: Outline, own: Map<Text, Int> = Map()) -> List<Text> {
+  deadlines_in_force(outline, own, endings())
+    .map((status, deadline) => {
+      "{status} {deadline} {inherited_by(status, outline, own, endings())?.from else "own"}"
+    })
+    .sorted()
+}
+
+test "the nearest deadline wins, whether it's longer or shorter" {
+  (stage, status) = (each(1, 9), each(2, 20))
+  var outline = pipeline()
+  expect in_force(outline) == []
+  outline.set_shared_deadline("marketing", 5)
+  expect in_force(outline) == ["new 5 marketing", "queued 5 marketing", "scored 5 marketing"]
+  outline.set_shared_deadline("capture", stage)
+  expect in_force(outline, Map.of(["new"], id => ("{id}", status)))
+    == ["new {status} own", "queued 5 marketing", "scored {stage} capture"]
+}
+
+test "a stage needs no team for its deadline, and a closing status takes none" {
+  var outline = pipeline()
+  expect outline.move("capture", none, none) and outline.move("lost", "capture", none)
+  outline.set_shared_deadline("capture", 2)
+  outline.set_shared_deadline("sales", 3)
+  expect in_force(outline) == ["called 3 sales", "new 2 capture", "scored 2 capture"]
 }

@@ -10,7 +10,16 @@ pub table Kind | level: Int | title: Str {
 
 pub Kind is Json
 
-pub data Node { key id: Text, name: Text, kind: Kind, parent: Text? = none }
+pub data Node {
+  key id: Text,
+  name: Text,
+  kind: Kind,
+  parent: Text? = none,
+  // A stage's or a team's deadline for each of its statuses, in working seconds. It's here so that
+  // it goes when its group is ungrouped, and comes back with it.
+  shared_deadline: Int? = none,
+}
+
 pub Node is Json
 
 pub type Outline { pub readonly nodes: Map<Text, Node> = Map(), order: List<Text> = [] }
@@ -204,6 +213,10 @@ pub fn Outline.add(edit self, node: Node) -> ignorable Bool {
 
 pub fn Outline.rename(edit self, id: Str, name: Str) {
   if edit @nodes.get(id) is some(node) { node.name = name }
+}
+
+pub fn Outline.set_shared_deadline(edit self, group: Str, deadline: Int?) {
+  if edit @nodes.get(group) is some(node) { node.shared_deadline = deadline }
 }
 
 // Puts a node under `parent`, ahead of the sibling `before` or else last. Returns false if it can't

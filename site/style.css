@@ -49,6 +49,7 @@ dialog form :is(h2, p) { margin: 0; }
 .inspector { --gap: 0.75rem; border-top: 3px solid var(--team); }
 .inspector .row { --gap: 0.4rem; }
 .inspector select { width: 100%; }
+#deadline-note { display: block; margin-top: 0.25rem; color: var(--muted-foreground); overflow-wrap: anywhere; }
 
 @media (width < 60rem) {
   .workbench { grid-template-columns: minmax(0, 1fr); }

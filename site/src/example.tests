@@ -11,3 +11,5 @@ test "the example reads as a paste would, and its outline has each of its status
   expect read.leads.size == 240 and read.problems.is_empty()
   expect read.names.size == 12 and read.names.all((id, _) => made.outline.nodes.has(id))
 }
+
+expect example().outline.nodes.all((_, node) => node.shared_deadline is none)

@@ -1,6 +1,6 @@
 // What the page makes of the work that it finds in the browser.
 import test_tabs { BrowserTab, open_blank_tab, open_tab, role }
-import ./office { closed_count, figures, paste }
+import ./office { closed_count, figures, missed, paste, row }
 
 with test_tabs
 
@@ -28,6 +28,12 @@ test "older work keeps its figures: its direction is guessed, and its times' col
     """))
   expect figures(tab, "Marketing") == "1 | 0 min | 100% | 0 | 0 | 0 | 0"
   expect figures(tab, "Sales") == "1 | 8 h | 0% | 0 | 0 | 0 | 0"
+}
+
+test "older work has no deadline on any team" {
+  tab = opened_on(saved_by_first_release("Acme,2026-11-02,,Fresh\nAcme,2026-11-30,,Called"))
+  tab.click(row("Marketing"))
+  expect tab.value("Deadline for each status") == "" and missed(tab, "Marketing Sales") == "0 0"
 }
 
 test "older work has a day of three exports put in order, whichever reader it was saved with" {

@@ -4,7 +4,7 @@ import time
 import unicode
 import ./input/log { ChangeLog }
 import ./input/sheet { Layout }
-import ./rules/deadlines { owner }
+import ./rules/deadlines { Inherited, deadlines_in_force, inherited_by, owner }
 import ./rules/history { Ending }
 import ./rules/outline { Kind, Node, Outline }
 import ./rules/period { Period }
@@ -20,7 +20,7 @@ pub data Workspace {
   // While a regrouping that hands over a deadline is being tried, this is the outline as it was.
   baseline: Outline? = none,
   endings: Map<Text, Ending> = Map(),
-  deadlines: Map<Text, Int> = Map(),  // These are working seconds, by status.
+  deadlines: Map<Text, Int> = Map(),  // These are statuses' own, in working seconds.
   week: Workweek = Workweek {},
   // These are the period's From and To.
   from: time.Date? = none,
@@ -39,6 +39,15 @@ pub fn Workspace.set_period(edit self, period: Period, latest_change: Time) {
   claim identical(self, Workspace { ..old self, from: @from, as_of: @as_of })
 
   if period.is_allowed(latest_change) { (@from, @as_of) = (period.from, period.to) }
+}
+
+// These two take the outline, since a trial asks about the one from before it too.
+pub fn Workspace.deadlines_under(self, outline: Outline) -> Map<Text, Int> {
+  deadlines_in_force(outline, @deadlines, @endings)
+}
+
+pub fn Workspace.inherited_under(self, outline: Outline, status: Str) -> Inherited? {
+  inherited_by(status, outline, @deadlines, @endings)
 }
 
 // The outline that moves are compared with, and that putting them back returns to.
@@ -181,6 +190,13 @@ pub fn Workspace.set_deadline(edit self, status: Str, deadline: Int?) {
     _ = @deadlines.swap_remove(status)
   }
 
+  @settle()
+}
+
+// Like a status's deadline, a stage's or a team's outlasts a trial that's put back.
+pub fn Workspace.set_shared_deadline(edit self, group: Str, deadline: Int?) {
+  @outline.set_shared_deadline(group, deadline)
+  if edit @baseline is some(before) { before.set_shared_deadline(group, deadline) }
   @settle()
 }
 

@@ -4,8 +4,15 @@ import ../rules/history { Ending }
 import ../rules/outline { Node }
 import ../rules/workweek { hour }
 import ../state
+import ../words
 
 type Hours = F64 where 0.01 <= it <= 100_000.0, "Enter from 0.01 to 100,000 hours, or nothing."
+
+fn in_hours(seconds: Int?) -> Hours? { Hours.of(F64(try seconds) / F64(hour)) }
+
+fn in_seconds(hours: Hours?) -> Int? {
+  hours.map(it => (it * F64(hour)).round().to_int() else panic("Hours is bounded"))
+}
 
 pub view Inspector(node: Node) {
   <section
@@ -24,7 +31,11 @@ pub view Inspector(node: Node) {
       </label>
     }
     if node.kind != :team { <ParentField node={node}/> }
-    if node.kind == :status { <StatusFields status={node.id}/> }
+    if node.kind == :status {
+      <StatusFields status={node.id}/>
+    } else {
+      <SharedDeadlineField group={node}/>
+    }
     if node.kind != :team and not state.misses_in(node.id).is_empty() { <WhatIf id={node.id}/> }
     <Buttons node={node}/>
   </section>
@@ -49,14 +60,28 @@ view ParentField(node: Node) {
   </label>
 }
 
-view StatusFields(status: Text) {
-  live deadline: Hours? = Hours.of(F64(state.current.deadlines.get(status) else 0) / F64(hour))
-  live ending: Ending? = state.endings.get(status)
+view SharedDeadlineField(group: Node) {
+  live deadline = in_hours(group.shared_deadline)
 
-  fn set_deadline(hours: Hours?) {
-    seconds = hours.map(it => (it * F64(hour)).round().to_int() else panic("Hours is bounded"))
-    state.change(it => it.set_deadline(status, seconds))
-  }
+  <div>
+    <label>
+      "Deadline for each status"
+      <input
+        inputmode="decimal"
+        placeholder="None"
+        aria-describedby="deadline-note"
+        value={@deadline}
+        on.change={state.change(it => it.set_shared_deadline(group.id, in_seconds(value)))}
+      />
+    </label>
+    <small id="deadline-note">"In working hours. The nearest deadline wins."</small>
+  </div>
+}
+
+view StatusFields(status: Text) {
+  live deadline = in_hours(state.current.deadlines.get(status))
+  live inherited = state.current.inherited_under(state.outline, status)
+  live ending: Ending? = state.endings.get(status)
 
   fn set_ending(choice: Ending?) {
     // It may only have been selected for being the slowest, which this can change.
@@ -65,16 +90,24 @@ view StatusFields(status: Text) {
   }
 
   <div class="fields">
-    <label>
-      "Deadline in hours"
-      <input
-        inputmode="decimal"
-        placeholder="None"
-        disabled={@ending is not none}
-        value={@deadline}
-        on.change={set_deadline(value)}
-      />
-    </label>
+    <div>
+      <label>
+        "Deadline in hours"
+        <input
+          inputmode="decimal"
+          placeholder={if @inherited is none { "None" } else { "" }}
+          aria-describedby={if @inherited is none { none } else { "deadline-note" }}
+          disabled={@ending is not none}
+          value={@deadline}
+          on.change={state.change(it => it.set_deadline(status, in_seconds(value)))}
+        />
+      </label>
+      if @inherited is some(it) {
+        <small id="deadline-note">
+          "{words.deadline(it.deadline)}, from {state.name_of(it.from)}"
+        </small>
+      }
+    </div>
     <label>
       "A lead here is"
       <select value={@ending} on.change={set_ending(value)}>

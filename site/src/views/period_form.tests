@@ -1,20 +1,13 @@
 // What the page shows for a period. The dates are in November 2026, whose 2nd is a Monday.
 import test_tabs { BrowserTab, css, open_tab, role }
 import ../office {
-  ages_on_arrival, closed_count, figures, paste, period_shown, row, set_period, three_weeks,
+  ages_on_arrival, closed_count, figures, misses, paste, period_shown, row, set_period, three_weeks,
   type_period, with_eon_reopened, with_three_weeks,
 }
 
 with test_tabs
 
 fn top_line(tab: BrowserTab) -> Text { tab.texts(css(".dataset")).join("") }
-
-// Returns each lead that missed a deadline in a row, and how late it was.
-fn misses(tab: BrowserTab, name: Str) -> Text {
-  tab.click(row(name))
-  tab.click(css("[role=tab]:nth-of-type(2)"))
-  tab.texts(css(".lists tbody td:is(:nth-child(1), :nth-child(4))")).join(" ")
-}
 
 fn expect_the_first_week(tab: BrowserTab) {
   expect figures(tab, "Marketing") == "3 | 2 h | 100% | 0 | 0 | 0 | 0"

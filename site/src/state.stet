@@ -28,7 +28,7 @@ pub live current: Workspace = @saved.value.covering(@changes)
 pub live source: Source = @saved.value.source
 pub live outline = @current.outline
 pub live endings = @current.endings
-live deadlines = @current.deadlines_under(@outline)
+pub live deadlines = @current.deadlines_under(@outline)
 pub live week = @current.week
 
 pub live changes = read_source(@source)

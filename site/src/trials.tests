@@ -1,6 +1,6 @@
-// Compares the misses that are said to change hands with a slow model, over any run of changes.
+// Compares what a trial says of the misses with a slow model, over any run of changes.
 import ./input/sheet { Layout }
-import ./rules/deadlines { all_misses, changing_hands, owner }
+import ./rules/deadlines { Miss, compare, owner }
 import ./rules/fixtures { Home, Status, endings, lead, pipeline }
 import ./rules/period { earliest }
 import ./rules/report { measure }
@@ -14,6 +14,7 @@ type Action =
   | move_stage(Home)
   | ungroup(Home)
   | set_deadline(Status, Hours?)
+  | set_shared_deadline(Home, Hours?)
   | add_team
   | rename(Home)
   | keep
@@ -30,11 +31,23 @@ table visit_hours(status: Str) -> List<Int> {
   else     => []
 }
 
-// `now` and `kept` have each node's parent, which is "nowhere" at the top.
+// `now` and `kept` have each node's parent, which is "nowhere" at the top. `deadlines` has those
+// that were typed, on a status or on a group.
 type Model { now: Map<Text, Text>, kept: Map<Text, Text>, deadlines: Map<Text, Int> }
 
 fn team_in(parents: Map<Text, Text>, id: Str) -> Text {
   if id is "marketing" | "sales" | "nowhere" { id } else { team_in(parents, parents[id]) }
+}
+
+// The nearest deadline on the way up wins, but a closing status never looks up.
+fn Model.deadline_in(self, parents: Map<Text, Text>, id: Str) -> Int? {
+  if id == "nowhere" { return none }
+  if @deadlines.has(id) or id is "won" | "lost" { return @deadlines.get(id) }
+  @deadline_in(parents, parents[id])
+}
+
+fn Model.is_missed(self, parents: Map<Text, Text>, status: Str, hours: Int) -> Bool {
+  @deadline_in(parents, status) is some(deadline) and hours > deadline
 }
 
 fn Model.move(edit self, id: Str, home: Home) {
@@ -53,6 +66,8 @@ fn Model.apply(edit self, action: Action) {
     }
     :set_deadline(status, some(hours)) => @deadlines[status.name] = hours
     :set_deadline(status, none) => _ = @deadlines.swap_remove(status.name)
+    :set_shared_deadline(group, some(hours)) => @deadlines[group.name] = hours
+    :set_shared_deadline(group, none) => _ = @deadlines.swap_remove(group.name)
     :add_team | :rename(_) => {}
     :keep => @kept = @now
     :put_back => @now = @kept
@@ -62,15 +77,21 @@ fn Model.apply(edit self, action: Action) {
 }
 
 fn Model.is_on_trial(self) -> Bool {
-  @deadlines.any((status, _) => team_in(@kept, status) != team_in(@now, status))
+  Status.all.any(status => {
+    team_in(@kept, status.name) != team_in(@now, status.name)
+      and [@kept, @now].any(parents => @deadline_in(parents, status.name) is not none)
+  })
 }
 
 fn Model.handovers(self) -> List<Text> {
   var found = List<Text>()
-  for status, deadline in @deadlines {
+  for status in Status.all.map(it => it.name) {
     (from, to) = (team_in(@kept, status), team_in(@now, status))
     for hours in visit_hours(status) {
-      if hours > deadline and from != to { found.push("{hours} h in {status}: {from} → {to}") }
+      (was, is_now) = (@is_missed(@kept, status, hours), @is_missed(@now, status, hours))
+      if was and is_now and from != to { found.push("{hours} h in {status}: {from} → {to}") }
+      if was and not is_now { found.push("{hours} h in {status}: dropped") }
+      if is_now and not was { found.push("{hours} h in {status}: added") }
     }
   }
 
@@ -87,6 +108,8 @@ fn apply(edit workspace: Workspace, action: Action) {
     :move_stage(home) => _ = workspace.move("capture", parent_for(home), none)
     :ungroup(group) => workspace.dissolve(group.name)
     :set_deadline(status, hours) => workspace.set_deadline(status.name, hours.map(it => it * hour))
+    :set_shared_deadline(group, hours) =>
+      workspace.set_shared_deadline(group.name, hours.map(it => it * hour))
     :add_team => _ = workspace.add_group(:team, "Partners", none)
     :rename(group) => workspace.rename(group.name, "Renamed")
     :keep => workspace.keep()
@@ -97,19 +120,27 @@ fn apply(edit workspace: Workspace, action: Action) {
 fn handovers(workspace: Workspace) -> List<Text> {
   before = workspace.baseline else return []
   after = workspace.outline
-  misses = all_misses(
-    workspace.deadlines,
+  found = compare(
+    before,
+    after,
+    workspace.deadlines_under(before),
+    workspace.deadlines_under(after),
     measure(after, [lead("Acme", trip)], earliest),
     earliest,
     workspace.week,
   )
-  changing_hands(misses, before, after)
-    .map(miss => {
-      from = owner(before, miss.status) else "nowhere"
-      to = owner(after, miss.status) else "nowhere"
-      "{miss.visit.worked / hour} h in {miss.status}: {from} → {to}"
-    })
-    .sorted()
+  moved = found.moved.map(miss => {
+    from = owner(before, miss.status) else "nowhere"
+    to = owner(after, miss.status) else "nowhere"
+    described(miss, "{from} → {to}")
+  })
+
+  dropped = found.dropped.map(miss => described(miss, "dropped"))
+  (moved + dropped + found.added.map(miss => described(miss, "added"))).sorted()
+}
+
+fn described(miss: Miss, fate: Str) -> Text {
+  "{miss.visit.worked / hour} h in {miss.status}: {fate}"
 }
 
 test "the misses that would change hands agree with the model" (actions: List<Action>) {
@@ -118,11 +149,18 @@ test "the misses that would change hands agree with the model" (actions: List<Ac
   parents: Map<Text, Text> =
     Map.of(pipeline().nodes.values(), node => (node.id, node.parent else "nowhere"))
   var model = Model { now: parents, kept: parents, deadlines: Map() }
-  opening: List<Action> = [:set_deadline(:new, 1), :set_deadline(:queued, 3)]
+  openings: List<List<Action>> = [
+    [:set_deadline(:new, 1), :set_deadline(:queued, 3)],
+    [:set_shared_deadline(:capture, 1), :set_shared_deadline(:sales, 3)],
+  ]
+  opening = openings[each(0, 1)]
   for action in opening + actions {
     apply(edit workspace, action)
     model.apply(action)
     expect model.now.all((id, parent) => (workspace.outline.parent_of(id) else "nowhere") == parent)
+    in_force = workspace.deadlines_under(workspace.outline)
+    expect Status.all.map(it => in_force.get(it.name).map(seconds => seconds / hour))
+      == Status.all.map(it => model.deadline_in(model.now, it.name))
     expect (workspace.baseline is not none) == model.is_on_trial()
     expect handovers(workspace) == model.handovers()
   }

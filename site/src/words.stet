@@ -16,7 +16,7 @@ pub fn hours(seconds: Int) -> Text {
 pub fn hours_or_dash(seconds: Int?) -> Text { seconds.map(it => hours(it)) else "–" }
 
 // A deadline is written in hours, as it's typed, and to the hundredth, which is the least allowed.
-pub fn deadline(seconds: Int) -> Text {
+fn deadline(seconds: Int) -> Text {
   hundredths = (seconds * 100 + hour / 2) / hour
   fraction = hundredths % 100
   decimals = if fraction % 10 == 0 { "{fraction / 10}" } else { fraction.zero_pad(2) }
@@ -25,6 +25,8 @@ pub fn deadline(seconds: Int) -> Text {
 
 expect [36, 1800, 4500, 28_800, 360_000_000].map(it => deadline(it))
   == ["0.01 h", "0.5 h", "1.25 h", "8 h", "100,000 h"]
+
+pub fn inherited(seconds: Int, group: Str) -> Text { "{deadline(seconds)}, from {group}" }
 
 fn tenths(amount: Int, unit: Int) -> Text {
   rounded = (amount * 10 + unit / 2) / unit

@@ -107,6 +107,7 @@ pub fn Workspace.dissolve(edit self, id: Str) {
   // A status's deadline and meaning go with it, so putting a trial back mustn't return it bare.
   if edit @baseline is some(before) and before.nodes.get(id)?.kind == Kind.status {
     before.dissolve(id)
+    @settle()
   }
 }
 
@@ -116,12 +117,11 @@ fn Workspace.compare_with(edit self, earlier: Outline) {
   @settle()
 }
 
-// A trial is over once every deadline is with the team that had it before.
+// A trial is over once each status that has a deadline, or had one, is with the team that it was.
 fn Workspace.settle(edit self) {
   before = @baseline else return
-  if @deadlines.all((status, _) => owner(before, status) == owner(@outline, status)) {
-    @baseline = none
-  }
+  held = @deadlines_under(before).keys() + @deadlines_under(@outline).keys()
+  if held.all(status => owner(before, status) == owner(@outline, status)) { @baseline = none }
 }
 
 pub fn Workspace.keep(edit self) {

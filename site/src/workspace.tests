@@ -77,3 +77,12 @@ test "a status that's removed during a trial doesn't come back without its meani
   paste(edit workspace, "A,2026-11-02,New\nA,2026-11-03,Closed - Won")
   expect workspace.endings.get("status:closed - won") == :won
 }
+
+test "removing an unused status from under a team's deadline starts no trial" {
+  var workspace = arranged()
+  expect workspace.move("status:called", "group:2", none)
+  workspace.set_shared_deadline("group:2", 3600)
+  paste(edit workspace, "A,2026-11-02,New")
+  workspace.dissolve("status:called")
+  expect workspace.baseline is none
+}

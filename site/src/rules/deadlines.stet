@@ -64,11 +64,13 @@ pub fn misses_at(
   claim every miss in result { miss.status == status and miss.deadline == deadline }
 
   visits
-    .filter(visit => {
-      visit.worked > deadline
-        and (visit.from >= since or week.between(visit.from, since - 1) <= deadline)
-    })
+    .filter(visit => runs_over(visit, deadline, since, week))
     .map(visit => Miss { status, deadline, visit })
+}
+
+fn runs_over(visit: Visit, deadline: Int, since: Time, week: Workweek) -> Bool {
+  visit.worked > deadline
+    and (visit.from >= since or week.between(visit.from, since - 1) <= deadline)
 }
 
 // Gathers the misses of every status that has a deadline.
@@ -129,6 +131,41 @@ pub fn changing_hands(misses: [Miss], before: Outline, after: Outline) -> List<M
   }
 
   misses.filter(miss => owner(before, miss.status) != owner(after, miss.status))
+}
+
+// What a regrouping does to the period's misses.
+pub data Comparison {
+  earlier: List<Miss>,  // These are all the misses from before it.
+  moved: List<Miss>,
+  // A status that's held to another deadline can lose misses, or gain them.
+  dropped: List<Miss>,
+  added: List<Miss>,
+}
+
+// `was` and `now` are the deadlines in force under the two outlines. Regrouping doesn't change the
+// hours of a status's own visits, so the same `branches` do for both.
+pub fn compare(
+  before: Outline,
+  after: Outline,
+  was: Map<Text, Int>,
+  now: Map<Text, Int>,
+  branches: Map<Text, Branch>,
+  since: Time,
+  week: Workweek,
+) -> Comparison {
+  earlier = all_misses(was, branches, since, week)
+  later = all_misses(now, branches, since, week)
+  kept = later.filter(miss => miss.stands_under(was, since, week))
+  Comparison {
+    moved: changing_hands(kept, before, after),
+    dropped: earlier.filter(miss => not miss.stands_under(now, since, week)),
+    added: later.filter(miss => not miss.stands_under(was, since, week)),
+    earlier,
+  }
+}
+
+fn Miss.stands_under(self, deadlines: Map<Text, Int>, since: Time, week: Workweek) -> Bool {
+  deadlines.get(@status) is some(deadline) and runs_over(@visit, deadline, since, week)
 }
 
 // A team's count changes by just the misses that are said to change hands, so none comes or goes

@@ -103,9 +103,7 @@ view StatusFields(status: Text) {
         />
       </label>
       if @inherited is some(it) {
-        <small id="deadline-note">
-          "{words.deadline(it.deadline)}, from {state.name_of(it.from)}"
-        </small>
+        <small id="deadline-note">{words.inherited(it.deadline, state.name_of(it.from))}</small>
       }
     </div>
     <label>

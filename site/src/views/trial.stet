@@ -1,6 +1,6 @@
 // What a regrouping would do to the missed deadlines, until it's kept or put back.
 import widgets/dialog
-import ../rules/deadlines { Miss, changing_hands, misses_within }
+import ../rules/deadlines { Miss, compare, misses_within }
 import ../rules/outline { Outline }
 import ../rules/report { measure }
 import ../state
@@ -15,9 +15,28 @@ fn handover(before: Outline, status: Str) -> Text {
   "{team_name(before, status)} → {team_name(state.outline, status)}"
 }
 
+// A status with a deadline of its own is never asked about, since a move can't change that.
+fn deadline_change(before: Outline, status: Str) -> Text {
+  [before, state.outline]
+    .map(outline => {
+      inherited = state.current.inherited_under(outline, status) else return "No deadline"
+      words.inherited(inherited.deadline, outline.nodes[inherited.from].name)
+    })
+    .join(" → ")
+}
+
 pub view Trial(before: Outline) {
   var is_listing = false
-  live moved = changing_hands(state.misses, before, state.outline)
+  live comparison = compare(
+    before,
+    state.outline,
+    state.current.deadlines_under(before),
+    state.deadlines,
+    state.branches,
+    state.since,
+    state.week,
+  )
+  live moved = @comparison.moved
 
   <section class="trial panel stack" aria-label="Trial regrouping">
     <h2 aria-live="polite">
@@ -33,7 +52,9 @@ pub view Trial(before: Outline) {
         <strong>{handover(before, status)}</strong>
       </p>
     }
-    <TeamChanges before={before}/>
+    <Recounted before={before} misses={@comparison.dropped} fate="would no longer count"/>
+    <Recounted before={before} misses={@comparison.added} fate="would be new"/>
+    <TeamChanges before={before} earlier_misses={@comparison.earlier}/>
     <div class="row">
       if not @moved.is_empty() {
         <button class="small" on.click={@is_listing = true}>"See which"</button>
@@ -49,12 +70,23 @@ pub view Trial(before: Outline) {
   }
 }
 
-view TeamChanges(before: Outline) {
+// These misses would come or go, since their statuses would be held to other deadlines.
+view Recounted(before: Outline, misses: List<Miss>, fate: Str) {
+  for status in Set.of(misses.map(miss => miss.status)).keys() {
+    count = misses.count(miss => miss.status == status)
+    <p>
+      "{count.with_noun("miss", "misses")} in {state.name_of(status)} {fate}: "
+      <strong>{deadline_change(before, status)}</strong>
+    </p>
+  }
+}
+
+view TeamChanges(before: Outline, earlier_misses: List<Miss>) {
   live earlier = measure(before, state.histories, state.since)
 
   <dl class="team-changes">
     for team in state.outline.children(none).filter(node => node.kind == :team) {
-      missed_before = misses_within(state.misses, before, team.id).size
+      missed_before = misses_within(earlier_misses, before, team.id).size
       missed = state.misses_in(team.id).size
       median_before = @earlier.get(team.id)?.summary.median
       median = state.branches.get(team.id)?.summary.median

@@ -1,5 +1,7 @@
-import test_tabs { css }
-import ../office { arranged, figures, four_leads, move, paste, row }
+import test_tabs { BrowserTab, css }
+import ../office {
+  arranged, figures, four_leads, give_each, missed, move, paste, row, set_period, with_three_weeks,
+}
 
 with test_tabs
 
@@ -34,6 +36,7 @@ test "a move that's kept is what the next one is compared with" {
 }
 
 test "a status that's taken in during a trial is in the outline that it's compared with" {
+  set_time_limit(2m)
   tab = arranged()
   paste(tab, "{four_leads}\nCog,someday,Parked")
   move(tab, "Queue", "Sales")
@@ -41,4 +44,73 @@ test "a status that's taken in during a trial is in the outline that it's compar
   tab.store(:local, "workspace", saved.replace("someday", "2026-11-09 15:00"))
   expect tab.texts(css(".trial dd")).filter(it => it.starts_with("Missed"))
     == ["Missed 2 → 0", "Missed 0 → 2"]
+}
+
+// Sales holds Queue and Called to 3 hours. shared_deadline.tests lists their visits.
+fn with_sales_at_three() -> BrowserTab {
+  tab = with_three_weeks(queue_deadline: "")
+  give_each(tab, "Sales", "3")
+  tab
+}
+
+fn said(tab: BrowserTab) -> List<Text> { tab.texts(css(".trial :is(h2, p)")) }
+
+// These are Marketing's and then Sales'.
+fn counts(tab: BrowserTab) -> List<Text> {
+  tab.texts(css(".trial dd")).filter(it => it.starts_with("Missed"))
+}
+
+test "a status that leaves its team's deadline behind is said to lose its misses" {
+  set_time_limit(2m)
+  tab = with_sales_at_three()
+  move(tab, "Queue", "Marketing")
+  expect said(tab) == [
+    "No missed deadline would change hands",
+    "4 misses in Queue would no longer count: 3 h, from Sales → No deadline",
+  ]
+  expect counts(tab) == ["Missed 0 → 0", "Missed 6 → 2"]
+
+  // Bolt's 22 hours and Cog's 57 are misses under either deadline.
+  give_each(tab, "Marketing", "20")
+  expect said(tab) == [
+    "2 missed deadlines would change hands",
+    "2 in Queue: Sales → Marketing",
+    "2 misses in Queue would no longer count: 3 h, from Sales → 20 h, from Marketing",
+  ]
+  expect counts(tab) == ["Missed 0 → 2", "Missed 6 → 2"]
+  tab.click("See which")
+  expect tab.texts(css("dialog td:is(:first-child, :nth-child(4))"))
+    == ["Cog", "37 h", "Bolt", "2 h"]
+  tab.click("Close")
+  tab.click("Put back")
+  expect missed(tab, "Marketing Sales") == "0 6" and tab.value("Deadline for each status") == "20"
+}
+
+test "a status that comes under a team's deadline is said to gain misses, in the period" {
+  set_time_limit(2m)
+  tab = with_sales_at_three()
+  move(tab, "Fresh", "Sales")
+  expect said(tab)[1..] == ["2 misses in Fresh would be new: No deadline → 3 h, from Sales"]
+  expect counts(tab) == ["Missed 0 → 0", "Missed 6 → 8"]
+  set_period(tab, "2026-11-09", "2026-11-15")
+  expect said(tab)[1..] == ["1 miss in Fresh would be new: No deadline → 3 h, from Sales"]
+  expect counts(tab) == ["Missed 0 → 0", "Missed 1 → 2"]
+}
+
+test "a team that's ungrouped comes back with its deadline, and no new team gets it" {
+  set_time_limit(2m)
+  tab = with_sales_at_three()
+  tab.click("Ungroup")
+  tab.reload()
+  expect said(tab)[1..] == [
+    "4 misses in Queue would no longer count: 3 h, from Sales → No deadline",
+    "2 misses in Called would no longer count: 3 h, from Sales → No deadline",
+  ]
+  tab.click("Put back")
+  expect missed(tab, "Sales") == "6"
+  tab.click(row("Sales"))
+  tab.click("Ungroup")
+  tab.click("Keep")
+  tab.click("Add a team")
+  expect tab.value("Deadline for each status") == ""
 }

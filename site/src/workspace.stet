@@ -53,9 +53,18 @@ pub fn Workspace.inherited_under(self, outline: Outline, status: Str) -> Inherit
 // The outline that moves are compared with, and that putting them back returns to.
 spec fn Workspace.origin(self) -> Outline { @baseline else @outline }
 
+// Whether a status is held to a deadline now, or would be if it were back where `origin` has it.
+spec fn Workspace.is_at_stake(self, origin: Outline, status: Str) -> Bool {
+  @deadlines.has(status)
+    or @inherited_under(@outline, status) is not none
+    or (@outline.nodes.has(status) and @inherited_under(origin, status) is not none)
+}
+
 // Whether there's a trial just when some deadline isn't with the team that `origin` gives it.
 spec fn Workspace.is_compared_with(self, origin: Outline) -> Bool {
-  if every status, _ in @deadlines { owner(origin, status) == owner(@outline, status) } {
+  if every status: Text {
+    not @is_at_stake(origin, status) or owner(origin, status) == owner(@outline, status)
+  } {
     @baseline is none
   } else {
     @baseline is some(before) and identical(before, origin)
@@ -65,7 +74,9 @@ spec fn Workspace.is_compared_with(self, origin: Outline) -> Bool {
 // Whether each deadline is still said to have come from the team that `origin` gives it. So a
 // handover can't be forgotten, or pinned on the wrong team.
 spec fn Workspace.remembers(self, origin: Outline) -> Bool {
-  every status, _ in @deadlines { owner(@origin(), status) == owner(origin, status) }
+  every status: Text {
+    not @is_at_stake(origin, status) or owner(@origin(), status) == owner(origin, status)
+  }
 }
 
 // Returns none if the outline refuses the move. Only a claim uses this, since it can't edit.
@@ -106,22 +117,40 @@ pub fn Workspace.dissolve(edit self, id: Str) {
 
   // A status's deadline and meaning go with it, so putting a trial back mustn't return it bare.
   if edit @baseline is some(before) and before.nodes.get(id)?.kind == Kind.status {
+    spec whole = before
+    prove identical(whole, old @origin())
     before.dissolve(id)
-    @settle()
+    prove every other, node in whole.nodes { other == id or before.nodes.get(other) == node }
+    prove every status: Text {
+      status == id or owner(before, status) == owner(whole, status)
+    }
   }
+
+  prove not @is_at_stake(old @origin(), id)
 }
 
 // Several moves make one trial, so the baseline is the outline from before the first of them.
 fn Workspace.compare_with(edit self, earlier: Outline) {
+  claim identical(self, Workspace { ..old self, baseline: @baseline })
+  claim @is_compared_with((old @baseline) else earlier)
+
   if @baseline is none { @baseline = earlier }
   @settle()
 }
 
 // A trial is over once each status that has a deadline, or had one, is with the team that it was.
 fn Workspace.settle(edit self) {
+  claim identical(self, Workspace { ..old self, baseline: @baseline })
+  claim @is_compared_with(old @origin())
+
   before = @baseline else return
-  held = @deadlines_under(before).keys() + @deadlines_under(@outline).keys()
-  if held.all(status => owner(before, status) == owner(@outline, status)) { @baseline = none }
+  is_home = @deadlines.all((status, _) => owner(before, status) == owner(@outline, status))
+    and @outline.nodes.all((id, _) => {
+      owner(before, id) == owner(@outline, id)
+        or (@inherited_under(before, id) is none and @inherited_under(@outline, id) is none)
+    })
+
+  if is_home { @baseline = none }
 }
 
 pub fn Workspace.keep(edit self) {
@@ -193,8 +222,21 @@ pub fn Workspace.set_deadline(edit self, status: Str, deadline: Int?) {
   @settle()
 }
 
+// Only a claim uses this, since it can't edit.
+fn with_deadline(take outline: Outline, group: Str, deadline: Int?) -> Outline {
+  outline.set_shared_deadline(group, deadline)
+  outline
+}
+
 // Like a status's deadline, a stage's or a team's outlasts a trial that's put back.
 pub fn Workspace.set_shared_deadline(edit self, group: Str, deadline: Int?) {
+  claim identical(self, Workspace { ..old self, outline: @outline, baseline: @baseline })
+  claim identical(@outline, with_deadline(old @outline, group, deadline))
+  claim @is_compared_with(with_deadline(old @origin(), group, deadline))
+
+  // A status that has its own deadline is still held to that.
+  claim every status, own in old @deadlines { @deadlines_under(@outline).get(status) == own }
+
   @outline.set_shared_deadline(group, deadline)
   if edit @baseline is some(before) { before.set_shared_deadline(group, deadline) }
   @settle()
@@ -226,6 +268,12 @@ spec fn Workspace.keeps_the_work_of(self, earlier: Workspace) -> Bool {
   }
 }
 
+spec fn Workspace.adds_no_shared_deadline_to(self, earlier: Outline) -> Bool {
+  every id, node in @outline.nodes {
+    node.shared_deadline is none or earlier.nodes.get(id)?.shared_deadline == node.shared_deadline
+  }
+}
+
 // Replaces the histories. The outline is kept for them, unless it's the example's.
 pub fn Workspace.load(edit self, source: Source, log: ChangeLog) {
   claim @baseline is none
@@ -234,6 +282,11 @@ pub fn Workspace.load(edit self, source: Source, log: ChangeLog) {
   // Real leads are never held to an invented deadline.
   claim if old @is_example { @deadlines.is_empty() }
   claim every status, deadline in @deadlines { (old @deadlines).get(status) == deadline }
+  claim if old @is_example {
+    @outline.nodes.all((_, node) => node.shared_deadline is none)
+  }
+
+  claim @adds_no_shared_deadline_to(old @outline)
 
   // Whatever someone has grouped, or given a deadline or a meaning, stays as it is.
   claim old @is_example or @keeps_the_work_of(old self)
@@ -246,6 +299,11 @@ pub fn Workspace.load(edit self, source: Source, log: ChangeLog) {
   (@source, @baseline, @from, @as_of) = (source, none, none, none)
   for id in @outline.nodes.keys() {
     invariant old @is_example or @keeps_the_work_of(old self)
+    invariant if old @is_example {
+      @outline.nodes.all((_, node) => node.shared_deadline is none)
+    }
+
+    invariant @adds_no_shared_deadline_to(old @outline)
 
     if not log.names.has(id) and @is_loose_status(id) { @outline.dissolve(id) }
   }
@@ -271,6 +329,11 @@ pub fn Workspace.covering(take self, log: ChangeLog) -> Workspace {
     for _, node in @outline.nodes {
       if node.kind == :status { before.add(Node { ..node, parent: none }) }
     }
+
+    // An older page left a removed status in a trial, where it could now be held to a deadline.
+    for node in before.nodes.values() {
+      if node.kind == :status and not @outline.nodes.has(node.id) { before.dissolve(node.id) }
+    }
   }
 
   self
@@ -283,6 +346,7 @@ fn Workspace.has_statuses_of(self, log: ChangeLog) -> Bool {
 fn Workspace.adopt_statuses(edit self, log: ChangeLog) {
   claim @keeps_the_work_of(old self)
   claim every status, deadline in @deadlines { (old @deadlines).get(status) == deadline }
+  claim @adds_no_shared_deadline_to(old @outline)
   claim old @baseline is not none or @baseline is none
 
   for id in log.usual_order().sorted_by(status => likely_ending(log.names[status]) is not none) {

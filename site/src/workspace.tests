@@ -86,3 +86,14 @@ test "removing an unused status from under a team's deadline starts no trial" {
   workspace.dissolve("status:called")
   expect workspace.baseline is none
 }
+
+test "a removed status that an older page left in a trial isn't held to its team's deadline" {
+  var workspace = arranged()
+  expect workspace.move("status:called", "group:2", none)
+  expect workspace.move("status:new", "group:2", none)
+  workspace.outline.dissolve("status:called")
+  workspace = workspace.covering(log.read([], layout))
+  workspace.set_shared_deadline("group:2", 3600)
+  expect workspace.baseline.map(before => workspace.deadlines_under(before).keys())
+    == ["status:new"]
+}

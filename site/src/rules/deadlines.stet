@@ -16,9 +16,33 @@ pub fn inherited_by(
   own: Map<Text, Int>,
   endings: Map<Text, Ending>,
 ) -> Inherited? {
+  spec is_asking = outline.nodes.get(status)?.kind == Kind.status
+    and not own.has(status)
+    and not endings.has(status)
+
+  // An open status with none of its own inherits one just when some group above it has one.
+  claim (result is not none)
+    == (is_asking and any id, _ in outline.nodes { lends(outline, id, status) })
+
+  // It's the deadline of the group that's named, and no nearer group has one.
+  claim if result is some(it) {
+    lends(outline, it.from, status)
+      and outline.nodes.get(it.from)?.shared_deadline == it.deadline
+      and every id, _ in outline.nodes {
+        not lends(outline, id, status) or outline.holds(id, it.from)
+      }
+  }
+
   if outline.nodes.get(status)?.kind != Kind.status { return none }
   if own.has(status) or endings.has(status) { return none }
   shared_by(outline.holder(status, :stage)) else shared_by(outline.holder(status, :team))
+}
+
+spec fn lends(outline: Outline, group: Str, status: Str) -> Bool {
+  outline.nodes.get(group) is some(node)
+    and node.kind != :status
+    and node.shared_deadline is not none
+    and outline.holds(group, status)
 }
 
 fn shared_by(holder: Node?) -> Inherited? {
@@ -33,6 +57,24 @@ pub fn deadlines_in_force(
   own: Map<Text, Int>,
   endings: Map<Text, Ending>,
 ) -> Map<Text, Int> {
+  claim every status: Text {
+    result.get(status)
+      == if inherited_by(status, outline, own, endings) is some(it) {
+        some(it.deadline)
+      } else {
+        own.get(status)
+      }
+  }
+
+  // No group's deadline touches a status that has its own, or one that means won or lost.
+  claim every status, deadline in own { result.get(status) == deadline }
+  claim every status, _ in endings { result.get(status) == own.get(status) }
+
+  // Until some stage or team has a deadline, there are just the statuses' own.
+  claim if every _, node in outline.nodes { node.shared_deadline is none } {
+    identical(result, own)
+  }
+
   var deadlines = copy own
   for id, _ in outline.nodes {
     if inherited_by(id, outline, own, endings) is some(it) { deadlines[id] = it.deadline }
@@ -98,6 +140,44 @@ pub fn all_misses(
   misses
 }
 
+// A status has the same misses, each as late, under any two sets of deadlines that agree on it. So
+// it makes no difference whether its deadline is inherited or typed on it.
+pub proof fn inheriting_is_like_typing(
+  status: Text,
+  inheriting: Map<Text, Int>,
+  typing: Map<Text, Int>,
+  branches: Map<Text, Branch>,
+  since: Time,
+  week: Workweek,
+) {
+  require inheriting.get(status) == typing.get(status)
+
+  claim if all_misses(inheriting, branches, since, week) returns these
+      and all_misses(typing, branches, since, week) returns those {
+    these.filter(miss => miss.status == status) == those.filter(miss => miss.status == status)
+  }
+
+  if typing.get(status) is some(deadline)
+      and all_misses(inheriting, branches, since, week) returns these
+      and all_misses(typing, branches, since, week) returns those {
+    same_visits_are_same_misses(
+      these.filter(miss => miss.status == status),
+      those.filter(miss => miss.status == status),
+      status,
+      deadline,
+    )
+  }
+}
+
+proof fn same_visits_are_same_misses(these: [Miss], those: [Miss], status: Text, deadline: Int) {
+  require these.map(miss => miss.visit) == those.map(miss => miss.visit)
+  require every miss in these { miss.status == status and miss.deadline == deadline }
+  require every miss in those { miss.status == status and miss.deadline == deadline }
+  claim these == those
+
+  prove every i in 0..these.size { these[i] == those[i] }
+}
+
 // Returns the misses that show on a branch's row.
 pub fn misses_within(misses: [Miss], outline: Outline, branch: Str) -> List<Miss> {
   claim result == misses.filter(
@@ -153,15 +233,49 @@ pub fn compare(
   since: Time,
   week: Workweek,
 ) -> Comparison {
+  spec afterward = all_misses(now, branches, since, week)
+  claim result.earlier == all_misses(was, branches, since, week)
+
+  // A miss changes hands if it's one on both sides, and otherwise it's dropped or added.
+  claim result.moved == afterward
+    .filter(miss => is_miss_under(was, miss, since, week))
+    .filter(miss => owner(before, miss.status) != owner(after, miss.status))
+  claim result.dropped == result.earlier.filter(miss => not is_miss_under(now, miss, since, week))
+  claim result.added == afterward.filter(miss => not is_miss_under(was, miss, since, week))
+
+  // No miss comes or goes in a status whose deadline is the same, such as one that has its own.
+  claim every miss in result.dropped { was.get(miss.status) != now.get(miss.status) }
+  claim every miss in result.added { was.get(miss.status) != now.get(miss.status) }
+
   earlier = all_misses(was, branches, since, week)
   later = all_misses(now, branches, since, week)
   kept = later.filter(miss => miss.stands_under(was, since, week))
+  proof filter_same(
+    later,
+    miss => miss.stands_under(was, since, week),
+    miss => is_miss_under(was, miss, since, week),
+  )
+  prove changing_hands(kept, before, after)
+    == kept.filter(miss => owner(before, miss.status) != owner(after, miss.status))
+  prove every miss in earlier { is_miss_under(was, miss, since, week) } by {
+    is_a_miss(miss, was, branches, since, week)
+  }
+
+  prove every miss in later { is_miss_under(now, miss, since, week) } by {
+    is_a_miss(miss, now, branches, since, week)
+  }
+
   Comparison {
     moved: changing_hands(kept, before, after),
     dropped: earlier.filter(miss => not miss.stands_under(now, since, week)),
     added: later.filter(miss => not miss.stands_under(was, since, week)),
     earlier,
   }
+}
+
+spec fn is_miss_under(deadlines: Map<Text, Int>, miss: Miss, since: Time, week: Workweek) -> Bool {
+  deadlines.get(miss.status) is some(deadline)
+    and is_missed_since(miss.visit, deadline, since, week)
 }
 
 fn Miss.stands_under(self, deadlines: Map<Text, Int>, since: Time, week: Workweek) -> Bool {
@@ -198,6 +312,177 @@ pub proof fn handovers_explain_the_change(
     miss => owner(after, miss.status),
     team,
   )
+}
+
+// When the deadlines change too, the misses that are dropped and added explain the rest.
+pub proof fn a_comparison_explains_the_change(
+  before: Outline,
+  after: Outline,
+  was: Map<Text, Int>,
+  now: Map<Text, Int>,
+  branches: Map<Text, Branch>,
+  since: Time,
+  week: Workweek,
+  team: Text,
+) {
+  require before.nodes.get(team)?.kind == Kind.team and after.nodes.get(team)?.kind == Kind.team
+  require every status, _ in was { before.nodes.get(status)?.kind == Kind.status }
+  require every status, _ in now { after.nodes.get(status)?.kind == Kind.status }
+
+  claim if compare(before, after, was, now, branches, since, week) returns found
+      and all_misses(now, branches, since, week) returns later {
+    misses_within(later, after, team).size
+      == misses_within(found.earlier, before, team).size
+        - found.dropped.count(miss => owner(before, miss.status) == team)
+        - found.moved.count(miss => owner(before, miss.status) == team)
+        + found.moved.count(miss => owner(after, miss.status) == team)
+        + found.added.count(miss => owner(after, miss.status) == team)
+  }
+
+  if compare(before, after, was, now, branches, since, week) returns found
+      and all_misses(now, branches, since, week) returns later {
+    spec stood = found.earlier.filter(miss => is_miss_under(now, miss, since, week))
+    spec kept = later.filter(miss => is_miss_under(was, miss, since, week))
+    prove every status: Text {
+      stood.count(miss => miss.status == status) == kept.count(miss => miss.status == status)
+    } by {
+      as_many_stand_either_way(status, was, now, branches, since, week)
+    }
+
+    count_by_status(stood, kept, status => owner(before, status) == team)
+    count_by_changes(
+      kept,
+      miss => owner(before, miss.status),
+      miss => owner(after, miss.status),
+      team,
+    )
+    count_in_two(found.earlier, before, team, miss => is_miss_under(now, miss, since, week))
+    count_in_two(later, after, team, miss => is_miss_under(was, miss, since, week))
+  }
+}
+
+proof fn count_in_two(misses: [Miss], outline: Outline, team: Text, stands: fn(Miss) -> Bool) {
+  require outline.nodes.get(team)?.kind == Kind.team
+  require every miss in misses { outline.nodes.get(miss.status)?.kind == Kind.status }
+  claim misses_within(misses, outline, team).size
+    == misses.filter(stands).count(miss => owner(outline, miss.status) == team)
+      + misses.filter(miss => not stands(miss)).count(miss => owner(outline, miss.status) == team)
+
+  prove misses_within(misses, outline, team).size
+    == misses.count(miss => owner(outline, miss.status) == team)
+
+  if misses.size > 0 {
+    count_in_two(misses[..misses.size - 1], outline, team, stands)
+  }
+}
+
+proof fn is_a_miss(
+  miss: Miss,
+  deadlines: Map<Text, Int>,
+  branches: Map<Text, Branch>,
+  since: Time,
+  week: Workweek,
+) {
+  spec misses = all_misses(deadlines, branches, since, week)
+
+  require misses.has(miss)
+
+  claim is_miss_under(deadlines, miss, since, week)
+
+  prove misses.filter(it => it.status == miss.status).has(miss)
+  prove misses.filter(it => it.status == miss.status).map(it => it.visit).has(miss.visit)
+}
+
+// A status's misses that stand under another deadline are its visits that miss both.
+proof fn count_standing(
+  status: Text,
+  misses: [Miss],
+  others: Map<Text, Int>,
+  since: Time,
+  week: Workweek,
+) {
+  claim misses
+      .filter(miss => is_miss_under(others, miss, since, week))
+      .count(miss => miss.status == status)
+    == if others.get(status) is some(other) {
+      misses
+        .filter(miss => miss.status == status)
+        .map(miss => miss.visit)
+        .count(it => is_missed_since(it, other, since, week))
+    } else {
+      0
+    }
+
+  if misses.size > 0 {
+    count_standing(status, misses[..misses.size - 1], others, since, week)
+  }
+}
+
+proof fn as_many_stand_either_way(
+  status: Text,
+  was: Map<Text, Int>,
+  now: Map<Text, Int>,
+  branches: Map<Text, Branch>,
+  since: Time,
+  week: Workweek,
+) {
+  claim if all_misses(was, branches, since, week) returns earlier
+      and all_misses(now, branches, since, week) returns later {
+    earlier
+        .filter(miss => is_miss_under(now, miss, since, week))
+        .count(miss => miss.status == status)
+      == later
+        .filter(miss => is_miss_under(was, miss, since, week))
+        .count(miss => miss.status == status)
+  }
+
+  if all_misses(was, branches, since, week) returns earlier
+      and all_misses(now, branches, since, week) returns later {
+    count_standing(status, earlier, now, since, week)
+    count_standing(status, later, was, since, week)
+    prove was.has(status) or earlier.filter(miss => miss.status == status).size == 0
+    prove now.has(status) or later.filter(miss => miss.status == status).size == 0
+    if was.get(status) is some(first)
+        and now.get(status) is some(second)
+        and branches.get(status) is some(branch) {
+      prove earlier.filter(miss => miss.status == status).map(miss => miss.visit)
+        == branch.visits.filter(it => is_missed_since(it, first, since, week))
+      prove later.filter(miss => miss.status == status).map(miss => miss.visit)
+        == branch.visits.filter(it => is_missed_since(it, second, since, week))
+      prove branch.visits
+          .filter(it => is_missed_since(it, first, since, week))
+          .count(it => is_missed_since(it, second, since, week))
+        == branch.visits
+          .filter(it => is_missed_since(it, second, since, week))
+          .count(it => is_missed_since(it, first, since, week))
+    }
+  }
+}
+
+proof fn count_by_status(these: [Miss], those: [Miss], is_counted: fn(Text) -> Bool) {
+  require every status: Text {
+    these.count(miss => miss.status == status) == those.count(miss => miss.status == status)
+  }
+
+  claim these.count(miss => is_counted(miss.status)) == those.count(miss => is_counted(miss.status))
+
+  if (these.first() else those.first()) is some(first) {
+    count_apart(these, first.status, is_counted)
+    count_apart(those, first.status, is_counted)
+    count_by_status(
+      these.filter(miss => miss.status != first.status),
+      those.filter(miss => miss.status != first.status),
+      is_counted,
+    )
+  }
+}
+
+proof fn count_apart(misses: [Miss], status: Text, is_counted: fn(Text) -> Bool) {
+  claim misses.count(miss => is_counted(miss.status))
+    == misses.filter(miss => miss.status != status).count(miss => is_counted(miss.status))
+      + if is_counted(status) { misses.count(miss => miss.status == status) } else { 0 }
+
+  if misses.size > 0 { count_apart(misses[..misses.size - 1], status, is_counted) }
 }
 
 proof fn count_by_changes(

@@ -216,6 +216,11 @@ pub fn Outline.rename(edit self, id: Str, name: Str) {
 }
 
 pub fn Outline.set_shared_deadline(edit self, group: Str, deadline: Int?) {
+  claim @nodes.size == old @nodes.size and @order == old @order
+  claim every id, node in old @nodes {
+    @nodes.get(id) == if id == group { Node { ..node, shared_deadline: deadline } } else { node }
+  }
+
   if edit @nodes.get(group) is some(node) { node.shared_deadline = deadline }
 }
 

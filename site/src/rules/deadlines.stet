@@ -174,8 +174,6 @@ proof fn same_visits_are_same_misses(these: [Miss], those: [Miss], status: Text,
   require every miss in these { miss.status == status and miss.deadline == deadline }
   require every miss in those { miss.status == status and miss.deadline == deadline }
   claim these == those
-
-  prove every i in 0..these.size { these[i] == those[i] }
 }
 
 // Returns the misses that show on a branch's row.
@@ -388,9 +386,6 @@ proof fn is_a_miss(
   require misses.has(miss)
 
   claim is_miss_under(deadlines, miss, since, week)
-
-  prove misses.filter(it => it.status == miss.status).has(miss)
-  prove misses.filter(it => it.status == miss.status).map(it => it.visit).has(miss.visit)
 }
 
 // A status's misses that stand under another deadline are its visits that miss both.

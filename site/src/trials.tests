@@ -1,6 +1,7 @@
 // Compares what a trial says of the misses with a slow model, over any run of changes.
 import ./input/sheet { Layout }
-import ./rules/deadlines { Miss, compare, owner }
+import ./rules/comparison { compare }
+import ./rules/deadlines { Miss, owner }
 import ./rules/fixtures { Home, Status, endings, lead, pipeline }
 import ./rules/period { earliest }
 import ./rules/report { measure }

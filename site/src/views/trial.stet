@@ -1,6 +1,7 @@
 // What a regrouping would do to the missed deadlines, until it's kept or put back.
 import widgets/dialog
-import ../rules/deadlines { Miss, compare, misses_within }
+import ../rules/comparison { compare }
+import ../rules/deadlines { Miss, misses_within }
 import ../rules/outline { Outline }
 import ../rules/report { measure }
 import ../state

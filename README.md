@@ -9,7 +9,7 @@ It opens on an invented company. Press **Try it under Marketing** to see the ide
 1. **Paste histories**, or open a CSV file, with one row for each change: the lead, the date and the status that it entered. The page guesses the columns, whether the day or the month comes first, and which way the rows run, so check those. What you pick is saved with the paste, and lasts until its first line changes. The preview reports the rows that it can't read, and how many are repeats. It also warns of changes that are dated after today on the device, each by its first line, and they still count. A paste can have up to 200 different statuses. The first paste leaves the example's outline and deadlines behind. Pasting again replaces the histories, keeps what you've grouped and its deadlines, and clears the period.
 2. **Nest the statuses** under stages and teams, by dragging or with *Belongs to*, in the order in which leads should pass through them. *Belongs to* takes the place that changes that order least. Give a status a response deadline, or say that it means won or lost, which the page first guesses from its name. Give a stage or a team a *Deadline for each status* to type it just once. A status that's held to it keeps its own field blank, and says "8 h, from Sales" beside it.
 3. **Hoist** a team or a stage to see the delays and handoffs inside it. Five of the map's cards fit a window of 1280 px. It says when it has more than fit, and scrolls sideways.
-4. **Move a status** to another team. If it's held to a deadline in either place, the page shows which misses would change hands, until you keep the move or put it back. If its deadline changes too, the page also says how many misses would no longer count, and how many would be new. Several moves make one trial, and a move within a team starts none. Putting it back leaves new names, groups and deadlines, and doesn't bring back a status that you removed. A group that you ungrouped comes back with its deadline. Pasting keeps the move.
+4. **Move a status** to another team. If it's held to a deadline in either place, the page shows which misses would change hands, until you keep the move or put it back. If its deadline changes too, the page also says how many misses would no longer count, and how many would be new. Several moves make one trial, and a move within a team starts none. Putting it back leaves new names, groups and deadlines, and doesn't bring back a status that you removed. A group that you ungrouped during the trial comes back with its deadline. Pasting keeps the move.
 5. **Pick a period** with *From* and *To*, and press *Apply*. Both days are included, either may be blank, and *All time* clears both. The report's time is the end of To, or else the latest change, and a From that's after it is refused. The period is saved, and changing it doesn't end a trial. Dates that you haven't applied are forgotten at your next change.
 6. **See whether waits are getting shorter** in *Over time*, which has the selected row's figures for each week, from Monday to Sunday, or each calendar month. Whatever the period, it runs from the paste's first change to its latest, and shows the latest 26 lines. The last stops at the latest change, and says "so far". Select a line to make it the period, with To blank for the last. A line is marked when the period has just its dates.
 
@@ -66,14 +66,16 @@ Histories still run from their first change, and open from there. So From never 
 | A period has just its own days, leads and hours | It runs from the first second of From to the last of To. It's refused just when From is after the report's day. Setting it changes nothing else, so a trial stays open, and pasting clears it. The top line's leads are those with a change in it, or waiting at its end. A status's hours for the headline are those of its open stays, from the period's start. | Picking the slowest status, and its share. |
 | The parts of a period add up to the whole | | All of it, on drawn histories that are split at a drawn midnight. |
 | Over time has the outline's figures for each week or month | There are at most 26 lines, and each ends the day before the next begins. They go back to the first change unless there are 26, and the last has no To. | The figures, which are worked out separately for speed, and are compared with the outline's on drawn histories. That weeks begin on Mondays, and months on the 1st. |
-| Pasting keeps your work, and none of the example's deadlines | No deadline outlasts the example, and a paste adds none. Pasting again keeps every group, and every status that's grouped or has a deadline or a meaning, as it was. | That the rows keep their order. |
+| A status is held to the nearest deadline | It's held to its own, whatever any stage or team has. Without one, an open status is held to that of the nearest group above it that has one, and that's the group that's named. A closing status takes none from a group, and loses its own when it's made to close leads. Setting or clearing a group's changes no other row, and no status's own. | What the field accepts, and the words beside a status's. |
+| A stage's or a team's deadline counts as if it were typed on each status | A status's misses, and how late they are, depend on the deadline that it's held to, and not on where that was typed. With none on any stage or team, the deadlines that are counted are exactly the statuses' own. | That Over time counts by the same deadlines. |
+| Pasting keeps your work, and none of the example's deadlines | No deadline outlasts the example, on a status or a group, and a paste adds none. Pasting again keeps every group with its deadline, and every status that's grouped or has a deadline or a meaning, as it was. | That the rows keep their order. |
 | Only working hours count | A second counts just when it's in opening hours, on a workday that isn't a holiday. No wait is negative, or longer than by the wall clock. | Moving a time to the device's zone. |
-| A move shows which misses would be someone else's | The misses are exactly the period's visits that ran over their own status's deadline, and hadn't by the second before From, each once. Those that change hands are exactly the ones whose team differs, and they account for the whole change in a team's count. A status that didn't move keeps its team, and moving or ungrouping loses no other row. | How late a miss is. |
-| A trial is compared with the outline from before its first move | Each move that the outline allows is made. After it, there's a trial just when some deadline's team differs from that outline's. Moving, ungrouping, renaming, adding a group, and setting a deadline or a meaning never change the team that a deadline is said to come from. Putting back restores the remembered outline, and keeping changes no row. | A trial across Undo, a reload, or a saved row that becomes readable. |
+| A move shows which misses would be someone else's | The misses are exactly the period's visits that ran over the deadline that their status is held to, and hadn't by the second before From, each once. Those that change hands are exactly the ones that are misses on both sides, and whose team differs. Those on one side alone are said to no longer count, or to be new, and only a status whose deadline changed has any. Together they account for the whole change in a team's count. A status that didn't move keeps its team, and moving or ungrouping loses no other row. | How late a miss is. That the earlier side's misses are those that the earlier outline shows, since both sides are counted from the same visits. |
+| A trial is compared with the outline from before its first move | Each move that the outline allows is made. After it, there's a trial just when some status's team differs from that outline's, and it's held to a deadline in either. Moving, ungrouping, renaming, adding a group, and setting a deadline or a meaning never change the team that such a status is said to come from. A group's deadline is set in both outlines. Putting back restores the remembered outline, and keeping changes no row. | A trial across Undo, a reload, or a saved row that becomes readable. |
 
 The proofs cover calls that return, and stop at the functions in rules/, input/log.stet and workspace.stet. That state.stet and the views pass those the right values is only tested, as are the rest of reading a paste, the warning of future dates, saving, opening older work, Undo and everything that's drawn. The claims about a trial are on each way of changing the workspace, so a new way needs its own.
 
-Two rules are checked as the page runs. A saved outline is checked for its nesting when it's read. A status that has a deadline, or that a lead is handed to or from, has to be in the outline, or the count stops with an error.
+Two rules are checked as the page runs. A saved outline is checked for its nesting when it's read. A status that has its own deadline, or that a lead is handed to or from, has to be in the outline, or the count stops with an error.
 
 The page's tests read its figures back for a few leads, whose answers were worked out by hand, starting from site/src/office.tests. Visits, periods, repeats, the map's counts, the closed leads and trials are also compared with slow models, on drawn histories and moves. The map's labels are measured against its arcs for up to four cards, and for five where leads only go to a neighbor. Otherwise an arc can pass behind another's label. The tips that explain the outline's columns, and the full labels of narrow bands in a lead's history, need a pointer.
 
@@ -87,6 +89,6 @@ It's written in Stet, whose pages are experimental, and has only been tried in C
 
 In site/src, rules/ has the counting and its claims, input/ reads a paste, workspace.stet is what's saved, state.stet derives the rest, and views/ draws it.
 
-With 30,000 leads and 165,000 changes, regrouping took 0.3 to 0.4 s in Chromium, which is up to a quarter longer than without Over time. That always reads the whole paste, so it's a larger share when To is early.
+With 30,000 leads and 165,000 changes, regrouping took 0.3 to 0.4 s in Chromium, which is up to a quarter longer than without Over time. That always reads the whole paste, so it's a larger share when To is early. Changing a team's deadline took 0.3 s, and a move that started a trial between two teams' deadlines took 0.45 s.
 
 The outline, the tables, the dialogs, the tabs, the toasts, the tooltips, the shortcuts, the file chooser and Undo are Stet's own parts. Two that might have fitted were left. extra/panes fills a parent of fixed size, while this page scrolls, and stacks on a phone. widgets/menus' Select is for options with markup, and these are plain text. The outline is extra/tree_view and not extra/data_table, since its rows nest three deep and are dragged.

@@ -52,28 +52,28 @@ Histories still run from their first change, and open from there. So From never 
 
 | Rule | Proved for every input | Only tested |
 |-|-|-|
-| Moving between two statuses inside a branch never counts as leaving it | Consecutive stays in a branch are joined for as long as they last. Each such spell with an open status makes one visit, which has that spell's hours and no other's. No visit leaves for a status inside its branch. | |
+| Moving between two statuses inside a branch never counts as leaving it | Each unbroken spell in a branch makes one visit, if it has an open status. The visit has that spell's hours and no other's. No visit leaves for a status inside its branch. | |
 | Closed hours never lengthen a visit, and reopening is never a bounce | A visit's time is that of its open statuses, and it runs from the first of those to the last. Every bounce or handoff is a change from an open status straight to another. | Drawing a lead's history. |
-| A visit went on, bounced back, was won or was lost | That follows from the change that ended it: won or lost by the closing status, and otherwise on or back by the outline's rows. Those have each node once, with siblings in their order. A branch has one bounce for each change in the period from an open status in it to an open one further up, outside it. | That ungrouping keeps the rows' order, and where *Belongs to* puts a row. |
+| A visit went on, bounced back, was won or was lost | That follows from the change that ended it: won or lost by the closing status, and otherwise on or back by the outline's rows. Each team, stage and status has one row, in the order that you gave it. A branch has one bounce for each change in the period from an open status in it to an open one further up, outside it. | That ungrouping keeps the rows' order, and where *Belongs to* puts a row. |
 | The map counts handoffs and bounces | Two branches have one count for each direction in which leads went, and it's the number of changes in the period from an open status in one to an open status in the other. | Which cards are shown, and that a count is drawn as a bounce just when its visits bounced. |
 | Returns and the age on arrival come from each lead's own visits | All of a lead's visits but its very first are returns, and count if they began in the period. Its age is the working time from its first change to its arrival, and a branch shows the median over the first visits that began in the period. | |
 | Each branch's median comes from its own complete visits | It's worked out from those visits alone, and is the middle one, or halfway between the middle two, to the second. "9 in 10" is the shortest time that nine in ten of them didn't exceed. | The histogram. |
 | Leads still waiting are shown separately | A visit is waiting just when its lead has neither left nor been closed, and it's never in the median visit. Every visit is counted in one way. Each lead is counted once in its last status: as waiting if that's an open one, and otherwise as closed, unless its last change was before the period. A closing status lists just the leads that it counts, each with the start of its last stay. | The order of that list. |
-| Every hour of a history belongs to exactly one status | Each second is in exactly one stay, and their working times add up to the whole. Each change up to the report's time begins one stay. Of several with the same time, the hours go to the one with the latest moment, and of those, to the one listed last. A direction that you pick is the one that's used, for every lead. Without one, if all the leads' rows run the same way, and some lead has two moments, they're listed oldest first. | Reading the dates, and that a date and a time read the same in two columns as in one. That rows which are turned round give the same histories in the other direction. The direction of an export whose rows run both ways, which is a guess. |
-| An export that's pasted twice over gives the same figures | No lead is left with the same change twice. Dropping repeats loses no change, and invents none. | That the figures are the same: reading two spellings as one, and guessing the columns and the direction of a doubled export. The count of repeats. |
-| Dropping repeats doesn't reorder a day | Changes that a lead has just once keep their order, so a lead with no repeats keeps its rows as they are. If its rows are in order of time, the last copy of each change is kept, in its place. Unless they're one list twice over, that also holds if no run of rows starts a moment over without adding to it, and if every run of a moment's rows is the start of the fullest one, the moment has that one's order, however many runs there are and wherever they're pasted. | Rows that are one list twice over. A day on which one export ends and the next begins, so that their rows make one run. |
+| Every hour of a history belongs to exactly one status | Each change up to the report's time begins one stay in a status. Each second is in exactly one stay, and their working times add up to the whole. Of changes at the very same moment, the last in the export's order gets the hours. What you pick in *Rows run* is used for every lead. If you don't pick, the guess is right when all the leads' rows run the same way, and some lead has changes at two different times. | Reading the dates, and that a date and a time read the same in two columns as in one. That an export gives the same histories whichever way round it's listed. The guess at *Rows run* in other cases. |
+| An export that's pasted twice over gives the same figures | No lead is left with the same change twice. Dropping repeats loses no change, and invents none, where rows with the same lead, moment and status are one change. | That the figures are the same: reading two spellings as one, and guessing the columns and the direction of a doubled export. The count of repeats. |
+| Dropping repeats doesn't reorder a day, unless it shows a trip out and back (see the limits) | Changes that a lead has just once keep their order. If its rows are in order of time, the last copy of each change is kept, in its place. If some exports stop partway through a day, the day has the order of the fullest, wherever that's pasted. That last is proved only where the lead has a row of another time between one export's day and the next's. | The same export twice over. A day on which one export ends and the next begins. |
 | From never shortens or splits a visit, or makes a return look like a first visit | A branch's visits are those of the histories up to the report's time, unchanged, less the complete ones that ended before From. A From that's no later than a lead's first change leaves out none of its visits or arrivals. | That such a From leaves every other figure as it is with none. |
 | A period has just its own days, leads and hours | It runs from the first second of From to the last of To. It's refused just when From is after the report's day. Setting it changes nothing else, so a trial stays open, and pasting clears it. The top line's leads are those with a change in it, or waiting at its end. A status's hours for the headline are those of its open stays, from the period's start. | Picking the slowest status, and its share. |
 | The parts of a period add up to the whole | | All of it, on drawn histories that are split at a drawn midnight. |
 | Over time has the outline's figures for each week or month | There are at most 26 lines, and each ends the day before the next begins. They go back to the first change unless there are 26, and the last has no To. | The figures, which are worked out separately for speed, and are compared with the outline's on drawn histories. That weeks begin on Mondays, and months on the 1st. |
-| A status is held to the nearest deadline | It's held to its own, whatever any stage or team has. Without one, an open status is held to that of the nearest group above it that has one, and that's the group that's named. A closing status takes none from a group, and loses its own when it's made to close leads. Setting or clearing a group's changes no other row, and no status's own. | What the field accepts, and the words beside a status's. |
+| A status is held to the nearest deadline | It's held to its own, whatever any stage or team has. Without one, an open status is held to that of the nearest group above it that has one, and that's the group that's named. A closing status takes none from a group, and loses its own when it's made to close leads. Setting or clearing a group's deadline moves nothing, and changes no other deadline that you typed. | What the field accepts, and the words beside a status's. |
 | A stage's or a team's deadline counts as if it were typed on each status | A status's misses, and how late they are, depend on the deadline that it's held to, and not on where that was typed. With none on any stage or team, the deadlines that are counted are exactly the statuses' own. | That Over time counts by the same deadlines. |
-| Pasting keeps your work, and none of the example's deadlines | No deadline outlasts the example, on a status or a group, and a paste adds none. Pasting again keeps every group with its deadline, and every status that's grouped or has a deadline or a meaning, as it was. | That the rows keep their order. |
+| Pasting keeps your work, and none of the example's deadlines | Pasting over the example leaves no deadline on any status or group, even one that you typed, and a paste never adds one. Pasting over your own work keeps every group with its deadline, and every status that's grouped, has a deadline, or means won or lost. | That the page takes your first paste for your own work, and no longer for the example. That the rows keep their order, and new statuses get one. |
 | Only working hours count | A second counts just when it's in opening hours, on a workday that isn't a holiday. No wait is negative, or longer than by the wall clock. | Moving a time to the device's zone. |
-| A move shows which misses would be someone else's | The misses are exactly the period's visits that ran over the deadline that their status is held to, and hadn't by the second before From, each once. Those that change hands are exactly the ones that are misses on both sides, and whose team differs. Those on one side alone are said to no longer count, or to be new, and only a status whose deadline changed has any. Together they account for the whole change in a team's count. A status that didn't move keeps its team, and moving or ungrouping loses no other row. | How late a miss is. That the earlier side's misses are those that the earlier outline shows, since both sides are counted from the same visits. |
-| A trial is compared with the outline from before its first move | Each move that the outline allows is made. After it, there's a trial just when some status's team differs from that outline's, and it's held to a deadline in either. Moving, ungrouping, renaming, adding a group, and setting a deadline or a meaning never change the team that such a status is said to come from. A group's deadline is set in both outlines. Putting back restores the remembered outline, and keeping changes no row. | A trial across Undo, a reload, or a saved row that becomes readable. |
+| A move shows which misses would be someone else's | The misses are exactly the visits whose deadline passed in the period, each once. One changes hands just when it's a miss both before and after the move, and its team differs. One that's a miss only before would no longer count, and one only after would be new, which only happens if its status's deadline changed. These three explain the whole change in the count of each team that's still there. Moving a row changes the team of no status outside it, and moving or ungrouping loses no other row. | How late a miss is. That the trial's counts from before the move are those that the outline showed then. |
+| A trial is compared with the outline from before its first move | Each move that the outline allows is made. After a move, ungrouping or a change of deadline, there's a trial just when some status has changed team, and is held to a deadline in its old place or its new one. So clearing the last such deadline ends the trial, and keeps its moves. While a status is on trial, no change to the outline, a deadline or a meaning alters the team that it's said to come from. A group's deadline is set both before and after the move. Putting back restores the remembered outline, and keeping changes no row. | A trial across Undo, a reload, or a saved row that becomes readable. |
 
-The proofs cover calls that return, and stop at the functions in rules/, input/log.stet and workspace.stet. That state.stet and the views pass those the right values is only tested, as are the rest of reading a paste, the warning of future dates, saving, opening older work, Undo and everything that's drawn. The claims about a trial are on each way of changing the workspace, so a new way needs its own.
+The proofs start from changes that have been read, and end at the figures. So it's only tested that each pasted row becomes the right change or is reported, and that the page hands the counting the right histories, deadlines and period. So are the warning of future dates, saving, opening older work, Undo and everything that's drawn. Nor do the proofs rule out a count that stops with an error. Two things have only been tried by hand: that pasting keeps your working hours, and that a closing status can't be given a deadline of its own.
 
 Two rules are checked as the page runs. A saved outline is checked for its nesting when it's read. A status that has its own deadline, or that a lead is handed to or from, has to be in the outline, or the count stops with an error.
 
@@ -87,7 +87,7 @@ It's written in Stet, whose pages are experimental, and has only been tried in C
     stet test           # runs the tests, and needs Chromium too
     stet prove          # proves the claims
 
-In site/src, rules/ has the counting and its claims, input/ reads a paste, workspace.stet is what's saved, state.stet derives the rest, and views/ draws it.
+In site/src, rules/ has the counting and its claims, input/ reads a paste, workspace.stet is what's saved, state.stet derives the rest, and views/ draws it. The claims are in rules/, input/log.stet and workspace.stet. Those about a trial are on each way of changing the workspace, so a new way needs its own.
 
 With 30,000 leads and 165,000 changes, regrouping took 0.3 to 0.4 s in Chromium, which is up to a quarter longer than without Over time. That always reads the whole paste, so it's a larger share when To is early. Changing a team's deadline took 0.3 s, and a move that started a trial between two teams' deadlines took 0.45 s.
 

@@ -44,3 +44,56 @@ I saw each of these. They look deliberate, or README.md names them, but they cou
 - **With dates alone, exports that are pasted together can reopen a lead.** `A,2026-11-02,New` and `A,2026-11-02,Junk`, followed by an earlier export's `A,2026-11-02,New`, leave A waiting in New. So do two daily exports that each run newest first, until *Rows run* is corrected: Called and New on the 2nd, and then Lost and Demo on the 3rd, leave it waiting in Demo.
 - **With dates alone, a trip out and back within a day is lost.** Fresh, Called and Fresh on one day read as Called and then Fresh, with "1 repeat", and no bounce or return.
 - **Holidays can go unannounced.** *Start over* removes them, though it names only the histories and the outline. Saving *Working hours* in one tab removes a holiday that another tab added while the dialog was open.
+
+## 9 January 2027, at 436dff8
+
+The code is the same as above, so I tried what that review left out, again in Chromium.
+
+- **The rest of the page.** A separate model agreed with the map, the headline, the top line, the histogram and the lists of waiting, bounced and complete visits after each of 640 random steps: drags, moves, periods and hoists. So did 161 leads' histories.
+- **Using it.** The keyboard, drops at the edges of rows and inside a hoisted branch, paging and search, a dialog over a dialog, a German browser, and a phone's width.
+- **Saved work.** Builds of b902d2b, b13adf1 and 10dedd7 each saved a trial and a holiday, which opened in this one with the same figures. I also tried the ends of Undo.
+- **Pastes.** Separators inside cells, stray quotes, headers, 60 columns, and 100,000 changes that were taken for 3 leads. No step took as long as 7 s.
+
+### Bugs
+
+**1. Undo is lost without a reload, and replaced work with it.** Paste TICKET.md's rows and group them, and open the page in a second tab. In the first, press *Start over* and confirm. In the second, select a line in *Over time*.
+
+- Right: Undo in the first tab still reaches the histories and the outline. README.md says that "Undo takes back any change until the page is reloaded", and its limit on two tabs says nothing of Undo.
+- Seen: the first tab's Undo is disabled, and the second's goes back only to the example. The work is gone, with no notice.
+- It happens in one tab too. Paste over your histories, and then make 100 changes, such as *Move down* and *Move up* in turn. Undo stops after those 100, and the earlier histories can't be had. A paste may have 200 statuses to group, at one step or more each.
+
+**2. Picking *Belongs to* with the arrow keys reorders the outline, and invents bounces.** On the example, select Routing queue, put the focus on *Belongs to* without opening it, and press Up four times, to reach "Marketing".
+
+- Right: what picking "Marketing" directly gives. Routing queue goes after Qualify, and Qualify and Scoring have 0 bounces. README.md says that *Belongs to* "takes the place that changes that order least".
+- Seen: it goes between Capture and Qualify. Qualify and Scoring each have 228 bounces, and Scoring's *Went on* falls from 100% to 8%. The trial's panel is the same either way.
+- Pressing Down and then Up, which ends on the value that it began with, leaves Routing queue below Assigned to rep. All 222 of its complete visits are then bounces, and there's no trial to put back. Undo mends both, a key at a time.
+
+**3. A header is reported as a bad row if its date's title has a digit.** Paste this twice over:
+
+    Lead,Changed (UTC+1),Status
+    Acme,2026-11-02 09:00,New
+    Acme,2026-11-03 09:00,Called
+    Bolt,2026-11-03 09:00,New
+
+- Right: no row is reported. README.md says that a row that repeats the header "is skipped and isn't reported".
+- Seen: "2 rows will be left out", which are lines 1 and 5. The three changes are read.
+
+**4. *All time* doesn't clear a date that's half typed.** Type just a month and a day in *To*, and press *All time*. Then type a whole date in *From*, and press *Apply*.
+
+- Right: To is blank, since "*All time* clears both", and the period starts at From.
+- Seen: To keeps the month and the day, so the browser refuses *Apply* for an incomplete date.
+
+### For the owner to decide
+
+- **Two stray quotes swallow the rows between them, with no warning.** Ditto marks do it, as below, and so does a note that opens a quote with a later one that ends in `27"`. The preview has 3 changes and reports no row, and Acme is waiting in Called instead of won. It's valid CSV for a cell of two lines, but nothing says that a cell took in a row.
+
+      Lead,Changed,Status,Owner
+      Acme,2026-11-02 09:00,New,Jo
+      Acme,2026-11-03 09:00,Called,"
+      Acme,2026-11-04 09:00,Won,"
+      Bolt,2026-11-05 09:00,New,Al
+
+- **A row with more cells than the header isn't reported.** Under `Lead,Changed,Status`, the unquoted statuses `Closed, won` and `Closed, lost` are read as one status.
+- **The separator can't be picked.** With no header, tab-separated rows such as `Acme, Inc.`, `Nov 2, 2026, 9:00 AM` and `New` are split at their commas, and none can be read. A header mends it.
+- **A guessed meaning isn't in the preview.** "Lost contact - retrying" is taken for lost, and "To be converted" and "Almost won" for won, so their leads leave *Still waiting*. "Closed (Won)" and "Closed/Lost" are taken for open, so theirs go on waiting. Only their rows in the outline show it.
+- **Setting a status to won and straight back to waiting drops its own deadline.** Routing queue's 16 hours go, with no notice. README.md says so only in its table of proofs.

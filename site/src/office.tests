@@ -170,6 +170,13 @@ pub fn give_each(tab: BrowserTab, group: Str, hours: Str) {
   tab.press("enter")
 }
 
+// Sales holds Queue and Called to 3 hours. shared_deadline.tests lists their visits.
+pub fn with_sales_at_three() -> BrowserTab {
+  tab = with_three_weeks(queue_deadline: "")
+  give_each(tab, "Sales", "3")
+  tab
+}
+
 // Returns how many deadlines each of these rows has missed.
 pub fn missed(tab: BrowserTab, names: Str) -> Text {
   names.words().list().flat_map(name => tab.texts(css("[data-name={name}] .missed b"))).join(" ")

@@ -1,6 +1,6 @@
 import test_tabs { BrowserTab, css }
 import ../office {
-  arranged, figures, four_leads, give_each, missed, move, paste, row, set_period, with_three_weeks,
+  arranged, figures, four_leads, give_each, missed, move, paste, row, set_period, with_sales_at_three,
 }
 
 with test_tabs
@@ -44,13 +44,6 @@ test "a status that's taken in during a trial is in the outline that it's compar
   tab.store(:local, "workspace", saved.replace("someday", "2026-11-09 15:00"))
   expect tab.texts(css(".trial dd")).filter(it => it.starts_with("Missed"))
     == ["Missed 2 → 0", "Missed 0 → 2"]
-}
-
-// Sales holds Queue and Called to 3 hours. shared_deadline.tests lists their visits.
-fn with_sales_at_three() -> BrowserTab {
-  tab = with_three_weeks(queue_deadline: "")
-  give_each(tab, "Sales", "3")
-  tab
 }
 
 fn said(tab: BrowserTab) -> List<Text> { tab.texts(css(".trial :is(h2, p)")) }

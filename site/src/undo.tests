@@ -1,6 +1,6 @@
 // How far back Undo goes, with one tab or two.
-import test_tabs { css, open_tab }
-import ./office { missed, paste, period_shown, row, with_sales_at_three }
+import test_tabs { BrowserTab, css, open_tab }
+import ./office { missed, paste, period_shown, row, set_period, with_sales_at_three }
 
 with test_tabs
 
@@ -35,4 +35,68 @@ test "what a paste replaced is still there after 150 more changes" {
   tab.press("control+z")
   expect tab.texts(css(".dataset")) == ["4 leads, as of 17 Nov 2026"]
   expect missed(tab, "Sales") == "6"
+}
+
+type Side = left | right
+type Act = change | undo | redo | reload
+type Acts = List<(Side, Act)> where it.size <= 12
+
+// What one tab can go back to and forward to, with the nearest last.
+type Trail { behind: List<Text> = [], ahead: List<Text> = [] }
+
+fn top_line(tab: BrowserTab) -> Text { tab.texts(css(".dataset")).join("") }
+
+test "each tab can go back through all that it has shown since it was loaded" (acts: Acts) {
+  set_time_limit(3m)
+  tabs = [open_tab("/"), open_tab("/")]
+  var trails = [Trail {}, Trail {}], shown = top_line(tabs[0])
+  opening: Acts = [(:left, :change), (:right, :change), (:left, :change)]
+  for i, (side, act) in opening + acts {
+    (own, other) = (Int(side), 1 - Int(side))
+    was = copy shown
+    match act {
+      :change => {
+        if i % 2 == 0 {
+          paste(tabs[own], "A,2026-11-{(i + 1).zero_pad(2)},New")
+        } else {
+          set_period(tabs[own], "", "2026-11-{(i + 1).zero_pad(2)}")
+        }
+
+        shown = top_line(tabs[own])
+        expect shown.ends_with("as of {i + 1} Nov 2026")
+        trails[own] = Trail { behind: trails[own].behind + [was] }
+      }
+      :undo => if trails[own].behind.pop() is some(earlier) {
+        tabs[own].click("Undo")
+        trails[own].ahead.push(was)
+        shown = earlier
+      }
+      :redo => if trails[own].ahead.pop() is some(later) {
+        tabs[own].click("Redo")
+        trails[own].behind.push(was)
+        shown = later
+      }
+      :reload => {
+        tabs[own].reload()
+        trails[own] = Trail {}
+      }
+    }
+
+    if shown != was {
+      trails[other] = Trail { behind: trails[other].behind + [was] }
+    }
+
+    for at, tab in tabs {
+      expect top_line(tab) == shown
+      expect tab.is_disabled("Undo") == trails[at].behind.is_empty()
+      expect tab.is_disabled("Redo") == trails[at].ahead.is_empty()
+    }
+  }
+
+  for earlier in reverse trails[0].behind {
+    tabs[0].click("Undo")
+    expect top_line(tabs[0]) == earlier
+  }
+
+  expect tabs[0].is_disabled("Undo")
 }

@@ -13,7 +13,9 @@ It opens on an invented company. Press **Try it under Marketing** to see the ide
 5. **Pick a period** with *From* and *To*, and press *Apply*. Both days are included, either may be blank, and *All time* clears both. The report's time is the end of To, or else the latest change, and a From that's after it is refused. The period is saved, and changing it doesn't end a trial. Dates that you haven't applied are forgotten at your next change.
 6. **See whether waits are getting shorter** in *Over time*, which has the selected row's figures for each week, from Monday to Sunday, or each calendar month. Whatever the period, it runs from the paste's first change to its latest, and shows the latest 26 lines. The last stops at the latest change, and says "so far". Select a line to make it the period, with To blank for the last. A line is marked when the period has just its dates.
 
-Select a row to list the leads behind its figures, and a lead to see its history. A status that means won or lost has no histogram, and lists just the leads that stand closed in it, by their last change up to the report's time, latest first. Undo takes back any change until the page is reloaded.
+Select a row to list the leads behind its figures, and a lead to see its history. A status that means won or lost has no histogram, and lists just the leads that stand closed in it, by their last change up to the report's time, latest first.
+
+Undo goes back through every change since the page was loaded, however many. A change that arrives from another tab is one more step, and like any new change, it leaves nothing to redo.
 
 If your saved work can't be read, the page says so and shows the example. The notice goes once something new is saved. That copies the old text to "workspace.unread" in the browser's storage, where the page doesn't offer it.
 
@@ -46,7 +48,7 @@ Histories still run from their first change, and open from there. So From never 
 
 - A real trip out and back within one timestamp can't be told from a repeat, and is treated as one: of Fresh, Called and Fresh, all at 10:00, the first Fresh is ignored, and any bounce with it. With dates alone, that goes for a whole day. It holds across exports too. So a lead that was junked reads as reopened if its New and Junk are followed by New again from an earlier export, with no row of another time between them.
 - Hours go by the wall clock, even while the clocks change. An office that's open all Sunday night counts an hour too many in spring, and none of the repeated hour in autumn.
-- Between two tabs, the last save wins. Saving the working hours or a paste replaces whatever another tab saved for them while the dialog was open.
+- Between two tabs, the last save wins, and an Undo is a save too. Saving the working hours or a paste replaces whatever another tab saved for them while the dialog was open.
 
 ## The rules, and what's proved
 
@@ -87,7 +89,7 @@ It's written in Stet, whose pages are experimental, and has only been tried in C
     stet test           # runs the tests, and needs Chromium too
     stet prove          # proves the claims
 
-In site/src, rules/ has the counting and its claims, input/ reads a paste, workspace.stet is what's saved, state.stet derives the rest, and views/ draws it. The claims are in rules/, input/log.stet and workspace.stet. Those about a trial are on each way of changing the workspace, so a new way needs its own.
+In site/src, rules/ has the counting and its claims, input/ reads a paste, workspace.stet is what's saved, timeline.stet keeps it for Undo, state.stet derives the rest, and views/ draws it. The claims are in rules/, input/log.stet and workspace.stet. Those about a trial are on each way of changing the workspace, so a new way needs its own.
 
 With 30,000 leads and 165,000 changes, regrouping took 0.3 to 0.4 s in Chromium, which is up to a quarter longer than without Over time. That always reads the whole paste, so it's a larger share when To is early. Changing a team's deadline took 0.3 s, and a move that started a trial between two teams' deadlines took 0.45 s.
 

@@ -1,7 +1,6 @@
 // What the page knows, and everything that follows from it.
 import json
 import storage
-import extra/undo
 import widgets/toasts
 import ./example { example }
 import ./input/log { ChangeLog }
@@ -13,15 +12,15 @@ import ./rules/period { Period, waits_since }
 import ./rules/report { Branch, measure }
 import ./rules/trend { overruns_in }
 import ./rules/workweek { Time }
+import ./timeline { Timeline }
 import ./workspace { Source, Workspace }
 
 live saved =
-  storage.slot("workspace", example(), from_text: read_saved, on.outside_change: forget_changes())
+  storage.slot("workspace", example(), from_text: read_saved, on.outside_change: follow_other_tab())
 
 // A tab that already has work goes on showing it, even if what's in storage can't be read.
 pub live is_saved_work_unreadable = @saved.is_unreadable and @current.is_example
 
-pub var past = undo.History<Workspace>.new(max_steps: 100)
 pub live current: Workspace = @saved.value.covering(@changes)
 
 // Each part has its own live value, so that moving a status doesn't read the paste again.
@@ -34,6 +33,8 @@ pub live week = @current.week
 pub live changes = read_source(@source)
 pub live first_change: Time? = @changes.times().min()
 pub live latest_change: Time = @changes.times().max() else 0
+
+pub var past = Timeline(@current)
 
 pub live report_period = @current.period()
 pub live since: Time = @report_period.start()
@@ -81,8 +82,8 @@ fn read_saved(text: Str) -> Workspace? {
   workspace
 }
 
-fn forget_changes() {
-  @past.clear()
+fn follow_other_tab() {
+  @past.go_to(@current)
   @unapplied = none
 }
 
@@ -114,21 +115,17 @@ pub fn change(make: fn(edit Workspace)) {
   @unapplied = none
   var draft = copy @current
   make(edit draft)
-  if draft == @current { return }
-  @past.record(@current)
-  @saved.set(draft)
+  if @past.go_to(draft) { @saved.set(draft) }
 }
 
 pub fn step_back() {
   @unapplied = none
-  var draft = copy @current
-  if @past.undo(edit draft) { @saved.set(draft) }
+  if @past.undo() { @saved.set(@past.present) }
 }
 
 pub fn step_forward() {
   @unapplied = none
-  var draft = copy @current
-  if @past.redo(edit draft) { @saved.set(draft) }
+  if @past.redo() { @saved.set(@past.present) }
 }
 
 pub fn load(pasted: Source, found: ChangeLog) {

@@ -1,4 +1,5 @@
 // How far back Undo goes, with one tab or two.
+import random
 import test_tabs { BrowserTab, css, open_tab }
 import ./office { missed, paste, period_shown, row, set_period, with_sales_at_three }
 
@@ -37,24 +38,44 @@ test "what a paste replaced is still there after 150 more changes" {
   expect missed(tab, "Sales") == "6"
 }
 
-type Side = left | right
+test "neither tab keeps a copy of a large paste for each step" {
+  set_time_limit(2m)
+  (first, second) = (open_tab("/"), open_tab("/"))
+  rows = "A,2026-11-02,New,{"n".repeat(500_000)}\nA,2026-11-03,Called,"
+  first.click("Paste histories")
+  first.add_file("notes.csv", "text/csv", "Lead,Changed,Status,Notes\n{rows}".bytes)
+  first.drop_files(css(".drop-zone"), ["notes.csv"])
+  first.click("Use these histories")
+  var sizes = List<Int>()
+  for _ in 0..2 {
+    for day in 10..15 { set_period(first, "", "2026-11-{day}") }
+
+    sizes.push(first.memory() + second.memory())
+  }
+
+  expect period_shown(second) == "/2026-11-14" and sizes[1] - sizes[0] < 500_000
+}
+
 type Act = change | undo | redo | reload
-type Acts = List<(Side, Act)> where it.size <= 12
+
+// Reloads are rare, so that the steps can pile up.
+const acts: List<Act> = [:change, :change, :change, :undo, :undo, :undo, :redo, :redo, :reload]
 
 // What one tab can go back to and forward to, with the nearest last.
 type Trail { behind: List<Text> = [], ahead: List<Text> = [] }
 
 fn top_line(tab: BrowserTab) -> Text { tab.texts(css(".dataset")).join("") }
 
-test "each tab can go back through all that it has shown since it was loaded" (acts: Acts) {
+test "each tab can go back through all that it has shown since it was loaded" {
   set_time_limit(3m)
   tabs = [open_tab("/"), open_tab("/")]
   var trails = [Trail {}, Trail {}], shown = top_line(tabs[0])
-  opening: Acts = [(:left, :change), (:right, :change), (:left, :change)]
-  for i, (side, act) in opening + acts {
-    (own, other) = (Int(side), 1 - Int(side))
+  var rng = random.new(each(1, 2, 3, 4))
+  for i in 0..30 {
+    own = rng.below(2)
+    other = 1 - own
     was = copy shown
-    match act {
+    match acts[rng.below(acts.size)] {
       :change => {
         if i % 2 == 0 {
           paste(tabs[own], "A,2026-11-{(i + 1).zero_pad(2)},New")

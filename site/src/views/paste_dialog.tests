@@ -99,10 +99,12 @@ test "times in UTC are moved to this device's zone, and keep their order as the 
   expect figures(tab, "Queue") == "1 | 2 h | 100% | 0 | 0 | 0 | 0"
 }
 
-test "Undo can't erase what another tab has done" {
+test "another tab's paste is shown, and Undo brings back what it replaced" {
   first = pasted()
   paste(open_tab("/"), "Z,2026-12-01,New")
-  expect first.texts(css(".dataset")) == ["1 lead, as of 1 Dec 2026"] and first.is_disabled("Undo")
+  expect first.texts(css(".dataset")) == ["1 lead, as of 1 Dec 2026"]
+  first.click("Undo")
+  expect first.texts(css(".dataset")) == ["4 leads, as of 9 Nov 2026"]
 }
 
 test "30,000 changes are counted, but not with their columns mixed up" {

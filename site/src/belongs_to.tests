@@ -1,0 +1,32 @@
+// Stepping through Belongs to with the arrow keys, which picks each place on the way.
+import test_tabs { BrowserTab, css, open_tab }
+import ./office { row }
+
+with test_tabs
+
+fn step(tab: BrowserTab, name: Str, keys: Str) {
+  tab.click(row(name))
+  tab.focus("Belongs to")
+  for key in keys.words() { tab.press(key) }
+}
+
+fn rows(tab: BrowserTab) -> Text { tab.texts(css("[data-name] .name")).join(", ") }
+
+fn bounces(tab: BrowserTab, name: Str) -> Text {
+  tab.texts(css("[data-name=\"{name}\"] .bounced b")).join("")
+}
+
+test "stepping up to Marketing puts Routing queue last in it, and bounces nobody" {
+  tab = open_tab("/")
+  step(tab, "Routing queue", "up up up up")
+  expect tab.texts(css(".trial h2")) == ["140 missed deadlines would change hands"]
+  expect bounces(tab, "Qualify") == "0" and bounces(tab, "Scoring") == "0"
+  expect rows(tab).contains("Qualify, Nurturing, Scoring, Routing queue, Sales development")
+}
+
+test "stepping down and up again leaves Routing queue where it was" {
+  tab = open_tab("/")
+  step(tab, "Routing queue", "down up")
+  expect bounces(tab, "Routing queue") == "0" and tab.count(css(".trial")) == 0
+  expect rows(tab).contains("Routing, Routing queue, Assigned to rep")
+}

@@ -1,4 +1,5 @@
 // Stepping through Belongs to with the arrow keys, which picks each place on the way.
+import random
 import test_tabs { BrowserTab, css, open_tab }
 import ./office { row }
 
@@ -29,4 +30,25 @@ test "stepping down and up again leaves Routing queue where it was" {
   step(tab, "Routing queue", "down up")
   expect bounces(tab, "Routing queue") == "0" and tab.count(css(".trial")) == 0
   expect rows(tab).contains("Routing, Routing queue, Assigned to rep")
+}
+
+fn home(tab: BrowserTab) -> Text { tab.texts(css(".inspector > label option:checked")).join("") }
+
+fn shown(tab: BrowserTab) -> List<Text> { tab.texts(css("[data-name], .trial")) }
+
+// The two tabs are in different browsers. Each walk goes on from the last, often with a trial open.
+test "any walk through the list ends as a direct pick of its last place does" {
+  set_time_limit(3m)
+  (walker, picker) = (open_tab("/"), open_tab("/", browser: "other"))
+  names = ["Routing queue", "Enriching", "Routing", "Scoring", "Awaiting review", "Lost"]
+  keys = ["up", "up", "up", "down", "down", "down", "home", "end"]
+  var rng = random.new(each(1, 2, 3))
+  for _ in 0..8 {
+    name = names[rng.below(names.size)]
+    step(walker, name, List.filled_by(2 + rng.below(4), _ => keys[rng.below(keys.size)]).join(" "))
+    picker.click(row(name))
+    if home(picker) != home(walker) { picker.type("Belongs to", home(walker)) }
+    expect picker.value("Belongs to") == walker.value("Belongs to")
+    expect shown(walker) == shown(picker)
+  }
 }

@@ -7,7 +7,7 @@ Marketing says that it passes leads on within a day. Sales says that they arrive
 It opens on an invented company. Press **Try it under Marketing** to see the idea, and then:
 
 1. **Paste histories**, or open a CSV file, with one row for each change: the lead, the date and the status that it entered. The page guesses the columns, whether the day or the month comes first, and which way the rows run, so check those. What you pick is saved with the paste, and lasts until its first line changes. The preview reports the rows that it can't read, and how many are repeats. It also warns of changes that are dated after today on the device, each by its first line, and they still count. A paste can have up to 200 different statuses. The first paste leaves the example's outline and deadlines behind. Pasting again replaces the histories, keeps what you've grouped and its deadlines, and clears the period.
-2. **Nest the statuses** under stages and teams, by dragging or with *Belongs to*, in the order in which leads should pass through them. *Belongs to* takes the place that changes that order least. Give a status a response deadline, or say that it means won or lost, which the page first guesses from its name. Give a stage or a team a *Deadline for each status* to type it just once. A status that's held to it keeps its own field blank, and says "8 h, from Sales" beside it.
+2. **Nest the statuses** under stages and teams, by dragging or with *Belongs to*, in the order in which leads should pass through them. *Belongs to* takes the place that changes that order least. Until you leave that field or change something else, it goes by where the row was before your first pick, so stepping through the list with the arrow keys ends as a direct pick does. Give a status a response deadline, or say that it means won or lost, which the page first guesses from its name. Give a stage or a team a *Deadline for each status* to type it just once. A status that's held to it keeps its own field blank, and says "8 h, from Sales" beside it.
 3. **Hoist** a team or a stage to see the delays and handoffs inside it. Five of the map's cards fit a window of 1280 px. It says when it has more than fit, and scrolls sideways.
 4. **Move a status** to another team. If it's held to a deadline in either place, the page shows which misses would change hands, until you keep the move or put it back. If its deadline changes too, the page also says how many misses would no longer count, and how many would be new. Several moves make one trial, and a move within a team starts none. Putting it back leaves new names, groups and deadlines, and doesn't bring back a status that you removed. A group that you ungrouped during the trial comes back with its deadline. Pasting keeps the move.
 5. **Pick a period** with *From* and *To*, and press *Apply*. Both days are included, either may be blank, and *All time* clears both. The report's time is the end of To, or else the latest change, and a From that's after it is refused. The period is saved, and changing it doesn't end a trial. Dates that you haven't applied are forgotten at your next change.
@@ -56,7 +56,7 @@ Histories still run from their first change, and open from there. So From never 
 |-|-|-|
 | Moving between two statuses inside a branch never counts as leaving it | Each unbroken spell in a branch makes one visit, if it has an open status. The visit has that spell's hours and no other's. No visit leaves for a status inside its branch. | |
 | Closed hours never lengthen a visit, and reopening is never a bounce | A visit's time is that of its open statuses, and it runs from the first of those to the last. Every bounce or handoff is a change from an open status straight to another. | Drawing a lead's history. |
-| A visit went on, bounced back, was won or was lost | That follows from the change that ended it: won or lost by the closing status, and otherwise on or back by the outline's rows. Each team, stage and status has one row, in the order that you gave it. A branch has one bounce for each change in the period from an open status in it to an open one further up, outside it. | That ungrouping keeps the rows' order, and where *Belongs to* puts a row. |
+| A visit went on, bounced back, was won or was lost | That follows from the change that ended it: won or lost by the closing status, and otherwise on or back by the outline's rows. Each team, stage and status has one row, in the order that you gave it. A branch has one bounce for each change in the period from an open status in it to an open one further up, outside it. | That ungrouping keeps the rows' order, and where *Belongs to* puts a row, whether it's picked directly or stepped to. |
 | The map counts handoffs and bounces | Two branches have one count for each direction in which leads went, and it's the number of changes in the period from an open status in one to an open status in the other. | Which cards are shown, and that a count is drawn as a bounce just when its visits bounced. |
 | Returns and the age on arrival come from each lead's own visits | All of a lead's visits but its very first are returns, and count if they began in the period. Its age is the working time from its first change to its arrival, and a branch shows the median over the first visits that began in the period. | |
 | Each branch's median comes from its own complete visits | It's worked out from those visits alone, and is the middle one, or halfway between the middle two, to the second. "9 in 10" is the shortest time that nine in ten of them didn't exceed. | The histogram. |

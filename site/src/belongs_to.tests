@@ -32,6 +32,31 @@ test "stepping down and up again leaves Routing queue where it was" {
   expect rows(tab).contains("Routing, Routing queue, Assigned to rep")
 }
 
+test "stepping back through a status's old team keeps the trial that it was in" {
+  tab = open_tab("/")
+  tab.click("Try it under Marketing")
+  tab.click("Move up")
+  before = shown(tab)
+  step(tab, "Routing queue", "down down down down up up up up")
+  expect shown(tab) == before and tab.count(css(".trial")) == 1
+}
+
+test "an Undo among the steps doesn't change where they began" {
+  tab = open_tab("/")
+  before = shown(tab)
+  step(tab, "Routing queue", "down down control+z up")
+  expect shown(tab) == before
+}
+
+test "a step doesn't take back what another tab has changed since the last" {
+  tab = open_tab("/")
+  step(tab, "Routing queue", "down")
+  saved = tab.stored(:local, "workspace") else ""
+  tab.store(:local, "workspace", saved.replace(`"name":"Deal"`, `"name":"Closing"`))
+  tab.press("up")
+  expect home(tab) == "Sales development › Routing" and rows(tab).contains("Closing")
+}
+
 fn home(tab: BrowserTab) -> Text { tab.texts(css(".inspector > label option:checked")).join("") }
 
 fn shown(tab: BrowserTab) -> List<Text> { tab.texts(css("[data-name], .trial")) }

@@ -101,6 +101,14 @@ pub fn Workspace.move(edit self, id: Str, parent: Text?, before: Text?) -> Bool 
   true
 }
 
+// Returns the workspace with a row under `parent`, in the place that changes the order least.
+pub fn Workspace.rehomed(take self, id: Str, parent: Text?) -> Workspace {
+  claim if old @outline.parent_of(id) == parent { identical(result, old self) }
+
+  if @outline.parent_of(id) != parent { _ = @move(id, parent, @outline.nearest_place(id, parent)) }
+  self
+}
+
 pub fn Workspace.dissolve(edit self, id: Str) {
   claim every other, _ in old @outline.nodes { @outline.nodes.has(other) == (other != id) }
   claim if old @origin().nodes.get(id)?.kind != Kind.status { @is_compared_with(old @origin()) }

@@ -5,6 +5,7 @@ import ../rules/outline { Node }
 import ../rules/workweek { hour }
 import ../state
 import ../words
+import ../workspace { Workspace }
 
 type Hours = F64 where 0.01 <= it <= 100_000.0, "Enter from 0.01 to 100,000 hours, or nothing."
 
@@ -44,12 +45,21 @@ pub view Inspector(node: Node) {
 view ParentField(node: Node) {
   live homes = state.outline.below(none).filter(other => other.kind.level < node.kind.level)
 
+  // The arrow keys pick each place that they pass. So until the focus leaves, or something else
+  // changes the workspace, each pick is made from how that was before the first.
+  var start: Workspace? = none
+
+  fn pick(home: Text?) {
+    if @start?.rehomed(node.id, node.parent) != state.current { @start = none }
+    from = @start else state.current
+    @start = from
+    state.select(node.id)
+    state.change(it => it = from.rehomed(node.id, home))
+  }
+
   <label>
     "Belongs to"
-    <select
-      value={node.parent}
-      on.change={state.move(node.id, value, state.outline.nearest_place(node.id, value))}
-    >
+    <select value={node.parent} on.change={pick(value)} on.blur={@start = none}>
       for home in @homes {
         <option value={home.id}>
           {state.outline.path(home.id).map(it => it.name).join(" › ")}

@@ -1,6 +1,7 @@
 import test_tabs { BrowserTab, css }
 import ../office {
-  arranged, figures, four_leads, give_each, missed, move, paste, row, set_period, with_sales_at_three,
+  arranged, figures, four_leads, give_each, missed, move, paste, row, set_period,
+  with_sales_at_three,
 }
 
 with test_tabs

@@ -108,3 +108,63 @@ test "a team that's ungrouped comes back with its deadline, and no new team gets
   tab.click("Add a team")
   expect tab.value("Deadline for each status") == ""
 }
+
+// Sales holds its statuses to 3 hours, and has an empty stage, Nurture, with these hours.
+fn with_nurture_at(hours: Str) -> BrowserTab {
+  tab = with_sales_at_three()
+  tab.click("Add a stage")
+  tab.type("Name", "Nurture")
+  tab.press("enter")
+  give_each(tab, "Nurture", hours)
+  tab
+}
+
+test "a move within a team is a trial if it lengthens a status's deadline" {
+  set_time_limit(2m)
+  tab = with_nurture_at("100")
+  move(tab, "Queue", "Sales › Nurture")
+  expect said(tab) == [
+    "No missed deadline would change hands",
+    "4 misses in Queue would no longer count: 3 h, from Sales → 100 h, from Nurture",
+  ]
+  expect counts(tab) == ["Missed 6 → 2"]
+  tab.click("Put back")
+  expect missed(tab, "Sales") == "6" and said(tab) == []
+}
+
+test "so is one that shortens it, until a deadline is cleared and nothing is at stake" {
+  set_time_limit(2m)
+  tab = with_nurture_at("1")
+  move(tab, "Queue", "Sales › Nurture")
+  expect said(tab)[1..] == ["1 miss in Queue would be new: 3 h, from Sales → 1 h, from Nurture"]
+  expect counts(tab) == ["Missed 6 → 7"]
+  give_each(tab, "Nurture", "")
+  expect said(tab) == [] and missed(tab, "Nurture Sales") == "4 6"
+  give_each(tab, "Nurture", "100")
+  expect said(tab) == [] and missed(tab, "Nurture Sales") == "0 2"
+}
+
+test "a move that changes neither the team nor the hours is no trial" {
+  set_time_limit(2m)
+  (stage, own) = each(("3", ""), ("100", "3"))
+  tab = with_nurture_at(stage)
+  tab.click(row("Queue"))
+  tab.type("Deadline in hours", own)
+  tab.press("enter")
+  move(tab, "Queue", "Sales › Nurture")
+  expect said(tab) == [] and missed(tab, "Nurture Sales") == "4 6"
+}
+
+test "ungrouping a stage is a trial if its statuses are then held to other hours" {
+  set_time_limit(2m)
+  tab = with_nurture_at("100")
+  move(tab, "Queue", "Sales › Nurture")
+  tab.click("Keep")
+  tab.click(row("Nurture"))
+  tab.click("Ungroup")
+  expect said(tab)[1..] == ["4 misses in Queue would be new: 100 h, from Nurture → 3 h, from Sales"]
+  expect counts(tab) == ["Missed 2 → 6"]
+  tab.click("Put back")
+  tab.click(row("Queue"))
+  expect tab.is_visible("100 h, from Nurture") and missed(tab, "Sales") == "2"
+}

@@ -79,8 +79,9 @@ fn Model.apply(edit self, action: Action) {
 
 fn Model.is_on_trial(self) -> Bool {
   Status.all.any(status => {
-    team_in(@kept, status.name) != team_in(@now, status.name)
-      and [@kept, @now].any(parents => @deadline_in(parents, status.name) is not none)
+    (was, is_now) = (@deadline_in(@kept, status.name), @deadline_in(@now, status.name))
+    has_changed_team = team_in(@kept, status.name) != team_in(@now, status.name)
+    was != is_now or (has_changed_team and is_now is not none)
   })
 }
 
@@ -153,8 +154,9 @@ test "the misses that would change hands agree with the model" (actions: List<Ac
   openings: List<List<Action>> = [
     [:set_deadline(:new, 1), :set_deadline(:queued, 3)],
     [:set_shared_deadline(:capture, 1), :set_shared_deadline(:sales, 3)],
+    [:set_shared_deadline(:capture, 1), :set_shared_deadline(:marketing, 3)],
   ]
-  opening = openings[each(0, 1)]
+  opening = openings[each(0, 1, 2)]
   for action in opening + actions {
     apply(edit workspace, action)
     model.apply(action)

@@ -79,6 +79,17 @@ spec fn Workspace.remembers(self, origin: Outline) -> Bool {
   }
 }
 
+// Unless a trial is open to explain it, no miss has come, gone or changed hands. Misses are counted
+// from these deadlines alone, and regrouping doesn't change the hours of a status's visits.
+spec fn Workspace.hides_no_change_from(self, earlier: Workspace) -> Bool {
+  (was, now) = (earlier.deadlines_under(earlier.origin()), @deadlines_under(@outline))
+  @baseline is not none
+    or every status, _ in @outline.nodes {
+      now.get(status) == was.get(status)
+        and (not now.has(status) or owner(@outline, status) == owner(earlier.origin(), status))
+    }
+}
+
 // Returns none if the outline refuses the move. Only a claim uses this, since it can't edit.
 fn moved(take outline: Outline, id: Str, parent: Text?, before: Text?) -> Outline? {
   if outline.move(id, parent, before) { outline } else { none }
@@ -92,6 +103,7 @@ pub fn Workspace.move(edit self, id: Str, parent: Text?, before: Text?) -> Bool 
   }
 
   claim if result { @is_compared_with(old @origin()) }
+  claim @hides_no_change_from(old self)
   claim @remembers(old @origin())
   claim identical(self, Workspace { ..old self, outline: @outline, baseline: @baseline })
 
@@ -112,6 +124,7 @@ pub fn Workspace.rehomed(take self, id: Str, parent: Text?) -> Workspace {
 pub fn Workspace.dissolve(edit self, id: Str) {
   claim every other, _ in old @outline.nodes { @outline.nodes.has(other) == (other != id) }
   claim if old @origin().nodes.get(id)?.kind != Kind.status { @is_compared_with(old @origin()) }
+  claim @hides_no_change_from(old self)
   claim @remembers(old @origin())
   claim every status, deadline in old @deadlines {
     status == id or @deadlines.get(status) == deadline

@@ -9,7 +9,11 @@ It opens on an invented company. Press **Try it under Marketing** to see the ide
 1. **Paste histories**, or open a CSV file, with one row for each change: the lead, the date and the status that it entered. The page guesses the columns, whether the day or the month comes first, and which way the rows run, so check those. What you pick is saved with the paste, and lasts until its first line changes. The preview reports the rows that it can't read, and how many are repeats. It also warns of changes that are dated after today on the device, each by its first line, and they still count. A paste can have up to 200 different statuses. The first paste leaves the example's outline and deadlines behind. Pasting again replaces the histories, keeps what you've grouped and its deadlines, and clears the period.
 2. **Nest the statuses** under stages and teams, by dragging or with *Belongs to*, in the order in which leads should pass through them. *Belongs to* takes the place that changes that order least. Until you leave that field or change something else, it goes by where the row was before your first pick, so stepping through the list with the arrow keys ends as a direct pick does. Give a status a response deadline, or say that it means won or lost, which the page first guesses from its name. Give a stage or a team a *Deadline for each status* to type it just once. A status that's held to it keeps its own field blank, and says "8 h, from Sales" beside it.
 3. **Hoist** a team or a stage to see the delays and handoffs inside it. Five of the map's cards fit a window of 1280 px. It says when it has more than fit, and scrolls sideways.
-4. **Move a status** to another team. If it's held to a deadline in either place, the page shows which misses would change hands, until you keep the move or put it back. If its deadline changes too, the page also says how many misses would no longer count, and how many would be new. Several moves make one trial, and a move within a team starts none. Putting it back leaves new names, groups and deadlines, and doesn't bring back a status that you removed. A group that you ungrouped during the trial comes back with its deadline. Pasting keeps the move.
+4. **Move a status**, or ungroup a stage or a team. That starts a trial if it changes the hours that any status is held to, including to or from no deadline, or the team of a status that has a deadline. The page shows which misses would change hands, and how many would no longer count or be new, until you press *Keep* or *Put back*. Several moves make one trial.
+   - If the team and the hours both stay the same, no trial starts, and typing a deadline never starts one.
+   - A moved status takes its new place's deadline, unless it has its own, and ungrouping removes a group's. A miss changes hands only if it's one on both sides.
+   - *Put back* leaves new names and groups, and any deadline that you typed during the trial. It doesn't bring back a status that you removed. A group that you ungrouped during the trial comes back with its deadline.
+   - A trial ends and keeps its moves once nothing is at stake, even if that's because you cleared a deadline. Pasting keeps them too.
 5. **Pick a period** with *From* and *To*, and press *Apply*. Both days are included, either may be blank, and *All time* clears both. The report's time is the end of To, or else the latest change, and a From that's after it is refused. The period is saved, and changing it doesn't end a trial. Dates that you haven't applied are forgotten at your next change.
 6. **See whether waits are getting shorter** in *Over time*, which has the selected row's figures for each week, from Monday to Sunday, or each calendar month. Whatever the period, it runs from the paste's first change to its latest, and shows the latest 26 lines. The last stops at the latest change, and says "so far". Select a line to make it the period, with To blank for the last. A line is marked when the period has just its dates.
 
@@ -73,7 +77,8 @@ Histories still run from their first change, and open from there. So From never 
 | Pasting keeps your work, and none of the example's deadlines | Pasting over the example leaves no deadline on any status or group, even one that you typed, and a paste never adds one. Pasting over your own work keeps every group with its deadline, and every status that's grouped, has a deadline, or means won or lost. | That the page takes your first paste for your own work, and no longer for the example. That the rows keep their order, and new statuses get one. |
 | Only working hours count | A second counts just when it's in opening hours, on a workday that isn't a holiday. No wait is negative, or longer than by the wall clock. | Moving a time to the device's zone. |
 | A move shows which misses would be someone else's | The misses are exactly the visits whose deadline passed in the period, each once. One changes hands just when it's a miss both before and after the move, and its team differs. One that's a miss only before would no longer count, and one only after would be new, which only happens if its status's deadline changed. These three explain the whole change in the count of each team that's still there. Moving a row changes the team of no status outside it, and moving or ungrouping loses no other row. | How late a miss is. That the trial's counts from before the move are those that the outline showed then. |
-| A trial is compared with the outline from before its first move | Each move that the outline allows is made. After a move, ungrouping or a change of deadline, there's a trial just when some status has changed team, and is held to a deadline in its old place or its new one. So clearing the last such deadline ends the trial, and keeps its moves. While a status is on trial, no change to the outline, a deadline or a meaning alters the team that it's said to come from. A group's deadline is set both before and after the move. Putting back restores the remembered outline, and keeping changes no row. | A trial across Undo, a reload, or a saved row that becomes readable. |
+| Regrouping never adds, removes or hands over a miss without a trial | After a move or an ungrouping, either a trial is open, or every status is held to the hours that it was, and is with the same team if it has a deadline. If a trial was open, that's compared with the outline from before it. | That regrouping leaves the hours of a status's own visits as they were, and that the panel lists what the trial found. |
+| A trial is compared with the outline from before its first move | Each move that the outline allows is made. After a move, ungrouping or a change of deadline, there's a trial just when some status is held to other hours than in its old place, or has a deadline and has changed team. So clearing the last such deadline ends the trial, and keeps its moves. While a status is on trial, no change to the outline, a deadline or a meaning alters the team that it's said to come from. A group's deadline is set both before and after the move. Putting back restores the remembered outline, and keeping changes no row. | A trial across Undo, a reload, or a saved row that becomes readable. |
 
 The proofs start from changes that have been read, and end at the figures. So it's only tested that each pasted row becomes the right change or is reported, and that the page hands the counting the right histories, deadlines and period. So are the warning of future dates, saving, opening older work, Undo and everything that's drawn. Nor do the proofs rule out a count that stops with an error. Two things have only been tried by hand: that pasting keeps your working hours, and that a closing status can't be given a deadline of its own.
 

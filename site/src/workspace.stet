@@ -17,7 +17,7 @@ pub data Workspace {
   source: Source,
   is_example: Bool = false,
   outline: Outline = Outline(),
-  // While a regrouping that hands over a deadline is being tried, this is the outline as it was.
+  // While a regrouping that affects a deadline is being tried, this is the outline as it was.
   baseline: Outline? = none,
   endings: Map<Text, Ending> = Map(),
   deadlines: Map<Text, Int> = Map(),  // These are statuses' own, in working seconds.
@@ -60,10 +60,16 @@ spec fn Workspace.is_at_stake(self, origin: Outline, status: Str) -> Bool {
     or (@outline.nodes.has(status) and @inherited_under(origin, status) is not none)
 }
 
-// Whether there's a trial just when some deadline isn't with the team that `origin` gives it.
+// Whether two outlines give a status the same team and the same hours.
+spec fn Workspace.is_held_alike(self, first: Outline, second: Outline, status: Str) -> Bool {
+  owner(first, status) == owner(second, status)
+    and @inherited_under(first, status)?.deadline == @inherited_under(second, status)?.deadline
+}
+
+// Whether there's a trial just when some deadline hasn't the team and hours that `origin` gives it.
 spec fn Workspace.is_compared_with(self, origin: Outline) -> Bool {
   if every status: Text {
-    not @is_at_stake(origin, status) or owner(origin, status) == owner(@outline, status)
+    not @is_at_stake(origin, status) or @is_held_alike(origin, @outline, status)
   } {
     @baseline is none
   } else {
@@ -71,11 +77,11 @@ spec fn Workspace.is_compared_with(self, origin: Outline) -> Bool {
   }
 }
 
-// Whether each deadline is still said to have come from the team that `origin` gives it. So a
-// handover can't be forgotten, or pinned on the wrong team.
+// Whether each deadline is still said to have had the team and hours that `origin` gives it. So a
+// change can't be forgotten, or pinned on the wrong team.
 spec fn Workspace.remembers(self, origin: Outline) -> Bool {
   every status: Text {
-    not @is_at_stake(origin, status) or owner(@origin(), status) == owner(origin, status)
+    not @is_at_stake(origin, status) or @is_held_alike(@origin(), origin, status)
   }
 }
 
@@ -83,11 +89,10 @@ spec fn Workspace.remembers(self, origin: Outline) -> Bool {
 // from these deadlines alone, and regrouping doesn't change the hours of a status's visits.
 spec fn Workspace.hides_no_change_from(self, earlier: Workspace) -> Bool {
   (was, now) = (earlier.deadlines_under(earlier.origin()), @deadlines_under(@outline))
-  @baseline is not none
-    or every status, _ in @outline.nodes {
-      now.get(status) == was.get(status)
-        and (not now.has(status) or owner(@outline, status) == owner(earlier.origin(), status))
-    }
+  @baseline is not none or every status, _ in @outline.nodes {
+    now.get(status) == was.get(status)
+      and (not now.has(status) or owner(@outline, status) == owner(earlier.origin(), status))
+  }
 }
 
 // Returns none if the outline refuses the move. Only a claim uses this, since it can't edit.
@@ -159,7 +164,7 @@ fn Workspace.compare_with(edit self, earlier: Outline) {
   @settle()
 }
 
-// A trial is over once each status that has a deadline, or had one, is with the team that it was.
+// A trial is over once each status that has a deadline, or had one, has its old team and hours.
 fn Workspace.settle(edit self) {
   claim identical(self, Workspace { ..old self, baseline: @baseline })
   claim @is_compared_with(old @origin())
@@ -167,8 +172,9 @@ fn Workspace.settle(edit self) {
   before = @baseline else return
   is_home = @deadlines.all((status, _) => owner(before, status) == owner(@outline, status))
     and @outline.nodes.all((id, _) => {
-      owner(before, id) == owner(@outline, id)
-        or (@inherited_under(before, id) is none and @inherited_under(@outline, id) is none)
+      hours = @inherited_under(@outline, id)?.deadline
+      hours == @inherited_under(before, id)?.deadline
+        and (hours is none or owner(before, id) == owner(@outline, id))
     })
 
   if is_home { @baseline = none }

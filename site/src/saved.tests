@@ -1,5 +1,5 @@
 // What the page makes of the work that it finds in the browser.
-import test_tabs { BrowserTab, open_blank_tab, open_tab, role }
+import test_tabs { BrowserTab, css, open_blank_tab, open_tab, role }
 import ./office { closed_count, figures, missed, paste, row }
 
 with test_tabs
@@ -43,6 +43,17 @@ test "older work has a day of three exports put in order, whichever reader it wa
   edition = each("", `"edition":"first",`, `"edition":"second",`)
   tab = opened_on(saved.replace(`"layout":`, edition + `"layout":`))
   expect closed_count(tab, "Lost") == "1 lead closed as lost"
+}
+
+test "older work's order of day and month stays while the rows leave it open, but is only a guess" {
+  saved = saved_by_first_release("Acme,02/11/2026,,Fresh")
+  tab = opened_on(saved.replace("month_first", "day_first"))
+  tab.click("Paste histories")
+  for (name, date, order) in [("open", "3/11", "day_first"), ("shown", "11/13", "month_first")] {
+    tab.add_file(name, "text/csv", "Acme,02/11/2026,,Fresh\nAcme,{date}/2026,,Called".bytes)
+    tab.drop_files(css(".drop-zone"), [name])
+    expect tab.value("Dates like 3/4/26") == order
+  }
 }
 
 // The latest change can move to the day before when the device's zone changes.

@@ -1,5 +1,5 @@
 import test_tabs { BrowserTab, css, open_blank_tab, open_tab, role }
-import ../office { figures, four_leads, paste, pasted }
+import ../office { figures, four_leads, paste, pasted, previewing }
 
 with test_tabs
 
@@ -122,4 +122,37 @@ test "30,000 changes are counted, but not with their columns mixed up" {
   tab.type("Status column", "3: S0")
   tab.click("Use these histories")
   expect figures(tab, "S0") == "6,000 | 8 h | 100% | 0 | 0 | 0 | 0"
+}
+
+const two_days = "Lead,Changed,Status\nAcme,02/11/2026 09:00,New\nAcme,03/11/2026 09:00,Called\n"
+
+fn medians(tab: BrowserTab) -> List<Text> { tab.texts(css(".is-status .median b")) }
+
+test "a picked order outlasts a reload and a new row, and the row that it can't read is reported" {
+  rows = "{two_days}Bolt,11/13/2026 09:00,New\n"
+  problem = "Line 4 has “11/13/2026 09:00” for a date."
+  tab = previewing(rows)
+  tab.type("Dates like 3/4/26", "Day first")
+  expect tab.texts(css(".problems p")) == [problem]
+  tab.click("Use these histories")
+  expect medians(tab) == ["8 h", "–"]
+  tab.reload()
+  tab.click("Paste histories")
+  drop(tab, "more.csv", "{rows}Acme,04/11/2026 09:00,Won")
+  expect tab.value("Dates like 3/4/26") == "day_first"
+  expect tab.texts(css(".problems p")) == [problem]
+  tab.click("Use these histories")
+  expect medians(tab) == ["8 h", "8 h"]
+}
+
+test "an order that was only guessed is guessed again" {
+  tab = previewing(two_days)
+  expect tab.value("Dates like 3/4/26") == "month_first"
+  tab.click("Use these histories")
+  expect medians(tab) == ["160 h", "–"]
+  tab.click("Paste histories")
+  drop(tab, "more.csv", "{two_days}Acme,13/11/2026 09:00,Won")
+  expect tab.value("Dates like 3/4/26") == "day_first"
+  tab.click("Use these histories")
+  expect medians(tab) == ["8 h", "64 h"]
 }

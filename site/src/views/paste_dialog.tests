@@ -65,8 +65,9 @@ test "a newer export's dates are read in the order that they show" {
     == ["2 changes to 1 lead in 2 statuses, from 2 Nov 2026 to 13 Nov 2026."]
 }
 
-test "whenever the dates change, they decide the order if they can, and otherwise it stays" {
+test "whenever the dates change, a guess follows them if they show an order, and a pick never does" {
   set_time_limit(2m)
+  is_picked = each(false, true)
   tab = open_tab("/")
   tab.click("Paste histories")
   cases: List<(List<Text>, Text?)> = [
@@ -75,18 +76,28 @@ test "whenever the dates change, they decide the order if they can, and otherwis
     (["11/13/2026", "14/11/2026", "15/11/2026"], some("day_first")),
     (["3/4/2026", "2026-11-13"], none),
   ]
+  orders = [("day_first", "20/1/2026", "month_first"), ("month_first", "1/20/2026", "day_first")]
   for i, (dates, shown) in cases {
-    rows = "Lead,Changed,Status,Other\n" + dates.map(date => "A,{date},New,{date}\n").join("")
-    for earlier in ["day_first", "month_first"] {
-      drop(tab, "{i}-{earlier}-old.csv", "Lead,Changed,Status,Other\nA,1/2/2026,New,1/2/2026")
-      tab.type("Dates like 3/4/26", earlier)
-      tab.type("Date column", "2: Changed")
-      drop(tab, "{i}-{earlier}-new.csv", rows)
-      expect tab.value("Dates like 3/4/26") == (shown else earlier)
-      tab.type("Dates like 3/4/26", earlier)
+    for (earlier, telling, other) in orders {
+      // Each round has another first line, which ends the last one's pick.
+      header = "Lead,Changed,Status,Other {i} {earlier}\n"
+      expected = if is_picked { earlier } else { shown else earlier }
+      drop(tab, "{i}-{earlier}-old.csv", "{header}A,{telling},New,{telling}")
       expect tab.value("Dates like 3/4/26") == earlier
-      tab.type("Date column", "4: Other")
-      expect tab.value("Dates like 3/4/26") == (shown else earlier)
+      if is_picked {
+        for order in [other, earlier] { tab.type("Dates like 3/4/26", order) }
+      }
+
+      // Until some field is changed, the whole layout is guessed afresh.
+      for column in ["4: Other {i} {earlier}", "2: Changed"] { tab.type("Date column", column) }
+
+      rows = dates.map(date => "A,{date},New,{telling}\n").join("")
+      drop(tab, "{i}-{earlier}-new.csv", header + rows)
+      expect tab.value("Dates like 3/4/26") == expected
+      tab.type("Date column", "4: Other {i} {earlier}")
+      expect tab.value("Dates like 3/4/26") == earlier
+      tab.type("Date column", "2: Changed")
+      expect tab.value("Dates like 3/4/26") == expected
     }
   }
 }

@@ -6,7 +6,7 @@ Marketing says that it passes leads on within a day. Sales says that they arrive
 
 It opens on an invented company. Press **Try it under Marketing** to see the idea, and then:
 
-1. **Paste histories**, or open a CSV file, with one row for each change: the lead, the date and the status that it entered. The page guesses the columns, whether the day or the month comes first, and which way the rows run, so check those. What you pick is saved with the paste, and lasts until its first line changes. The preview reports the rows that it can't read, and how many are repeats. It also warns of changes that are dated after today on the device, each by its first line, and they still count. A paste can have up to 200 different statuses. The first paste leaves the example's outline and deadlines behind. Pasting again replaces the histories, keeps what you've grouped and its deadlines, and clears the period.
+1. **Paste histories**, or open a CSV file, with one row for each change: the lead, the date and the status that it entered. The page guesses the columns, whether the day or the month comes first, and which way the rows run, so check those. What you pick is saved with the paste, and lasts until its first line changes. That goes for the order of day and month too, even with another date column, and rows that can't be read that way are reported. An order that was only guessed is guessed again as the rows change, and so is the order in work that an older page saved. The preview reports the rows that it can't read, and how many are repeats. It also warns of changes that are dated after today on the device, each by its first line, and they still count. A paste can have up to 200 different statuses. The first paste leaves the example's outline and deadlines behind. Pasting again replaces the histories, keeps what you've grouped and its deadlines, and clears the period.
 2. **Nest the statuses** under stages and teams, by dragging or with *Belongs to*, in the order in which leads should pass through them. *Belongs to* takes the place that changes that order least. Until you leave that field or change something else, it goes by where the row was before your first pick, so stepping through the list with the arrow keys ends as a direct pick does. Give a status a response deadline, or say that it means won or lost, which the page first guesses from its name. Give a stage or a team a *Deadline for each status* to type it just once. A status that's held to it keeps its own field blank, and says "8 h, from Sales" beside it.
 3. **Hoist** a team or a stage to see the delays and handoffs inside it. Five of the map's cards fit a window of 1280 px. It says when it has more than fit, and scrolls sideways.
 4. **Move a status**, or ungroup a stage or a team. That starts a trial if it changes the hours that any status is held to, including to or from no deadline, or the team of a status that has a deadline. The page shows which misses would change hands, and how many would no longer count or be new, until you press *Keep* or *Put back*. Several moves make one trial.
@@ -66,6 +66,7 @@ Histories still run from their first change, and open from there. So From never 
 | Each branch's median comes from its own complete visits | It's worked out from those visits alone, and is the middle one, or halfway between the middle two, to the second. "9 in 10" is the shortest time that nine in ten of them didn't exceed. | The histogram. |
 | Leads still waiting are shown separately | A visit is waiting just when its lead has neither left nor been closed, and it's never in the median visit. Every visit is counted in one way. Each lead is counted once in its last status: as waiting if that's an open one, and otherwise as closed, unless its last change was before the period. A closing status lists just the leads that it counts, each with the start of its last stay. | The order of that list. |
 | Every hour of a history belongs to exactly one status | Each change up to the report's time begins one stay in a status. Each second is in exactly one stay, and their working times add up to the whole. Of changes at the very same moment, the last in the export's order gets the hours. What you pick in *Rows run* is used for every lead. If you don't pick, the guess is right when all the leads' rows run the same way, and some lead has changes at two different times. | Reading the dates, and that a date and a time read the same in two columns as in one. That an export gives the same histories whichever way round it's listed. The guess at *Rows run* in other cases. |
+| A guess never overrules what you picked | Fitting the order of day and month to new rows leaves one that you picked as it is, and never changes the columns or the direction. | That the page marks the order as picked, and keeps your picks until the first line changes. That a guessed order follows the rows. |
 | An export that's pasted twice over gives the same figures | No lead is left with the same change twice. Dropping repeats loses no change, and invents none, where rows with the same lead, moment and status are one change. | That the figures are the same: reading two spellings as one, and guessing the columns and the direction of a doubled export. The count of repeats. |
 | Dropping repeats doesn't reorder a day, unless it shows a trip out and back (see the limits) | Changes that a lead has just once keep their order. If its rows are in order of time, the last copy of each change is kept, in its place. If some exports stop partway through a day, the day has the order of the fullest, wherever that's pasted. That last is proved only where the lead has a row of another time between one export's day and the next's. | The same export twice over. A day on which one export ends and the next begins. |
 | From never shortens or splits a visit, or makes a return look like a first visit | A branch's visits are those of the histories up to the report's time, unchanged, less the complete ones that ended before From. A From that's no later than a lead's first change leaves out none of its visits or arrivals. | That such a From leaves every other figure as it is with none. |
@@ -94,7 +95,7 @@ It's written in Stet, whose pages are experimental, and has only been tried in C
     stet test           # runs the tests, and needs Chromium too
     stet prove          # proves the claims
 
-In site/src, rules/ has the counting and its claims, input/ reads a paste, workspace.stet is what's saved, timeline.stet keeps it for Undo, state.stet derives the rest, and views/ draws it. The claims are in rules/, input/log.stet and workspace.stet. Those about a trial are on each way of changing the workspace, so a new way needs its own.
+In site/src, rules/ has the counting and its claims, input/ reads a paste, workspace.stet is what's saved, timeline.stet keeps it for Undo, state.stet derives the rest, and views/ draws it. The claims are in rules/, input/ and workspace.stet. Those about a trial are on each way of changing the workspace, so a new way needs its own.
 
 With 30,000 leads and 165,000 changes, regrouping took 0.3 to 0.4 s in Chromium, which is up to a quarter longer than without Over time. That always reads the whole paste, so it's a larger share when To is early. Changing a team's deadline took 0.3 s, and a move that started a trial between two teams' deadlines took 0.45 s.
 

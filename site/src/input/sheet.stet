@@ -24,7 +24,7 @@ pub data Layout {
   status: Int,
   order: DateOrder,
   is_order_picked: Bool = false,  // Until it is, the order is a guess that follows the rows.
-  direction: Direction? = none,  // Until someone picks one, it's guessed as the rows are read.
+  direction: Direction? = none,   // Until someone picks one, it's guessed as the rows are read.
 }
 
 pub Layout is Json
@@ -151,12 +151,13 @@ fn likeliest_status(rows: [Row], columns: [Int]) -> Int {
   }
 }
 
-// Turns the order of day and month round, if more of the dates can be read that way.
+// Turns a guessed order of day and month round, if more of the dates can be read that way.
 pub fn Layout.fitted_to(self, rows: [Row]) -> Layout {
   // A guess never overrules a pick, whether of the order, a column or the direction.
   claim result == Layout { ..self, order: result.order }
   claim if @is_order_picked { result.order == @order }
 
+  if @is_order_picked { return self }
   other = if @order == :month_first { DateOrder.day_first } else { DateOrder.month_first }
   is_better = count_unread(rows, @date, other) < count_unread(rows, @date, @order)
   if is_better { Layout { ..self, order: other } } else { self }

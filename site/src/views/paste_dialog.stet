@@ -41,6 +41,9 @@ fn column_problem(layout: Layout, found: ChangeLog) -> Text {
   "That's {found.names.size.with_commas()} different statuses, and the limit is {max_statuses}. Is the status column the right one?"
 }
 
+// A file's lines may end in a bare CR, which the text area turns into a newline at the first edit.
+fn first_line(text: Str) -> Str { text.cut('\n').0.cut('\r').0.trim() }
+
 fn device_date() -> time.Date {
   locale.local_date(Clock.now()) else panic("the device knows its own zone")
 }
@@ -62,9 +65,9 @@ pub view PasteDialog(on.close) {
   live objection = column_problem(@layout, @found)
   live future_lines = @found.lines_after(@today, @cells.rows, @layout)
 
-  // The chosen columns and direction hold for as long as the first line does.
+  // The chosen columns, order and direction hold for as long as the first line does.
   fn set_text(typed: Str) {
-    if typed.cut('\n').0.trim() != @text.cut('\n').0.trim() { @chosen = none }
+    if first_line(typed) != first_line(@text) { @chosen = none }
     @text = typed
     @chosen = @chosen?.fitted_to(@cells.rows)
     @file_problem = ""
@@ -170,7 +173,10 @@ view LayoutFields(top: Row, layout: Layout, direction: Direction, on.choose: Lay
   <div class="fields">
     <label>
       "Dates like 3/4/26"
-      <select value={layout.order} on.change={on.choose(Layout { ..layout, order: value })}>
+      <select
+        value={layout.order}
+        on.change={on.choose(Layout { ..layout, order: value, is_order_picked: true })}
+      >
         for order in DateOrder.all { <option value={order.name}>{order.label}</option> }
       </select>
     </label>

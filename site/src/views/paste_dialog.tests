@@ -156,6 +156,17 @@ test "a picked order outlasts a reload and a new row, and the row that it can't 
   expect medians(tab) == ["8 h", "8 h"]
 }
 
+test "a pick outlasts an edit, however the file's lines ended" {
+  rows = "{two_days}Bolt,11/13/2026 09:00,New\n"
+  tab = previewing("")
+  drop(tab, "leads.csv", rows.replace("\n", each("\r\n", "\r")))
+  tab.type("Dates like 3/4/26", "Day first")
+  expect tab.has_text(css("dialog .success"), "2 changes")
+  tab.press_in("Status changes", "control+end")
+  tab.press("enter")
+  expect tab.value("Status changes") == "{rows}\n" and tab.value("Dates like 3/4/26") == "day_first"
+}
+
 test "an order that was only guessed is guessed again" {
   tab = previewing(two_days)
   expect tab.value("Dates like 3/4/26") == "month_first"

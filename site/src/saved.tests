@@ -56,6 +56,15 @@ test "older work's order of day and month stays while the rows leave it open, bu
   }
 }
 
+test "older work's statuses keep their meanings, whatever would be guessed now" {
+  rows = "Acme,2026-11-02,,Fresh\nAcme,2026-11-03,,Called"
+  saved = saved_by_first_release(rows).replace("Called", "Closed/Won")
+  tab = opened_on(saved.replace("status:called", "status:closed/won"))
+  expect figures(tab, "Closed/Won") == "0 | – | – | 0 | 0 | 0 | 1"
+  paste(tab, "Bolt,2026-11-03,Closed/Won")
+  expect figures(tab, "Closed/Won") == "0 | – | – | 0 | 0 | 0 | 1"
+}
+
 // The latest change can move to the day before when the device's zone changes.
 test "a saved From that has come to be after the report's time is pointed out" {
   saved = saved_by_first_release("Acme,2026-11-02,,Fresh\nAcme,2026-11-03,,Called")

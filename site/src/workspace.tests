@@ -45,6 +45,27 @@ test "a status never means what its name denies" {
   expect likely_ending("{start}Not{gap}yet{gap}{word}") is none
 }
 
+const punctuation = `!"#$%&()*+,-./:;<=>?@[\]^_{|}~` + "`–—…·•«»“”¿→（）、"
+
+test "any punctuation but an apostrophe separates words as a space does" {
+  names = [
+    "Closed Won", " Won ", "Closed Lost again", "Closed Not Won ", "Not yet converted",
+    "Never junk", "Wonder ful",
+  ]
+  for mark in punctuation.chars {
+    for name in names {
+      expect likely_ending(name.replace(" ", "{mark}")) == likely_ending(name)
+      expect likely_ending(name.replace(" ", " {mark}")) == likely_ending(name)
+    }
+  }
+}
+
+test "an apostrophe is part of its word, however it's typed" {
+  apostrophe = each("'", "’", "‘", "´")
+  expect likely_ending("Won{apostrophe}t buy") is none
+  expect likely_ending("Won{apostrophe}t buy (lost)") == :lost
+}
+
 test "newer histories keep the outline, add their new statuses, and drop loose ones that they lack" {
   var workspace = arranged()
   paste(edit workspace, "C,2026-12-01,NEW\nC,2026-12-02,Demo")

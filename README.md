@@ -21,6 +21,8 @@ Select a row to list the leads behind its figures, and a lead to see its history
 
 Undo goes back through every change since the page was loaded, however many. A change that arrives from another tab is one more step, and like any new change, it leaves nothing to redo.
 
+The page guesses what a new status means from the first of these words in its name, in any case. "Won", "closedwon" and "converted" mean won, and "lost", "closedlost", "disqualified", "unqualified" and "junk" mean lost. Straight after "not", "never" or "non", a word for won means lost, and a word for lost means waiting. Straight after "yet", either means waiting, and so does a name with none of them. Punctuation separates words as a space does, except for an apostrophe, straight or curly, so "Closed (Won)" is won and "Won't buy" is waiting. It's only a guess, and a name such as "Almost won" fools it, so check *A lead here is*. Statuses that you already have keep their meanings.
+
 If your saved work can't be read, the page says so and shows the example. The notice goes once something new is saved. That copies the old text to "workspace.unread" in the browser's storage, where the page doesn't offer it.
 
 ## How it counts
@@ -81,7 +83,7 @@ Histories still run from their first change, and open from there. So From never 
 | Regrouping never adds, removes or hands over a miss without a trial | After a move or an ungrouping, either a trial is open, or every status is held to the hours that it was, and is with the same team if it has a deadline. If a trial was open, that's compared with the outline from before it. | That regrouping leaves the hours of a status's own visits as they were, and that the panel lists what the trial found. |
 | A trial is compared with the outline from before its first move | Each move that the outline allows is made. After a move, ungrouping or a change of deadline, there's a trial just when some status is held to other hours than in its old place, or has a deadline and has changed team. So clearing the last such deadline ends the trial, and keeps its moves. While a status is on trial, no change to the outline, a deadline or a meaning alters the team that it's said to come from. A group's deadline is set both before and after the move. Putting back restores the remembered outline, and keeping changes no row. | A trial across Undo, a reload, or a saved row that becomes readable. |
 
-The proofs start from changes that have been read, and end at the figures. So it's only tested that each pasted row becomes the right change or is reported, and that the page hands the counting the right histories, deadlines and period. So are the warning of future dates, saving, opening older work, Undo and everything that's drawn. Nor do the proofs rule out a count that stops with an error. Two things have only been tried by hand: that pasting keeps your working hours, and that a closing status can't be given a deadline of its own.
+The proofs start from changes that have been read, and end at the figures. So it's only tested that each pasted row becomes the right change or is reported, and that the page hands the counting the right histories, deadlines and period. So are the guess at a status's meaning, the warning of future dates, saving, opening older work, Undo and everything that's drawn. Nor do the proofs rule out a count that stops with an error. Two things have only been tried by hand: that pasting keeps your working hours, and that a closing status can't be given a deadline of its own.
 
 Two rules are checked as the page runs. A saved outline is checked for its nesting when it's read. A status that has its own deadline, or that a lead is handed to or from, has to be in the outline, or the count stops with an error.
 

@@ -383,9 +383,9 @@ fn Workspace.adopt_statuses(edit self, log: ChangeLog) {
 }
 
 fn likely_ending(name: Str) -> Ending? {
-  words = name.lower_ascii().replace("-", " ").replace("_", " ")
+  lower = name.lower_ascii()
   var previous = ""
-  for word in words.words() {
+  for word in unicode.split_where(lower, separates_words).flat_map(part => unicode.words(part)) {
     if ending_in(word) is some(ending) {
       if previous == "yet" { return none }
       if previous is not "not" | "never" | "non" { return ending }
@@ -396,6 +396,11 @@ fn likely_ending(name: Str) -> Ending? {
   }
 
   none
+}
+
+// An apostrophe doesn't, or "Won't buy" would be a win. Some keyboards type one as an acute accent.
+fn separates_words(mark: Char) -> Bool {
+  unicode.is_punctuation_or_symbol(mark) and mark is not '\'' | '’' | '‘' | '´'
 }
 
 table ending_in(word: Str) -> Ending? {

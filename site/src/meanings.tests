@@ -23,3 +23,14 @@ test "a closing word is found next to punctuation, but not before an apostrophe"
   expect closed_count(tab, "Closed/Lost") == "1 lead closed as lost"
   expect figures(tab, "Won’t buy") == "0 | – | – | 0 | 0 | 0 | 1"
 }
+
+test "a status that was made to mean waiting isn't guessed again after a paste that lacks it" {
+  rows = "A,2026-11-02,New\nA,2026-11-03,Almost won"
+  tab = open_tab("/")
+  paste(tab, rows)
+  expect meaning(tab, "Almost won") == "won"
+  tab.type("A lead here is", "waiting")
+  paste(tab, "A,2026-11-02,New")
+  paste(tab, rows)
+  expect meaning(tab, "Almost won") == ""
+}

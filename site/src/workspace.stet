@@ -287,7 +287,8 @@ spec fn Workspace.keeps_the_work_of(self, earlier: Workspace) -> Bool {
     if node.kind != :status
         or node.parent is not none
         or earlier.deadlines.has(id)
-        or earlier.endings.has(id) {
+        or earlier.endings.has(id)
+        or earlier.endings.get(id) != likely_ending(node.name) {
       @outline.nodes.get(id) == node
         and @deadlines.get(id) == earlier.deadlines.get(id)
         and @endings.get(id) == earlier.endings.get(id)
@@ -315,7 +316,8 @@ pub fn Workspace.load(edit self, source: Source, log: ChangeLog) {
 
   claim @adds_no_shared_deadline_to(old @outline)
 
-  // Whatever someone has grouped, or given a deadline or a meaning, stays as it is.
+  // Whatever someone has grouped, or given a deadline or a meaning, stays as it is. So does any
+  // status that a new guess would give another meaning.
   claim old @is_example or @keeps_the_work_of(old self)
 
   if @is_example {

@@ -21,7 +21,7 @@ Select a row to list the leads behind its figures, and a lead to see its history
 
 Undo goes back through every change since the page was loaded, however many. A change that arrives from another tab is one more step, and like any new change, it leaves nothing to redo.
 
-The page guesses what a new status means from the first of these words in its name, in any case. "Won", "closedwon" and "converted" mean won, and "lost", "closedlost", "disqualified", "unqualified" and "junk" mean lost. Straight after "not", "never" or "non", a word for won means lost, and a word for lost means waiting. Straight after "yet", either means waiting, and so does a name with none of them. Punctuation separates words as a space does, except for an apostrophe, straight or curly, so "Closed (Won)" is won and "Won't buy" is waiting. It's only a guess, and a name such as "Almost won" fools it, so check *A lead here is*. Statuses that you already have keep their meanings.
+The page guesses what a new status means from the first of these words in its name, in any case. "Won", "closedwon" and "converted" mean won, and "lost", "closedlost", "disqualified", "unqualified" and "junk" mean lost. Straight after "not", "never" or "non", a word for won means lost, and a word for lost means waiting. Straight after "yet", either means waiting, and so does a name with none of them. Punctuation separates words as a space does, except for an apostrophe, straight or curly, so "Closed (Won)" is won and "Won't buy" is waiting. It's only a guess, and a name such as "Almost won" fools it, so check *A lead here is*. Statuses that you already have keep their meanings, even across a paste that lacks them.
 
 If your saved work can't be read, the page says so and shows the example. The notice goes once something new is saved. That copies the old text to "workspace.unread" in the browser's storage, where the page doesn't offer it.
 
@@ -77,7 +77,7 @@ Histories still run from their first change, and open from there. So From never 
 | Over time has the outline's figures for each week or month | There are at most 26 lines, and each ends the day before the next begins. They go back to the first change unless there are 26, and the last has no To. | The figures, which are worked out separately for speed, and are compared with the outline's on drawn histories. That weeks begin on Mondays, and months on the 1st. |
 | A status is held to the nearest deadline | It's held to its own, whatever any stage or team has. Without one, an open status is held to that of the nearest group above it that has one, and that's the group that's named. A closing status takes none from a group, and loses its own when it's made to close leads. Setting or clearing a group's deadline moves nothing, and changes no other deadline that you typed. | What the field accepts, and the words beside a status's. |
 | A stage's or a team's deadline counts as if it were typed on each status | A status's misses, and how late they are, depend on the deadline that it's held to, and not on where that was typed. With none on any stage or team, the deadlines that are counted are exactly the statuses' own. | That Over time counts by the same deadlines. |
-| Pasting keeps your work, and none of the example's deadlines | Pasting over the example leaves no deadline on any status or group, even one that you typed, and a paste never adds one. Pasting over your own work keeps every group with its deadline, and every status that's grouped, has a deadline, or means won or lost. | That the page takes your first paste for your own work, and no longer for the example. That the rows keep their order, and new statuses get one. |
+| Pasting keeps your work, and none of the example's deadlines | Pasting over the example leaves no deadline on any status or group, even one that you typed, and a paste never adds one. Pasting over your own work keeps every group with its deadline, and every status that's grouped, has a deadline, means won or lost, or is waiting though its name would be guessed otherwise. | That the page takes your first paste for your own work, and no longer for the example. That the rows keep their order, and new statuses get one. |
 | Only working hours count | A second counts just when it's in opening hours, on a workday that isn't a holiday. No wait is negative, or longer than by the wall clock. | Moving a time to the device's zone. |
 | A move shows which misses would be someone else's | The misses are exactly the visits whose deadline passed in the period, each once. One changes hands just when it's a miss both before and after the move, and its team differs. One that's a miss only before would no longer count, and one only after would be new, which only happens if its status's deadline changed. These three explain the whole change in the count of each team that's still there. Moving a row changes the team of no status outside it, and moving or ungrouping loses no other row. | How late a miss is. That the trial's counts from before the move are those that the outline showed then. |
 | Regrouping never adds, removes or hands over a miss without a trial | After a move or an ungrouping, either a trial is open, or every status is held to the hours that it was, and is with the same team if it has a deadline. If a trial was open, that's compared with the outline from before it. | That regrouping leaves the hours of a status's own visits as they were, and that the panel lists what the trial found. |

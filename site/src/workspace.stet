@@ -340,10 +340,15 @@ pub fn Workspace.load(edit self, source: Source, log: ChangeLog) {
   @adopt_statuses(log)
 }
 
-// Nobody has said anything about such a status, so it can go once no history has it.
+// Nobody has said anything about such a status, so it can go once no history has it. If it's
+// waiting though its name suggests otherwise, someone may have picked that.
 fn Workspace.is_loose_status(self, id: Str) -> Bool {
   node = @outline.nodes[id]
-  node.kind == :status and node.parent is none and not @deadlines.has(id) and not @endings.has(id)
+  node.kind == :status
+    and node.parent is none
+    and not @deadlines.has(id)
+    and not @endings.has(id)
+    and likely_ending(node.name) is none
 }
 
 // A workspace that an older page saved may lack a status, if that page couldn't read its rows.

@@ -21,7 +21,7 @@ Select a row to list the leads behind its figures, and a lead to see its history
 
 Undo goes back through every change since the page was loaded, however many. A change that arrives from another tab is one more step, and like any new change, it leaves nothing to redo.
 
-The page guesses what a new status means from the first of these words in its name, in any case. "Won", "closedwon" and "converted" mean won, and "lost", "closedlost", "disqualified", "unqualified" and "junk" mean lost. Straight after "not", "never" or "non", a word for won means lost, and a word for lost means waiting. Straight after "yet", either means waiting, and so does a name with none of them. Punctuation separates words as a space does, except for an apostrophe, straight or curly, so "Closed (Won)" is won and "Won't buy" is waiting. It's only a guess, and a name such as "Almost won" fools it, so check *A lead here is*. Statuses that you already have keep their meanings, even across a paste that lacks them.
+The page guesses what a new status means from the first of these words in its name, in any case. "Won", "closedwon" and "converted" mean won, and "lost", "closedlost", "disqualified", "unqualified" and "junk" mean lost. Straight after "not", "never" or "non", a word for won means lost, and a word for lost means waiting. Straight after "yet", either means waiting, and so does a name with none of them. Punctuation separates words as a space does, except for an apostrophe, straight or curly, so "Closed (Won)" is won and "Won't buy" is waiting. It's only a guess, and a name such as "Almost won" fools it, so check *A lead here is*. Statuses that you already have keep their meanings. So one that's waiting, though its name would be guessed otherwise, stays in the outline even if a paste lacks it.
 
 If your saved work can't be read, the page says so and shows the example. The notice goes once something new is saved. That copies the old text to "workspace.unread" in the browser's storage, where the page doesn't offer it.
 
@@ -54,6 +54,7 @@ Histories still run from their first change, and open from there. So From never 
 
 - A real trip out and back within one timestamp can't be told from a repeat, and is treated as one: of Fresh, Called and Fresh, all at 10:00, the first Fresh is ignored, and any bounce with it. With dates alone, that goes for a whole day. It holds across exports too. So a lead that was junked reads as reopened if its New and Junk are followed by New again from an earlier export, with no row of another time between them.
 - Hours go by the wall clock, even while the clocks change. An office that's open all Sunday night counts an hour too many in spring, and none of the repeated hour in autumn.
+- The arrow keys in *A lead here is* pick each meaning that they pass, so stepping to won and back drops the status's own deadline. Undo brings it back.
 - Between two tabs, the last save wins, and an Undo is a save too. Saving the working hours or a paste replaces whatever another tab saved for them while the dialog was open.
 
 ## The rules, and what's proved
@@ -87,7 +88,7 @@ The proofs start from changes that have been read, and end at the figures. So it
 
 Two rules are checked as the page runs. A saved outline is checked for its nesting when it's read. A status that has its own deadline, or that a lead is handed to or from, has to be in the outline, or the count stops with an error.
 
-The page's tests read its figures back for a few leads, whose answers were worked out by hand, starting from site/src/office.tests. Visits, periods, repeats, the map's counts, the closed leads and trials are also compared with slow models, on drawn histories and moves. The map's labels are measured against its arcs for up to four cards, and for five where leads only go to a neighbor. Otherwise an arc can pass behind another's label. The tips that explain the outline's columns, and the full labels of narrow bands in a lead's history, need a pointer.
+The page's tests read its figures back for a few leads, whose answers were worked out by hand, starting from site/src/office.tests. Visits, periods, repeats, the map's counts, the closed leads and trials are also compared with slow models, on drawn histories and moves. So is Undo, on drawn steps in two tabs, and drawn walks through *Belongs to* are compared with direct picks. The map's labels are measured against its arcs for up to four cards, and for five where leads only go to a neighbor. Otherwise an arc can pass behind another's label. The tips that explain the outline's columns, and the full labels of narrow bands in a lead's history, need a pointer.
 
 ## The code
 

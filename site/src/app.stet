@@ -10,7 +10,7 @@ import ./views/masthead { Masthead }
 import ./views/outline_view { OutlineView }
 import ./views/over_time { OverTime }
 import ./views/overview { Overview }
-import ./views/trial { Trial }
+import ./views/trial_panel { TrialPanel }
 
 type Action = undo | redo
 
@@ -43,7 +43,7 @@ view Page() {
         <OutlineView/>
         <aside>
           if state.selected is some(branch) { <Inspector key={branch.node.id} node={branch.node}/> }
-          if state.current.baseline is some(before) { <Trial before={before}/> }
+          if state.current.baseline is some(before) { <TrialPanel before={before}/> }
           if state.selected is some(branch) and not state.endings.has(branch.node.id) {
             <Histogram branch={branch}/>
           }

@@ -1,5 +1,5 @@
 import test_tabs { css, open_tab }
-import ./office { arranged, figures, four_leads, paste, pasted }
+import ./page_tests/office { arranged, figures, four_leads, paste, pasted }
 
 with test_tabs
 

@@ -1,5 +1,5 @@
 import test_tabs { BoundingBox, BrowserTab, css }
-import ../office { with_traffic }
+import ../page_tests/office { with_traffic }
 
 with test_tabs
 

@@ -1,5 +1,5 @@
 import test_tabs { css }
-import ../office { arranged, pasted, row }
+import ../page_tests/office { arranged, pasted, row }
 
 with test_tabs
 

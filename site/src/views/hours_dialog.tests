@@ -1,5 +1,5 @@
 import test_tabs { css }
-import ../office { figures, pasted, set_period }
+import ../page_tests/office { figures, pasted, set_period }
 
 with test_tabs
 

@@ -1,5 +1,5 @@
 import test_tabs { css }
-import ../office { arranged, figures, move, pasted, row }
+import ../page_tests/office { arranged, figures, move, pasted, row }
 
 with test_tabs
 

@@ -1,5 +1,5 @@
 import test_tabs { css }
-import ../office { arranged, row }
+import ../page_tests/office { arranged, row }
 
 with test_tabs
 

@@ -1,5 +1,5 @@
 import test_tabs { BrowserTab, css, open_tab }
-import ../office {
+import ../page_tests/office {
   figures, paste, period_shown, row, set_period, with_eon_reopened, with_three_weeks,
 }
 

@@ -1,5 +1,5 @@
 import test_tabs { css, open_tab, role }
-import ../office { arranged, figures, paste }
+import ../page_tests/office { arranged, figures, paste }
 
 with test_tabs
 

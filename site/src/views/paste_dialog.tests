@@ -1,5 +1,5 @@
 import test_tabs { BrowserTab, css, open_blank_tab, open_tab, role }
-import ../office { figures, four_leads, paste, pasted, previewing }
+import ../page_tests/office { figures, four_leads, paste, pasted, previewing }
 
 with test_tabs
 

@@ -1,6 +1,6 @@
 // What the page shows for a period. The dates are in November 2026, whose 2nd is a Monday.
 import test_tabs { BrowserTab, css, open_tab, role }
-import ../office {
+import ../page_tests/office {
   ages_on_arrival, closed_count, figures, misses, paste, period_shown, row, set_period, three_weeks,
   type_period, with_eon_reopened, with_three_weeks,
 }

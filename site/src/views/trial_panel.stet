@@ -26,7 +26,7 @@ fn deadline_change(before: Outline, status: Str) -> Text {
     .join(" → ")
 }
 
-pub view Trial(before: Outline) {
+pub view TrialPanel(before: Outline) {
   var is_listing = false
   live comparison = compare(
     before,

@@ -1,5 +1,5 @@
 import test_tabs { BrowserTab, css }
-import ../office {
+import ../page_tests/office {
   arranged, figures, four_leads, give_each, missed, move, paste, row, set_period,
   with_sales_at_three,
 }

@@ -1,7 +1,7 @@
 // Stepping through Belongs to with the arrow keys, which picks each place on the way.
 import random
 import test_tabs { BrowserTab, css, open_tab }
-import ./office { row }
+import ./office { row, row_names }
 
 with test_tabs
 
@@ -10,8 +10,6 @@ fn step(tab: BrowserTab, name: Str, keys: Str) {
   tab.focus("Belongs to")
   for key in keys.words() { tab.press(key) }
 }
-
-fn rows(tab: BrowserTab) -> Text { tab.texts(css("[data-name] .name")).join(", ") }
 
 fn bounces(tab: BrowserTab, name: Str) -> Text {
   tab.texts(css("[data-name=\"{name}\"] .bounced b")).join("")
@@ -22,14 +20,14 @@ test "stepping up to Marketing puts Routing queue last in it, and bounces nobody
   step(tab, "Routing queue", "up up up up")
   expect tab.texts(css(".trial h2")) == ["140 missed deadlines would change hands"]
   expect bounces(tab, "Qualify") == "0" and bounces(tab, "Scoring") == "0"
-  expect rows(tab).contains("Qualify, Nurturing, Scoring, Routing queue, Sales development")
+  expect row_names(tab).contains("Qualify, Nurturing, Scoring, Routing queue, Sales development")
 }
 
 test "stepping down and up again leaves Routing queue where it was" {
   tab = open_tab("/")
   step(tab, "Routing queue", "down up")
   expect bounces(tab, "Routing queue") == "0" and tab.count(css(".trial")) == 0
-  expect rows(tab).contains("Routing, Routing queue, Assigned to rep")
+  expect row_names(tab).contains("Routing, Routing queue, Assigned to rep")
 }
 
 test "stepping back through a status's old team keeps the trial that it was in" {
@@ -54,7 +52,7 @@ test "a step doesn't take back what another tab has changed since the last" {
   saved = tab.stored(:local, "workspace") else ""
   tab.store(:local, "workspace", saved.replace(`"name":"Deal"`, `"name":"Closing"`))
   tab.press("up")
-  expect home(tab) == "Sales development › Routing" and rows(tab).contains("Closing")
+  expect home(tab) == "Sales development › Routing" and row_names(tab).contains("Closing")
 }
 
 fn home(tab: BrowserTab) -> Text { tab.texts(css(".inspector > label option:checked")).join("") }

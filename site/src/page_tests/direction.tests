@@ -1,6 +1,6 @@
 // Which way the page takes a paste's rows to run.
 import test_tabs { css }
-import ./office { figures, previewing, use_and_arrange }
+import ./office { drop_file, figures, previewing, top_line, use_and_arrange }
 
 with test_tabs
 
@@ -39,11 +39,9 @@ test "the guess follows the rows until there's a pick, which lasts as long as th
 
   tab.type("Rows run", "Oldest first")
   tab.type("Dates like 3/4/26", "Day first")
-  tab.add_file("more.csv", "text/csv", "{rows}A,2026-11-01,Fresh".bytes)
-  tab.drop_files(css(".drop-zone"), ["more.csv"])
+  drop_file(tab, "more.csv", "{rows}A,2026-11-01,Fresh")
   expect tab.value("Rows run") == "oldest_first"
-  tab.add_file("other.csv", "text/csv", "B,2026-11-03,Called\nB,2026-11-02,Fresh".bytes)
-  tab.drop_files(css(".drop-zone"), ["other.csv"])
+  drop_file(tab, "other.csv", "B,2026-11-03,Called\nB,2026-11-02,Fresh")
   expect tab.value("Rows run") == "newest_first"
 }
 
@@ -59,7 +57,7 @@ test "daily exports are read as one, and their headers aren't reported" {
   expect tab.texts(css("dialog .alert"))
     == ["3 changes to 1 lead in 3 statuses, from 2 Nov 2026 to 3 Nov 2026."]
   use_and_arrange(tab)
-  expect tab.texts(css(".dataset")) == ["1 lead, as of 3 Nov 2026"]
+  expect top_line(tab) == "1 lead, as of 3 Nov 2026"
   expect figures(tab, "Marketing") == "1 | 0 min | 100% | 0 | 0 | 0 | 0"
   expect figures(tab, "Sales") == "1 | 10 h | 0% | 0 | 0 | 0 | 0"
 }

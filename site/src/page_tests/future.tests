@@ -1,7 +1,7 @@
 // What the paste dialog says of changes that are dated after today.
 import clock { FakeClock }
 import test_tabs { css, open_blank_tab }
-import ./office { previewing }
+import ./office { previewing, top_line }
 
 with test_tabs
 with Clock = FakeClock { ms: 1_799_398_800_000 }  // This is 8 January 2027, at 09:00 UTC.
@@ -18,7 +18,7 @@ test "a mistyped year is pointed out, and still counts" {
     "1 change is in the future, and will still count Check line 3.",
   ]
   tab.click("Use these histories")
-  expect tab.texts(css(".dataset")) == ["2 leads, as of 2 Nov 2062"]
+  expect top_line(tab) == "2 leads, as of 2 Nov 2062"
 }
 
 test "in any zone, the future begins at the device's next midnight" {

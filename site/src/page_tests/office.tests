@@ -38,6 +38,12 @@ pub fn previewing(text: Str) -> BrowserTab {
   tab
 }
 
+// The paste dialog has to be open.
+pub fn drop_file(tab: BrowserTab, name: Str, contents: [u8]) {
+  tab.add_file(name, "text/csv", contents)
+  tab.drop_files(css(".drop-zone"), [name])
+}
+
 // Uses what's in the paste dialog, and gives Fresh to Marketing and Called to Sales.
 pub fn use_and_arrange(tab: BrowserTab) {
   tab.click("Use these histories")
@@ -50,6 +56,10 @@ pub fn pasted() -> BrowserTab {
   paste(tab, four_leads)
   tab
 }
+
+pub fn top_line(tab: BrowserTab) -> Text { tab.texts(css(".dataset")).join("") }
+
+pub fn row_names(tab: BrowserTab) -> Text { tab.texts(css("[data-name] .name")).join(", ") }
 
 // These are complete visits, the median, went on, bounced, returns, missed and still waiting.
 pub fn figures(tab: BrowserTab, name: Str) -> Text {
@@ -69,8 +79,7 @@ pub fn arranged() -> BrowserTab {
   move(tab, "Called", "Sales")
   move(tab, "New", "Marketing")
   move(tab, "Queue", "Marketing")
-  tab.type("Deadline in hours", "5")
-  tab.press("enter")
+  give_own(tab, "Queue", "5")
   tab
 }
 
@@ -112,8 +121,7 @@ pub fn with_traffic(leads: Int, route: Str) -> BrowserTab {
 
   tab = open_tab("/")
   tab.click("Paste histories")
-  tab.add_file("leads.csv", "text/csv", rows.bytes)
-  tab.drop_files(css(".drop-zone"), ["leads.csv"])
+  drop_file(tab, "leads.csv", rows)
   tab.click("Use these histories")
   tab
 }
@@ -157,10 +165,16 @@ pub fn with_three_weeks(queue_deadline: Str = "8") -> BrowserTab {
   tab.click("Use these histories")
   move(tab, "Fresh", "Marketing")
   move(tab, "Queue", "Sales")
-  tab.type("Deadline in hours", queue_deadline)
-  tab.press("enter")
+  give_own(tab, "Queue", queue_deadline)
   move(tab, "Called", "Sales")
   tab
+}
+
+// Types a status's own deadline.
+pub fn give_own(tab: BrowserTab, status: Str, hours: Str) {
+  tab.click(row(status))
+  tab.type("Deadline in hours", hours)
+  tab.press("enter")
 }
 
 // Types a stage's or a team's deadline.
@@ -170,20 +184,20 @@ pub fn give_each(tab: BrowserTab, group: Str, hours: Str) {
   tab.press("enter")
 }
 
-// Sales holds Queue and Called to 3 hours. shared_deadline.tests lists their visits.
-pub fn with_sales_at_three() -> BrowserTab {
+// Sales holds Queue and Called to these hours. shared_deadline.tests lists their visits.
+pub fn with_sales_at(hours: Str) -> BrowserTab {
   tab = with_three_weeks(queue_deadline: "")
-  give_each(tab, "Sales", "3")
+  give_each(tab, "Sales", hours)
   tab
 }
 
 // Returns how many deadlines each of these rows has missed.
-pub fn missed(tab: BrowserTab, names: Str) -> Text {
+pub fn miss_counts(tab: BrowserTab, names: Str) -> Text {
   names.words().list().flat_map(name => tab.texts(css("[data-name={name}] .missed b"))).join(" ")
 }
 
 // Returns each lead that missed a deadline in a row, and how late it was.
-pub fn misses(tab: BrowserTab, name: Str) -> Text {
+pub fn late_leads(tab: BrowserTab, name: Str) -> Text {
   tab.click(row(name))
   tab.click(css("[role=tab]:nth-of-type(2)"))
   tab.texts(css(".lists tbody td:is(:nth-child(1), :nth-child(4))")).join(" ")

@@ -1,8 +1,8 @@
 // What the page shows when a paste has the same change more than once.
 import test_tabs { css, open_blank_tab, open_tab }
 import ./office {
-  ages_on_arrival, closed_count, figures, move, paste, previewing, two_lost_leads, use_and_arrange,
-  with_lost_in_sales,
+  ages_on_arrival, closed_count, figures, move, paste, previewing, top_line, two_lost_leads,
+  use_and_arrange, with_lost_in_sales,
 }
 
 with test_tabs
@@ -30,7 +30,7 @@ test "the preview counts repeats apart from changes, and from rows that can't be
 
 test "rows are repeats however their date and status are written" {
   tab = with_lost_in_sales(respelled_twice_over())
-  expect tab.texts(css(".dataset")) == ["2 leads, as of 2 Nov 2026"]
+  expect top_line(tab) == "2 leads, as of 2 Nov 2026"
   expect figures(tab, "Marketing") == "2 | 1.5 h | 50% | 0 | 0 | 0 | 0"
   expect figures(tab, "Sales") == "1 | 2 h | 0% | 0 | 0 | 0 | 0"
   expect ages_on_arrival(tab) == ["0 min", "1 h"]

@@ -1,6 +1,6 @@
 // What the page makes of the work that it finds in the browser.
-import test_tabs { BrowserTab, css, open_blank_tab, open_tab, role }
-import ./office { closed_count, figures, missed, paste, row }
+import test_tabs { BrowserTab, open_blank_tab, open_tab, role }
+import ./office { closed_count, drop_file, figures, miss_counts, paste, row }
 
 with test_tabs
 
@@ -33,7 +33,8 @@ test "older work keeps its figures: its direction is guessed, and its times' col
 test "older work has no deadline on any team" {
   tab = opened_on(saved_by_first_release("Acme,2026-11-02,,Fresh\nAcme,2026-11-30,,Called"))
   tab.click(row("Marketing"))
-  expect tab.value("Deadline for each status") == "" and missed(tab, "Marketing Sales") == "0 0"
+  expect tab.value("Deadline for each status") == ""
+    and miss_counts(tab, "Marketing Sales") == "0 0"
 }
 
 test "older work has a day of three exports put in order, whichever reader it was saved with" {
@@ -50,8 +51,7 @@ test "older work's order of day and month stays while the rows leave it open, bu
   tab = opened_on(saved.replace("month_first", "day_first"))
   tab.click("Paste histories")
   for (name, date, order) in [("open", "3/11", "day_first"), ("shown", "11/13", "month_first")] {
-    tab.add_file(name, "text/csv", "Acme,02/11/2026,,Fresh\nAcme,{date}/2026,,Called".bytes)
-    tab.drop_files(css(".drop-zone"), [name])
+    drop_file(tab, name, "Acme,02/11/2026,,Fresh\nAcme,{date}/2026,,Called")
     expect tab.value("Dates like 3/4/26") == order
   }
 }

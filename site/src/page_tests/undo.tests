@@ -1,13 +1,15 @@
 // How far back Undo goes, with one tab or two.
 import random
-import test_tabs { BrowserTab, css, open_tab }
-import ./office { missed, paste, period_shown, row, set_period, with_sales_at_three }
+import test_tabs { css, open_tab }
+import ./office {
+  drop_file, miss_counts, paste, period_shown, row, set_period, top_line, with_sales_at,
+}
 
 with test_tabs
 
 test "a change from another tab is one more step, and the steps before it are still there" {
   set_time_limit(2m)
-  first = with_sales_at_three()
+  first = with_sales_at("3")
   second = open_tab("/")
   first.click("Start over")
   first.click("Remove them")
@@ -16,13 +18,13 @@ test "a change from another tab is one more step, and the steps before it are st
   first.click("Undo")
   expect first.is_visible("Invented example") and period_shown(first) == "/"
   first.click("Undo")
-  expect first.texts(css(".dataset")) == ["4 leads, as of 17 Nov 2026"]
-  expect missed(first, "Sales") == "6" and missed(second, "Sales") == "6"
+  expect top_line(first) == "4 leads, as of 17 Nov 2026"
+  expect miss_counts(first, "Sales") == "6" and miss_counts(second, "Sales") == "6"
 }
 
 test "what a paste replaced is still there after 150 more changes" {
   set_time_limit(5m)
-  tab = with_sales_at_three()
+  tab = with_sales_at("3")
   paste(tab, "Zed,2026-11-02,Fresh\nZed,2026-11-03,Queue")
   tab.click(row("Queue"))
   for _ in 0..75 {
@@ -32,10 +34,10 @@ test "what a paste replaced is still there after 150 more changes" {
 
   for _ in 0..150 { tab.press("control+z") }
 
-  expect tab.texts(css(".dataset")) == ["1 lead, as of 3 Nov 2026"]
+  expect top_line(tab) == "1 lead, as of 3 Nov 2026"
   tab.press("control+z")
-  expect tab.texts(css(".dataset")) == ["4 leads, as of 17 Nov 2026"]
-  expect missed(tab, "Sales") == "6"
+  expect top_line(tab) == "4 leads, as of 17 Nov 2026"
+  expect miss_counts(tab, "Sales") == "6"
 }
 
 test "neither tab keeps a copy of a large paste for each step" {
@@ -43,8 +45,7 @@ test "neither tab keeps a copy of a large paste for each step" {
   (first, second) = (open_tab("/"), open_tab("/"))
   rows = "A,2026-11-02,New,{"n".repeat(500_000)}\nA,2026-11-03,Called,"
   first.click("Paste histories")
-  first.add_file("notes.csv", "text/csv", "Lead,Changed,Status,Notes\n{rows}".bytes)
-  first.drop_files(css(".drop-zone"), ["notes.csv"])
+  drop_file(first, "notes.csv", "Lead,Changed,Status,Notes\n{rows}")
   first.click("Use these histories")
   var sizes = List<Int>()
   for _ in 0..2 {
@@ -63,8 +64,6 @@ const acts: List<Act> = [:change, :change, :change, :undo, :undo, :undo, :redo, 
 
 // What one tab can go back to and forward to, with the nearest last.
 type Trail { behind: List<Text> = [], ahead: List<Text> = [] }
-
-fn top_line(tab: BrowserTab) -> Text { tab.texts(css(".dataset")).join("") }
 
 test "each tab can go back through all that it has shown since it was loaded" {
   set_time_limit(3m)

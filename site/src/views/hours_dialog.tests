@@ -1,5 +1,5 @@
 import test_tabs { css }
-import ../page_tests/office { figures, pasted, set_period }
+import ../page_tests/office { figures, pasted, set_period, top_line }
 
 with test_tabs
 
@@ -24,7 +24,7 @@ test "an earlier date shows who was waiting then, and outlasts saving the hours"
   set_period(tab, "", "2026-11-02")
   tab.click("Working hours")
   tab.click("Save")
-  expect tab.texts(css(".dataset")) == ["2 leads, as of 2 Nov 2026"]
+  expect top_line(tab) == "2 leads, as of 2 Nov 2026"
   expect figures(tab, "Queue") == "1 | 1 h | 100% | 0 | 0 | 0 | 1"
 }
 

@@ -1,5 +1,5 @@
 import test_tabs { css }
-import ../page_tests/office { arranged, figures, move, pasted, row }
+import ../page_tests/office { arranged, figures, give_own, move, pasted, row, row_names }
 
 with test_tabs
 
@@ -9,8 +9,7 @@ test "a team's visits join its statuses' stays" {
   expect figures(tab, "Marketing") == "3 | 7 h | 100% | 0 | 1 | 2 | 2"
   expect figures(tab, "Sales") == "3 | 3 h | 33% | 1 | 1 | 0 | 0"
   expect tab.attribute(css("[data-name=Marketing] .bar"), "style") == "width: 70%;"
-  tab.type("Deadline in hours", "")
-  tab.press("enter")
+  give_own(tab, "Queue", "")
   expect figures(tab, "Marketing") == "3 | 7 h | 100% | 0 | 1 | 0 | 2"
 }
 
@@ -34,8 +33,7 @@ test "a stage is added, named, filled and ungrouped" {
   expect figures(tab, "Routing") == "3 | 5 h | 100% | 0 | 1 | 2 | 1"
   tab.click(row("Routing"))
   tab.click("Ungroup")
-  expect tab.texts(css("[data-name] .name"))
-    == ["Marketing", "New", "Queue", "Sales", "Called", "Won", "Lost"]
+  expect row_names(tab) == "Marketing, New, Queue, Sales, Called, Won, Lost"
 }
 
 test "a status that's taken out of its group bounces nobody" {

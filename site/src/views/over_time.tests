@@ -1,6 +1,6 @@
 import test_tabs { BrowserTab, css, open_tab }
 import ../page_tests/office {
-  figures, paste, period_shown, row, set_period, with_eon_reopened, with_three_weeks,
+  figures, give_own, paste, period_shown, row, set_period, with_eon_reopened, with_three_weeks,
 }
 
 with test_tabs
@@ -79,9 +79,7 @@ test "the lines follow regrouping, deadlines and working hours" {
   expect lines(tab)[1] == "1 | 3 h | 100% | 0 | 1 | 0 | 1"
 
   // Bolt now misses the deadline on the 9th, and Cog on the 10th, unless the 9th is a holiday.
-  tab.click(row("Queue"))
-  tab.type("Deadline in hours", "16")
-  tab.press("enter")
+  give_own(tab, "Queue", "16")
   expect lines(tab)[..2] == ["1 | 12 h | 100% | 0 | 0 | 0 | 2", "2 | 12 h | 50% | 0 | 1 | 2 | 1"]
   tab.click("Working hours")
   tab.type("Holiday", "2026-11-09")

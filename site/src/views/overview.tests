@@ -1,5 +1,5 @@
 import test_tabs { css, open_tab, role }
-import ../page_tests/office { arranged, figures, paste }
+import ../page_tests/office { arranged, figures, paste, row_names }
 
 with test_tabs
 
@@ -26,7 +26,7 @@ test "the overview says where the time goes, and who hands leads to whom" {
 test "hoisting a team shows the delays inside it, and changes none of its figures" {
   tab = arranged()
   tab.click("Hoist Marketing")
-  expect tab.texts(css("[data-name] .name")) == ["Marketing", "New", "Queue"]
+  expect row_names(tab) == "Marketing, New, Queue"
   expect tab.texts(css(".part :is(.title, b)")) == ["New", "2 h", "Queue", "5 h"]
   expect tab.texts(css(".map text")) == ["3 handed on"]
   expect tab.has_text(css(".finding p"), "It has 75% of all")

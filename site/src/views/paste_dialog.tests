@@ -1,5 +1,7 @@
 import test_tabs { BrowserTab, css, open_blank_tab, open_tab, role }
-import ../page_tests/office { figures, four_leads, paste, pasted, previewing }
+import ../page_tests/office {
+  drop_file, figures, four_leads, paste, pasted, previewing, row_names, top_line,
+}
 
 with test_tabs
 
@@ -18,7 +20,7 @@ test "real leads aren't held to the example's deadlines, even if it has all thei
   tab = open_tab("/")
   paste(tab, "Acme,2026-11-02 09:00,New\nAcme,2026-11-02 14:00,Won")
   expect figures(tab, "New") == "1 | 5 h | 100% | 0 | 0 | 0 | 0"
-  expect tab.texts(css("[data-name] .name")) == ["Marketing", "Sales", "New", "Won"]
+  expect row_names(tab) == "Marketing, Sales, New, Won"
 }
 
 test "a paste can be undone and redone" {
@@ -26,7 +28,7 @@ test "a paste can be undone and redone" {
   tab.press("control+z")
   expect tab.is_visible("Invented example") and tab.is_disabled("Undo")
   tab.click("Redo")
-  expect tab.texts(css(".dataset")) == ["4 leads, as of 9 Nov 2026"]
+  expect top_line(tab) == "4 leads, as of 9 Nov 2026"
 }
 
 test "mistakes are pointed out before anything is replaced" {
@@ -46,21 +48,15 @@ test "a file can be dropped, and is used even if the browser has no room to save
   tab = open_tab("/")
   tab.set_storage_full(true)
   tab.click("Paste histories")
-  tab.add_file("leads.csv", "text/csv", four_leads.bytes)
-  tab.drop_files(css(".drop-zone"), ["leads.csv"])
+  drop_file(tab, "leads.csv", four_leads)
   tab.click("Use these histories")
-  expect tab.texts(css(".dataset")) == ["4 leads, as of 9 Nov 2026"]
-}
-
-fn drop(tab: BrowserTab, name: Str, text: Str) {
-  tab.add_file(name, "text/csv", text.bytes)
-  tab.drop_files(css(".drop-zone"), [name])
+  expect top_line(tab) == "4 leads, as of 9 Nov 2026"
 }
 
 test "a newer export's dates are read in the order that they show" {
   tab = pasted()
   tab.click("Paste histories")
-  drop(tab, "new.csv", "Lead,Changed,Status\nA,02/11/2026,New\nA,13/11/2026,Won")
+  drop_file(tab, "new.csv", "Lead,Changed,Status\nA,02/11/2026,New\nA,13/11/2026,Won")
   expect tab.texts(css("dialog .alert"))
     == ["2 changes to 1 lead in 2 statuses, from 2 Nov 2026 to 13 Nov 2026."]
 }
@@ -82,7 +78,7 @@ test "whenever the dates change, a guess follows them if they show an order, and
       // Each round has another first line, which ends the last one's pick.
       header = "Lead,Changed,Status,Other {i} {earlier}\n"
       expected = if is_picked { earlier } else { shown else earlier }
-      drop(tab, "{i}-{earlier}-old.csv", "{header}A,{telling},New,{telling}")
+      drop_file(tab, "{i}-{earlier}-old.csv", "{header}A,{telling},New,{telling}")
       expect tab.value("Dates like 3/4/26") == earlier
       if is_picked {
         for order in [other, earlier] { tab.type("Dates like 3/4/26", order) }
@@ -92,7 +88,7 @@ test "whenever the dates change, a guess follows them if they show an order, and
       for column in ["4: Other {i} {earlier}", "2: Changed"] { tab.type("Date column", column) }
 
       rows = dates.map(date => "A,{date},New,{telling}\n").join("")
-      drop(tab, "{i}-{earlier}-new.csv", header + rows)
+      drop_file(tab, "{i}-{earlier}-new.csv", header + rows)
       expect tab.value("Dates like 3/4/26") == expected
       tab.type("Date column", "4: Other {i} {earlier}")
       expect tab.value("Dates like 3/4/26") == earlier
@@ -113,9 +109,9 @@ test "times in UTC are moved to this device's zone, and keep their order as the 
 test "another tab's paste is shown, and Undo brings back what it replaced" {
   first = pasted()
   paste(open_tab("/"), "Z,2026-12-01,New")
-  expect first.texts(css(".dataset")) == ["1 lead, as of 1 Dec 2026"]
+  expect top_line(first) == "1 lead, as of 1 Dec 2026"
   first.click("Undo")
-  expect first.texts(css(".dataset")) == ["4 leads, as of 9 Nov 2026"]
+  expect top_line(first) == "4 leads, as of 9 Nov 2026"
 }
 
 test "30,000 changes are counted, but not with their columns mixed up" {
@@ -123,8 +119,7 @@ test "30,000 changes are counted, but not with their columns mixed up" {
   rows = List.filled_by(30_000, i => "L{i / 5},11/{2 + i % 5}/2026 1:15 PM,S{i % 5}")
   tab = open_tab("/")
   tab.click("Paste histories")
-  tab.add_file("year.csv", "text/csv", rows.join("\n").bytes)
-  tab.drop_files(css(".drop-zone"), ["year.csv"])
+  drop_file(tab, "year.csv", rows.join("\n"))
   tab.type("Lead column", "3: S0")
   expect tab.has_text(role(:alert), "of their own") and tab.is_disabled("Use these histories")
   tab.type("Status column", "1: L0")
@@ -149,7 +144,7 @@ test "a picked order outlasts a reload and a new row, and the row that it can't 
   expect medians(tab) == ["8 h", "–"]
   tab.reload()
   tab.click("Paste histories")
-  drop(tab, "more.csv", "{rows}Acme,04/11/2026 09:00,Won")
+  drop_file(tab, "more.csv", "{rows}Acme,04/11/2026 09:00,Won")
   expect tab.value("Dates like 3/4/26") == "day_first"
   expect tab.texts(css(".problems p")) == [problem]
   tab.click("Use these histories")
@@ -159,7 +154,7 @@ test "a picked order outlasts a reload and a new row, and the row that it can't 
 test "a pick outlasts an edit, however the file's lines ended" {
   rows = "{two_days}Bolt,11/13/2026 09:00,New\n"
   tab = previewing("")
-  drop(tab, "leads.csv", rows.replace("\n", each("\r\n", "\r")))
+  drop_file(tab, "leads.csv", rows.replace("\n", each("\r\n", "\r")))
   tab.type("Dates like 3/4/26", "Day first")
   expect tab.has_text(css("dialog .success"), "2 changes")
   tab.press_in("Status changes", "control+end")
@@ -173,7 +168,7 @@ test "an order that was only guessed is guessed again" {
   tab.click("Use these histories")
   expect medians(tab) == ["160 h", "–"]
   tab.click("Paste histories")
-  drop(tab, "more.csv", "{two_days}Acme,13/11/2026 09:00,Won")
+  drop_file(tab, "more.csv", "{two_days}Acme,13/11/2026 09:00,Won")
   expect tab.value("Dates like 3/4/26") == "day_first"
   tab.click("Use these histories")
   expect medians(tab) == ["8 h", "64 h"]

@@ -1,7 +1,7 @@
 import test_tabs { BrowserTab, css }
 import ../page_tests/office {
-  arranged, figures, four_leads, give_each, missed, move, paste, row, set_period,
-  with_sales_at_three,
+  arranged, figures, four_leads, give_each, give_own, miss_counts, move, paste, row, set_period,
+  with_sales_at,
 }
 
 with test_tabs
@@ -56,7 +56,7 @@ fn counts(tab: BrowserTab) -> List<Text> {
 
 test "a status that leaves its team's deadline behind is said to lose its misses" {
   set_time_limit(2m)
-  tab = with_sales_at_three()
+  tab = with_sales_at("3")
   move(tab, "Queue", "Marketing")
   expect said(tab) == [
     "No missed deadline would change hands",
@@ -77,12 +77,13 @@ test "a status that leaves its team's deadline behind is said to lose its misses
     == ["Cog", "37 h", "Bolt", "2 h"]
   tab.click("Close")
   tab.click("Put back")
-  expect missed(tab, "Marketing Sales") == "0 6" and tab.value("Deadline for each status") == "20"
+  expect miss_counts(tab, "Marketing Sales") == "0 6"
+    and tab.value("Deadline for each status") == "20"
 }
 
 test "a status that comes under a team's deadline is said to gain misses, in the period" {
   set_time_limit(2m)
-  tab = with_sales_at_three()
+  tab = with_sales_at("3")
   move(tab, "Fresh", "Sales")
   expect said(tab)[1..] == ["2 misses in Fresh would be new: No deadline → 3 h, from Sales"]
   expect counts(tab) == ["Missed 0 → 0", "Missed 6 → 8"]
@@ -93,7 +94,7 @@ test "a status that comes under a team's deadline is said to gain misses, in the
 
 test "a team that's ungrouped comes back with its deadline, and no new team gets it" {
   set_time_limit(2m)
-  tab = with_sales_at_three()
+  tab = with_sales_at("3")
   tab.click("Ungroup")
   tab.reload()
   expect said(tab)[1..] == [
@@ -101,7 +102,7 @@ test "a team that's ungrouped comes back with its deadline, and no new team gets
     "2 misses in Called would no longer count: 3 h, from Sales → No deadline",
   ]
   tab.click("Put back")
-  expect missed(tab, "Sales") == "6"
+  expect miss_counts(tab, "Sales") == "6"
   tab.click(row("Sales"))
   tab.click("Ungroup")
   tab.click("Keep")
@@ -111,7 +112,7 @@ test "a team that's ungrouped comes back with its deadline, and no new team gets
 
 // Sales holds its statuses to 3 hours, and has an empty stage, Nurture, with these hours.
 fn with_nurture_at(hours: Str) -> BrowserTab {
-  tab = with_sales_at_three()
+  tab = with_sales_at("3")
   tab.click("Add a stage")
   tab.type("Name", "Nurture")
   tab.press("enter")
@@ -129,7 +130,7 @@ test "a move within a team is a trial if it lengthens a status's deadline" {
   ]
   expect counts(tab) == ["Missed 6 → 2"]
   tab.click("Put back")
-  expect missed(tab, "Sales") == "6" and said(tab) == []
+  expect miss_counts(tab, "Sales") == "6" and said(tab) == []
 }
 
 test "so is one that shortens it, until a deadline is cleared and nothing is at stake" {
@@ -139,20 +140,18 @@ test "so is one that shortens it, until a deadline is cleared and nothing is at 
   expect said(tab)[1..] == ["1 miss in Queue would be new: 3 h, from Sales → 1 h, from Nurture"]
   expect counts(tab) == ["Missed 6 → 7"]
   give_each(tab, "Nurture", "")
-  expect said(tab) == [] and missed(tab, "Nurture Sales") == "4 6"
+  expect said(tab) == [] and miss_counts(tab, "Nurture Sales") == "4 6"
   give_each(tab, "Nurture", "100")
-  expect said(tab) == [] and missed(tab, "Nurture Sales") == "0 2"
+  expect said(tab) == [] and miss_counts(tab, "Nurture Sales") == "0 2"
 }
 
 test "a move that changes neither the team nor the hours is no trial" {
   set_time_limit(2m)
   (stage, own) = each(("3", ""), ("100", "3"))
   tab = with_nurture_at(stage)
-  tab.click(row("Queue"))
-  tab.type("Deadline in hours", own)
-  tab.press("enter")
+  give_own(tab, "Queue", own)
   move(tab, "Queue", "Sales › Nurture")
-  expect said(tab) == [] and missed(tab, "Nurture Sales") == "4 6"
+  expect said(tab) == [] and miss_counts(tab, "Nurture Sales") == "4 6"
 }
 
 test "ungrouping a stage is a trial if its statuses are then held to other hours" {
@@ -166,5 +165,5 @@ test "ungrouping a stage is a trial if its statuses are then held to other hours
   expect counts(tab) == ["Missed 2 → 6"]
   tab.click("Put back")
   tab.click(row("Queue"))
-  expect tab.is_visible("100 h, from Nurture") and missed(tab, "Sales") == "2"
+  expect tab.is_visible("100 h, from Nurture") and miss_counts(tab, "Sales") == "2"
 }

@@ -88,7 +88,7 @@ The proofs start from changes that have been read, and end at the figures. So it
 
 Two rules are checked as the page runs. A saved outline is checked for its nesting when it's read. A status that has its own deadline, or that a lead is handed to or from, has to be in the outline, or the count stops with an error.
 
-The page's tests read its figures back for a few leads, whose answers were worked out by hand, starting from site/src/page_tests/office.tests. Visits, periods, repeats, the map's counts, the closed leads and trials are also compared with slow models, on drawn histories and moves. So is Undo, on drawn steps in two tabs, and drawn walks through *Belongs to* are compared with direct picks. The map's labels are measured against its arcs for up to four cards, and for five where leads only go to a neighbor. Otherwise an arc can pass behind another's label. The tips that explain the outline's columns, and the full labels of narrow bands in a lead's history, need a pointer.
+The page's tests read its figures back for a few leads, whose answers were worked out by hand, starting from site/src/page_tests/helpers. Visits, periods, repeats, the map's counts, the closed leads and trials are also compared with slow models, on drawn histories and moves. So is Undo, on drawn steps in two tabs, and drawn walks through *Belongs to* are compared with direct picks. The map's labels are measured against its arcs for up to four cards, and for five where leads only go to a neighbor. Otherwise an arc can pass behind another's label. The tips that explain the outline's columns, and the full labels of narrow bands in a lead's history, need a pointer.
 
 ## The code
 

@@ -1,7 +1,8 @@
 // Stepping through Belongs to with the arrow keys, which picks each place on the way.
 import random
 import test_tabs { BrowserTab, css, open_tab }
-import ./office { row, row_names }
+import ./helpers/readings { row_names }
+import ./helpers/steps { row }
 
 with test_tabs
 

@@ -1,7 +1,8 @@
 // The leads that a closing status lists.
 import random
 import test_tabs { BrowserTab, css }
-import ./office { closed_count, previewing, row, set_period }
+import ./helpers/readings { closed_count }
+import ./helpers/steps { previewing, row, set_period }
 
 with test_tabs
 

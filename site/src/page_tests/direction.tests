@@ -1,6 +1,7 @@
 // Which way the page takes a paste's rows to run.
 import test_tabs { css }
-import ./office { drop_file, figures, previewing, top_line, use_and_arrange }
+import ./helpers/readings { figures, top_line }
+import ./helpers/steps { drop_file, previewing, use_and_arrange }
 
 with test_tabs
 

@@ -1,7 +1,8 @@
 // What the paste dialog says of changes that are dated after today.
 import clock { FakeClock }
 import test_tabs { css, open_blank_tab }
-import ./office { previewing, top_line }
+import ./helpers/readings { top_line }
+import ./helpers/steps { previewing }
 
 with test_tabs
 with Clock = FakeClock { ms: 1_799_398_800_000 }  // This is 8 January 2027, at 09:00 UTC.

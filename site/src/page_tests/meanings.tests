@@ -1,6 +1,7 @@
 // What the page guesses that a status means.
 import test_tabs { BrowserTab, open_tab }
-import ./office { closed_count, figures, paste, row }
+import ./helpers/readings { closed_count, figures }
+import ./helpers/steps { paste, row }
 
 with test_tabs
 

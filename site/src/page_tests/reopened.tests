@@ -1,9 +1,9 @@
 // What the page shows for leads that were closed and then changed again. There are 160 working
 // hours from November 2 to the same time on November 30.
 import test_tabs { BrowserTab, css }
-import ./office {
-  ages_on_arrival, closed_count, figures, move, row, two_lost_leads, with_lost_in_sales,
-}
+import ./helpers/lost_leads { two_lost_leads, with_lost_in_sales }
+import ./helpers/readings { ages_on_arrival, closed_count, figures }
+import ./helpers/steps { move, row }
 
 with test_tabs
 

@@ -1,9 +1,8 @@
 // What the page shows when a paste has the same change more than once.
 import test_tabs { css, open_blank_tab, open_tab }
-import ./office {
-  ages_on_arrival, closed_count, figures, move, paste, previewing, top_line, two_lost_leads,
-  use_and_arrange, with_lost_in_sales,
-}
+import ./helpers/lost_leads { two_lost_leads, with_lost_in_sales }
+import ./helpers/readings { ages_on_arrival, closed_count, figures, top_line }
+import ./helpers/steps { move, paste, previewing, use_and_arrange }
 
 with test_tabs
 

@@ -1,6 +1,7 @@
 // What the page makes of the work that it finds in the browser.
 import test_tabs { BrowserTab, open_blank_tab, open_tab, role }
-import ./office { closed_count, drop_file, figures, miss_counts, paste, row }
+import ./helpers/readings { closed_count, figures, miss_counts }
+import ./helpers/steps { drop_file, paste, row }
 
 with test_tabs
 

@@ -1,6 +1,7 @@
 // What the page shows when the times of day have a column of their own.
 import test_tabs { css, role }
-import ./office { figures, previewing, use_and_arrange }
+import ./helpers/readings { figures }
+import ./helpers/steps { previewing, use_and_arrange }
 
 with test_tabs
 

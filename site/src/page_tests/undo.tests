@@ -1,9 +1,9 @@
 // How far back Undo goes, with one tab or two.
 import random
 import test_tabs { css, open_tab }
-import ./office {
-  drop_file, miss_counts, paste, period_shown, row, set_period, top_line, with_sales_at,
-}
+import ./helpers/readings { miss_counts, period_shown, top_line }
+import ./helpers/steps { drop_file, paste, row, set_period }
+import ./helpers/three_weeks { with_sales_at }
 
 with test_tabs
 

@@ -1,5 +1,5 @@
 import test_tabs { BoundingBox, BrowserTab, css }
-import ../page_tests/office { with_traffic }
+import ../page_tests/helpers/steps { with_traffic }
 
 with test_tabs
 

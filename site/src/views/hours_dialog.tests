@@ -1,11 +1,13 @@
 import test_tabs { css }
-import ../page_tests/office { figures, pasted, set_period, top_line }
+import ../page_tests/helpers/one_week { with_one_week }
+import ../page_tests/helpers/readings { figures, top_line }
+import ../page_tests/helpers/steps { set_period }
 
 with test_tabs
 
 test "workdays, opening hours and holidays all change a wait" {
-  // Cog now waits 7 hours on Friday and 9 on Saturday, and Monday is a holiday.
-  tab = pasted()
+  // Kiwi now waits 7 hours on Friday and 9 on Saturday, and Monday is a holiday.
+  tab = with_one_week()
   wait_so_far = css(".lists tbody td:nth-child(3)")
   tab.click("Working hours")
   tab.click("Sat")
@@ -20,7 +22,7 @@ test "workdays, opening hours and holidays all change a wait" {
 }
 
 test "an earlier date shows who was waiting then, and outlasts saving the hours" {
-  tab = pasted()
+  tab = with_one_week()
   set_period(tab, "", "2026-11-02")
   tab.click("Working hours")
   tab.click("Save")
@@ -29,7 +31,7 @@ test "an earlier date shows who was waiting then, and outlasts saving the hours"
 }
 
 test "impossible hours can't be saved, and Cancel forgets them" {
-  tab = pasted()
+  tab = with_one_week()
   tab.click("Working hours")
   tab.type("Opens", "17:00")
   expect tab.is_disabled("Save") and tab.is_visible("The office has to open before it closes.")

@@ -1,11 +1,13 @@
 import test_tabs { css }
-import ../page_tests/office { arranged, figures, give_own, move, pasted, row, row_names }
+import ../page_tests/helpers/one_week { with_one_week, with_one_week_arranged }
+import ../page_tests/helpers/readings { figures, row_names }
+import ../page_tests/helpers/steps { give_own, move, row }
 
 with test_tabs
 
 test "a team's visits join its statuses' stays" {
-  // Its complete visits took 10, 7 and 5 hours. Acme and Cog are over the deadline.
-  tab = arranged()
+  // Its complete visits took 10, 7 and 5 hours. Ivy and Kiwi are over the deadline.
+  tab = with_one_week_arranged()
   expect figures(tab, "Marketing") == "3 | 7 h | 100% | 0 | 1 | 2 | 2"
   expect figures(tab, "Sales") == "3 | 3 h | 33% | 1 | 1 | 0 | 0"
   expect tab.attribute(css("[data-name=Marketing] .bar"), "style") == "width: 70%;"
@@ -14,7 +16,7 @@ test "a team's visits join its statuses' stays" {
 }
 
 test "a status can be dragged into a team, but a team can't" {
-  tab = pasted()
+  tab = with_one_week()
   tab.drag(row("Queue"), row("Marketing"))
   tab.drag(row("Called"), row("Sales"))
   expect figures(tab, "Sales") == "3 | 3 h | 33% | 1 | 1 | 0 | 0"
@@ -24,7 +26,7 @@ test "a status can be dragged into a team, but a team can't" {
 }
 
 test "a stage is added, named, filled and ungrouped" {
-  tab = arranged()
+  tab = with_one_week_arranged()
   tab.click(row("Marketing"))
   tab.click("Add a stage")
   expect tab.is_focused("Name")
@@ -37,13 +39,13 @@ test "a stage is added, named, filled and ungrouped" {
 }
 
 test "a status that's taken out of its group bounces nobody" {
-  tab = arranged()
+  tab = with_one_week_arranged()
   move(tab, "New", "No team")
   expect figures(tab, "New") == "3 | 2 h | 100% | 0 | 0 | 0 | 1"
 }
 
 test "the order decides what's a bounce, and an ending decides who is waiting" {
-  tab = arranged()
+  tab = with_one_week_arranged()
   tab.click("Move up")
   expect figures(tab, "New") == "3 | 2 h | 0% | 3 | 0 | 0 | 1"
   tab.click("Move down")
@@ -54,14 +56,14 @@ test "the order decides what's a bounce, and an ending decides who is waiting" {
 }
 
 test "a deadline that makes no sense leaves the old one" {
-  tab = arranged()
+  tab = with_one_week_arranged()
   tab.type("Deadline in hours", "-3")
   tab.click(row("New"))
   expect figures(tab, "Queue") == "3 | 5 h | 100% | 0 | 1 | 2 | 1"
 }
 
 test "the slowest status stays selected when it's made to close leads" {
-  tab = pasted()
+  tab = with_one_week()
   tab.type("A lead here is", "lost")
   expect tab.texts(css(".inspector h2")) == ["Queue"]
 }

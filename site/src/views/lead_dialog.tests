@@ -1,13 +1,14 @@
 import test_tabs { css }
-import ../page_tests/office { arranged, row }
+import ../page_tests/helpers/one_week { with_one_week_arranged }
+import ../page_tests/helpers/steps { row }
 
 with test_tabs
 
 test "a lead's history is drawn to scale at each level" {
-  tab = arranged()
+  tab = with_one_week_arranged()
   tab.click(row("Sales"))
   tab.click("Bounced back (1)")
-  tab.click("Bolt")
+  tab.click("Jade")
   expect tab.is_visible("25 h of working time, and lost")
   expect tab.texts(css(".lane-team > div"))
     == ["Marketing, 7 h", "Sales, 3 h", "Marketing, 5 h", "Sales, 10 h"]

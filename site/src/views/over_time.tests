@@ -1,7 +1,8 @@
 import test_tabs { BrowserTab, css, open_tab }
-import ../page_tests/office {
-  figures, give_own, paste, period_shown, row, set_period, with_eon_reopened, with_three_weeks,
-}
+import ../page_tests/helpers/lost_leads { with_eon_reopened }
+import ../page_tests/helpers/readings { figures, period_shown }
+import ../page_tests/helpers/steps { give_own, paste, row, set_period }
+import ../page_tests/helpers/three_weeks { with_three_weeks }
 
 with test_tabs
 

@@ -1,11 +1,13 @@
 import test_tabs { css, open_tab, role }
-import ../page_tests/office { arranged, figures, paste, row_names }
+import ../page_tests/helpers/one_week { with_one_week_arranged }
+import ../page_tests/helpers/readings { figures, row_names }
+import ../page_tests/helpers/steps { paste }
 
 with test_tabs
 
 test "the overview says where the time goes, and who hands leads to whom" {
-  // Queue has 27 of the 51 hours. Acme reached Sales after 10 hours, and Bolt after 7.
-  tab = arranged()
+  // Queue has 27 of the 51 hours. Ivy reached Sales after 10 hours, and Jade after 7.
+  tab = with_one_week_arranged()
   expect tab.texts(css(".finding :is(h2, p)")) == [
     "Leads lose the most time in Queue",
     "It has 53% of all the working hours that leads have waited. A typical visit to Marketing takes 7 h, and leads reach Sales 8.5 h old, which is 1.1 working days.",
@@ -24,7 +26,7 @@ test "the overview says where the time goes, and who hands leads to whom" {
 }
 
 test "hoisting a team shows the delays inside it, and changes none of its figures" {
-  tab = arranged()
+  tab = with_one_week_arranged()
   tab.click("Hoist Marketing")
   expect row_names(tab) == "Marketing, New, Queue"
   expect tab.texts(css(".part :is(.title, b)")) == ["New", "2 h", "Queue", "5 h"]
@@ -36,7 +38,7 @@ test "hoisting a team shows the delays inside it, and changes none of its figure
 }
 
 test "ungrouping the hoisted team goes back to the whole pipeline" {
-  tab = arranged()
+  tab = with_one_week_arranged()
   tab.click("Hoist Marketing")
   tab.click("Ungroup")
   expect tab.texts(css(".part .title")) == ["New", "Queue", "Sales"]

@@ -1,12 +1,12 @@
 import test_tabs { BrowserTab, css, open_blank_tab, open_tab, role }
-import ../page_tests/office {
-  drop_file, figures, four_leads, paste, pasted, previewing, row_names, top_line,
-}
+import ../page_tests/helpers/one_week { one_week, with_one_week }
+import ../page_tests/helpers/readings { figures, row_names, top_line }
+import ../page_tests/helpers/steps { drop_file, paste, previewing }
 
 with test_tabs
 
 test "pasted histories replace the example, and outlast a reload" {
-  tab = pasted()
+  tab = with_one_week()
   tab.reload()
   expect tab.texts(css(".is-status .name")) == ["New", "Queue", "Called", "Won", "Lost"]
   expect figures(tab, "New") == "3 | 2 h | 100% | 0 | 0 | 0 | 1"
@@ -24,7 +24,7 @@ test "real leads aren't held to the example's deadlines, even if it has all thei
 }
 
 test "a paste can be undone and redone" {
-  tab = pasted()
+  tab = with_one_week()
   tab.press("control+z")
   expect tab.is_visible("Invented example") and tab.is_disabled("Undo")
   tab.click("Redo")
@@ -48,13 +48,13 @@ test "a file can be dropped, and is used even if the browser has no room to save
   tab = open_tab("/")
   tab.set_storage_full(true)
   tab.click("Paste histories")
-  drop_file(tab, "leads.csv", four_leads)
+  drop_file(tab, "leads.csv", one_week)
   tab.click("Use these histories")
   expect top_line(tab) == "4 leads, as of 9 Nov 2026"
 }
 
 test "a newer export's dates are read in the order that they show" {
-  tab = pasted()
+  tab = with_one_week()
   tab.click("Paste histories")
   drop_file(tab, "new.csv", "Lead,Changed,Status\nA,02/11/2026,New\nA,13/11/2026,Won")
   expect tab.texts(css("dialog .alert"))
@@ -107,7 +107,7 @@ test "times in UTC are moved to this device's zone, and keep their order as the 
 }
 
 test "another tab's paste is shown, and Undo brings back what it replaced" {
-  first = pasted()
+  first = with_one_week()
   paste(open_tab("/"), "Z,2026-12-01,New")
   expect top_line(first) == "1 lead, as of 1 Dec 2026"
   first.click("Undo")

@@ -1,14 +1,14 @@
 import test_tabs { BrowserTab, css }
-import ../page_tests/office {
-  arranged, figures, four_leads, give_each, give_own, miss_counts, move, paste, row, set_period,
-  with_sales_at,
-}
+import ../page_tests/helpers/one_week { one_week, with_one_week_arranged }
+import ../page_tests/helpers/readings { figures, miss_counts }
+import ../page_tests/helpers/steps { give_each, give_own, move, paste, row, set_period }
+import ../page_tests/helpers/three_weeks { with_sales_at }
 
 with test_tabs
 
 test "moving a status shows which misses would be someone else's, until it's put back" {
-  // Sales would have had Acme for 11 hours, and Bolt for an unbroken 19.
-  tab = arranged()
+  // Sales would have had Ivy for 11 hours, and Jade for an unbroken 19.
+  tab = with_one_week_arranged()
   tab.click("Try it under Sales")
   tab.reload()
   expect tab.texts(css(".trial :is(h2, p)"))
@@ -18,14 +18,14 @@ test "moving a status shows which misses would be someone else's, until it's put
   expect figures(tab, "Sales") == "2 | 15 h | 50% | 0 | 0 | 2 | 1"
   tab.click("See which")
   expect tab.texts(css("dialog td:is(:first-child, :nth-child(4), :last-child)"))
-    == ["Cog", "7 h", "Marketing → Sales", "Acme", "4 h", "Marketing → Sales"]
+    == ["Kiwi", "7 h", "Marketing → Sales", "Ivy", "4 h", "Marketing → Sales"]
   tab.click("Close")
   tab.click("Put back")
   expect figures(tab, "Sales") == "3 | 3 h | 33% | 1 | 1 | 0 | 0" and tab.count(css(".trial")) == 0
 }
 
 test "a move that's kept is what the next one is compared with" {
-  tab = arranged()
+  tab = with_one_week_arranged()
   move(tab, "Queue", "Sales")
   tab.click("Keep")
   tab.click(row("Sales"))
@@ -38,8 +38,8 @@ test "a move that's kept is what the next one is compared with" {
 
 test "a status that's taken in during a trial is in the outline that it's compared with" {
   set_time_limit(2m)
-  tab = arranged()
-  paste(tab, "{four_leads}\nCog,someday,Parked")
+  tab = with_one_week_arranged()
+  paste(tab, "{one_week}\nKiwi,someday,Parked")
   move(tab, "Queue", "Sales")
   saved = tab.stored(:local, "workspace") else ""
   tab.store(:local, "workspace", saved.replace("someday", "2026-11-09 15:00"))

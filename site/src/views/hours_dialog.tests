@@ -1,7 +1,7 @@
-import test_tabs { css }
+import test_tabs { css, open_tab }
 import ../page_tests/helpers/one_week { with_one_week }
 import ../page_tests/helpers/readings { figures, top_line }
-import ../page_tests/helpers/steps { set_period }
+import ../page_tests/helpers/steps { paste, set_period }
 
 with test_tabs
 
@@ -38,4 +38,31 @@ test "impossible hours can't be saved, and Cancel forgets them" {
   tab.click("Cancel")
   tab.click("Working hours")
   expect tab.is_enabled("Save")
+}
+
+test "at least one day has to be a working day" {
+  tab = open_tab("/")
+  problem = "Pick at least one working day."
+  tab.click("Working hours")
+  for name in ["Mon", "Tue", "Wed", "Thu", "Fri"] { tab.click(name) }
+
+  expect tab.is_visible(problem) and tab.is_disabled("Save")
+  tab.click("Sun")
+  expect not tab.is_visible(problem) and tab.is_enabled("Save")
+}
+
+test "the hours outlast every paste, but not starting over" {
+  rows = "Acme,2026-11-02 09:00,New\nAcme,2026-11-03 11:00,Won"
+  tab = open_tab("/")
+  tab.click("Working hours")
+  tab.type("Closes", "12:00")
+  tab.click("Save")
+  paste(tab, rows)
+  expect figures(tab, "New") == "1 | 5 h | 100% | 0 | 0 | 0 | 0"
+  paste(tab, "{rows}\nBolt,2026-11-03 11:00,New")
+  expect figures(tab, "New") == "1 | 5 h | 100% | 0 | 0 | 0 | 1"
+  tab.click("Start over")
+  tab.click("Remove them")
+  paste(tab, rows)
+  expect figures(tab, "New") == "1 | 10 h | 100% | 0 | 0 | 0 | 0"
 }

@@ -1,7 +1,8 @@
 import test_tabs { css }
 import ../page_tests/helpers/one_week { with_one_week, with_one_week_arranged }
-import ../page_tests/helpers/readings { figures, row_names }
-import ../page_tests/helpers/steps { give_own, move, row }
+import ../page_tests/helpers/readings { closed_count, figures, miss_counts, row_names }
+import ../page_tests/helpers/steps { give_own, move, paste, row }
+import ../page_tests/helpers/three_weeks { with_sales_at }
 
 with test_tabs
 
@@ -66,4 +67,45 @@ test "the slowest status stays selected when it's made to close leads" {
   tab = with_one_week()
   tab.type("A lead here is", "lost")
   expect tab.texts(css(".inspector h2")) == ["Queue"]
+}
+
+test "a status that's made to close leads loses its own deadline, until Undo" {
+  set_time_limit(2m)
+  tab = with_sales_at("3")
+  give_own(tab, "Queue", "20")
+  expect miss_counts(tab, "Sales") == "4"
+  tab.type("A lead here is", "lost")
+  expect closed_count(tab, "Queue") == "1 lead closed as lost"
+  expect tab.value("Deadline in hours") == "" and tab.is_disabled("Deadline in hours")
+  tab.click("Undo")
+  expect tab.value("Deadline in hours") == "20" and miss_counts(tab, "Sales") == "4"
+}
+
+test "only a status that no history has can be removed, and that starts no trial" {
+  set_time_limit(2m)
+  tab = with_sales_at("3")
+  paste(tab, "Zed,2026-11-02,Fresh\nZed,2026-11-03,Queue")
+  tab.click(row("Queue"))
+  expect not tab.is_visible("Remove unused status")
+  tab.click(row("Called"))
+  tab.click("Remove unused status")
+  without_called = "Marketing, Fresh, Sales, Queue, Won, Lost"
+  expect row_names(tab) == without_called and tab.count(css(".trial")) == 0
+  tab.click("Undo")
+  expect row_names(tab) == "Marketing, Fresh, Sales, Queue, Called, Won, Lost"
+  tab.press("control+shift+z")
+  expect row_names(tab) == without_called
+}
+
+test "a name is trimmed, and a blank one leaves the old one" {
+  set_time_limit(2m)
+  tab = with_sales_at("3")
+  for typed in ["  Field sales ", "   "] {
+    tab.type("Name", typed)
+    tab.press("enter")
+
+    // The attribute has any spaces that a row's text would hide.
+    expect tab.is_visible(row("Field sales"))
+    expect row_names(tab) == "Marketing, Fresh, Field sales, Queue, Called, Won, Lost"
+  }
 }

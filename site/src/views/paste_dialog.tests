@@ -53,6 +53,28 @@ test "a file can be dropped, and is used even if the browser has no room to save
   expect top_line(tab) == "4 leads, as of 9 Nov 2026"
 }
 
+test "a file that isn't UTF-8 is refused, and the rows that were there stay" {
+  rows = "Acme,2026-11-02 09:00,New\nAcme,2026-11-03 11:00,Won"
+  tab = previewing(rows)
+  drop_file(tab, "utf-16.csv", [255, 254, 65, 0])
+  expect tab.texts(css("dialog .alert")) == [
+    "That file isn't UTF-8 text. Save it as CSV, or copy its cells and paste them here.",
+    "2 changes to 1 lead in 2 statuses, from 2 Nov 2026 to 3 Nov 2026.",
+  ]
+  expect tab.value("Status changes") == rows
+}
+
+test "a paste can have 200 statuses, but no more" {
+  rows = List.filled_by(201, i => "L{i},2026-11-02,S{i}\n")
+  tab = previewing("")
+  drop_file(tab, "most.csv", rows[..200].join(""))
+  expect tab.is_enabled("Use these histories") and tab.count(role(:alert)) == 0
+  drop_file(tab, "more.csv", rows.join(""))
+  expect tab.is_disabled("Use these histories")
+  expect tab.texts(role(:alert))
+    == ["That's 201 different statuses, and the limit is 200. Is the status column the right one?"]
+}
+
 test "a newer export's dates are read in the order that they show" {
   tab = with_one_week()
   tab.click("Paste histories")

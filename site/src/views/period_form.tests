@@ -1,9 +1,7 @@
 // What the page shows for a period. The dates are in November 2026, whose 2nd is a Monday.
 import test_tabs { BrowserTab, css, open_tab, role }
 import ../page_tests/helpers/lost_leads { with_eon_reopened }
-import ../page_tests/helpers/readings {
-  ages_on_arrival, closed_count, figures, late_leads, period_shown, top_line,
-}
+import ../page_tests/helpers/readings { ages_on_arrival, closed_count, figures, late_leads, period_shown, top_line }
 import ../page_tests/helpers/steps { paste, row, set_period, type_period }
 import ../page_tests/helpers/three_weeks { three_weeks, with_three_weeks }
 

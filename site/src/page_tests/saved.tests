@@ -1,6 +1,6 @@
 // What the page makes of the work that it finds in the browser.
-import test_tabs { BrowserTab, open_blank_tab, open_tab, role }
-import ./helpers/readings { closed_count, figures, miss_counts }
+import test_tabs { BrowserTab, css, open_blank_tab, open_tab, role }
+import ./helpers/readings { closed_count, figures, miss_counts, period_shown }
 import ./helpers/steps { drop_file, paste, row }
 
 with test_tabs
@@ -64,6 +64,19 @@ test "older work's statuses keep their meanings, whatever would be guessed now" 
   expect figures(tab, "Closed/Won") == "0 | – | – | 0 | 0 | 0 | 1"
   paste(tab, "Bolt,2026-11-03,Closed/Won")
   expect figures(tab, "Closed/Won") == "0 | – | – | 0 | 0 | 0 | 1"
+}
+
+// This has a value in each of the workspace's fields. It's never to be brought up to date either.
+const mid_trial = `{"source":{"text":"Acme,2026-11-02 09:00,Queue\nAcme,2026-11-17 09:00,Won","layout":{"lead":0,"date":1,"status":2,"order":"month_first","is_order_picked":false}},"is_example":false,"outline":{"nodes":{"group:1":{"id":"group:1","name":"Marketing","kind":"team"},"group:2":{"id":"group:2","name":"Sales","kind":"team","shared_deadline":10800},"status:queue":{"id":"status:queue","name":"Queue","kind":"status","parent":"group:1"},"status:won":{"id":"status:won","name":"Won","kind":"status"}},"order":["group:1","group:2","status:won","status:queue"]},"baseline":{"nodes":{"group:1":{"id":"group:1","name":"Marketing","kind":"team"},"group:2":{"id":"group:2","name":"Sales","kind":"team","shared_deadline":10800},"status:queue":{"id":"status:queue","name":"Queue","kind":"status","parent":"group:2"},"status:won":{"id":"status:won","name":"Won","kind":"status"}},"order":["group:1","group:2","status:won","status:queue"]},"endings":{"status:won":"won"},"deadlines":{"status:queue":72000},"week":{"workdays":[true,true,true,true,true,false,false],"opens":32400,"closes":61200,"holidays":[]},"from":"2026-11-03","as_of":"2026-11-15"}`
+
+test "a trial, both kinds of deadline and a period open as they were, and are saved the same way" {
+  tab = opened_on(mid_trial)
+  expect tab.texts(css(".trial p")) == ["1 in Queue: Sales → Marketing"]
+  expect tab.value("Deadline in hours") == "20" and period_shown(tab) == "2026-11-03/2026-11-15"
+  tab.click("Put back")
+  expect tab.stored(:local, "workspace") != mid_trial
+  tab.click("Undo")
+  expect tab.stored(:local, "workspace") == mid_trial
 }
 
 // The latest change can move to the day before when the device's zone changes.

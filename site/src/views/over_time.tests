@@ -6,6 +6,8 @@ import ../page_tests/helpers/three_weeks { with_three_weeks }
 
 with test_tabs
 
+fn titles(tab: BrowserTab) -> Text { tab.texts(css(".over-time thead th")).join(" | ") }
+
 fn labels(tab: BrowserTab) -> List<Text> { tab.texts(css(".over-time .row-link")) }
 
 fn marked(tab: BrowserTab) -> List<Text> { tab.texts(css(".over-time [aria-current=true]")) }
@@ -31,6 +33,8 @@ test "a team has a line for each week or month, and a closing status has none" {
   expect labels(tab) == ["2 Nov 2026", "9 Nov 2026", "16 Nov 2026 so far"]
   expect lines(tab) == sales_weeks and marked(tab) == []
   expect tab.count(css(".over-time .cut-off")) == 0
+  expect titles(tab)
+    == "Week of | Complete visits | Median visit | Median, to scale | Went on | Bounced back | Returns | Missed deadlines | Still waiting"
 
   // The bars are for 16 and 14 hours, and a week with no median has none.
   widths = tab.bounding_boxes(css(".over-time .bar")).map(box => box.width)
@@ -108,6 +112,8 @@ test "a phone has the outline's three figures, and the bars" {
   tab = with_three_weeks()
   tab.click(row("Sales"))
   tab.resize(each(320, 390), 800)
+  expect titles(tab)
+    == "Week of | Median visit | Median, to scale | Missed deadlines | Still waiting"
   expect lines(tab) == ["16 h | 2 | 2", "14 h | 1 | 1", "– | 1 | 2"]
   expect figures(tab, "Sales") == "16 h | 4 | 2" and tab.count(css(".over-time .bar")) == 2
   expect not tab.overflows_horizontally(css(".over-time :has(> table)"))

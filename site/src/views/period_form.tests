@@ -1,7 +1,9 @@
 // What the page shows for a period. The dates are in November 2026, whose 2nd is a Monday.
 import test_tabs { BrowserTab, css, open_tab, role }
 import ../page_tests/helpers/lost_leads { with_eon_reopened }
-import ../page_tests/helpers/readings { ages_on_arrival, closed_count, figures, late_leads, period_shown, top_line }
+import ../page_tests/helpers/readings {
+  ages_on_arrival, closed_count, figures, late_leads, period_shown, top_line,
+}
 import ../page_tests/helpers/steps { paste, row, set_period, type_period }
 import ../page_tests/helpers/three_weeks { three_weeks, with_three_weeks }
 
@@ -158,6 +160,16 @@ test "dates that weren't applied give way to the next change, even another tab's
   type_period(tab, "2026-11-18", "")
   set_period(open_tab("/"), "2026-11-09", "2026-11-15")
   expect period_shown(tab) == "2026-11-09/2026-11-15"
+}
+
+test "they give way to Undo and Redo too, even with no step to take" {
+  tab = open_tab("/")
+  tab.click("Try it under Marketing")
+  for keys in ["control+z", "control+z", "control+shift+z", "control+shift+z"] {
+    type_period(tab, "2026-11-18", "")
+    tab.press_in("All time", keys)
+    expect period_shown(tab) == "/"
+  }
 }
 
 test "a visit that's closed and reopened inside its branch can be complete in two periods" {

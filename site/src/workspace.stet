@@ -3,6 +3,7 @@ import json { Json }
 import time
 import unicode
 import ./input/log { ChangeLog }
+import ./input/meaning { likely_ending }
 import ./input/sheet { Layout }
 import ./rules/deadlines { Inherited, deadlines_in_force, inherited_by, owner }
 import ./rules/history { Ending }
@@ -387,31 +388,4 @@ fn Workspace.adopt_statuses(edit self, log: ChangeLog) {
     name = log.names[id]
     if @outline.add(Node { id, name, kind: :status }) { @set_ending(id, likely_ending(name)) }
   }
-}
-
-fn likely_ending(name: Str) -> Ending? {
-  lower = name.lower_ascii()
-  var previous = ""
-  for word in unicode.split_where(lower, separates_words).flat_map(part => unicode.words(part)) {
-    if ending_in(word) is some(ending) {
-      if previous == "yet" { return none }
-      if previous is not "not" | "never" | "non" { return ending }
-      return if ending == :won { :lost } else { none }
-    }
-
-    previous = word
-  }
-
-  none
-}
-
-// An apostrophe doesn't, or "Won't buy" would be a win. Some keyboards type one as an acute accent.
-fn separates_words(mark: Char) -> Bool {
-  unicode.is_punctuation_or_symbol(mark) and mark is not '\'' | '’' | '‘' | '´'
-}
-
-table ending_in(word: Str) -> Ending? {
-  "won" or "closedwon" or "converted" => :won
-  "lost" or "closedlost" or "disqualified" or "unqualified" or "junk" => :lost
-  else                                => none
 }

@@ -43,7 +43,7 @@ view Page() {
         <OutlineView/>
         <aside>
           if state.selected is some(branch) { <Inspector key={branch.node.id} node={branch.node}/> }
-          if state.current.baseline is some(before) { <TrialPanel before={before}/> }
+          if state.current.baseline is some(baseline) { <TrialPanel baseline={baseline}/> }
           if state.selected is some(branch) and not state.endings.has(branch.node.id) {
             <Histogram branch={branch}/>
           }

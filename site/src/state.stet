@@ -21,13 +21,13 @@ live saved =
 // A tab that already has work goes on showing it, even if what's in storage can't be read.
 pub live is_saved_work_unreadable = @saved.is_unreadable and @current.is_example
 
-pub live current: Workspace = @saved.value.covering(@changes)
+pub live current: Workspace = @saved.value.mended_for(@changes)
 
 // Each part has its own live value, so that moving a status doesn't read the paste again.
 pub live source: Source = @saved.value.source
 pub live outline = @current.outline
 pub live endings = @current.endings
-pub live deadlines = @current.deadlines_under(@outline)
+pub live deadlines_in_force = @current.deadlines_under(@outline)
 pub live week = @current.week
 
 pub live changes = read_source(@source)
@@ -50,11 +50,11 @@ pub live histories = if @as_of == @latest_change { @whole_histories } else { his
 
 pub live branches = measure(@outline, @histories, @since)
 
-pub live misses = all_misses(@deadlines, @branches, @since, @week)
+pub live misses = all_misses(@deadlines_in_force, @branches, @since, @week)
 
 pub live overruns: Map<Text, List<Int>> = Map.of(
-  @deadlines.keys(),
-  status => (status, overruns_in(status, @deadlines[status], @whole_histories, @week)),
+  @deadlines_in_force.keys(),
+  status => (status, overruns_in(status, @deadlines_in_force[status], @whole_histories, @week)),
 )
 
 live waits = waits_since(@since, @histories, @week)
@@ -151,10 +151,10 @@ pub fn hoist(id: Text?) {
   @picked = id else ""
 }
 
-pub fn move(id: Str, parent: Text?, before: Text?) {
+pub fn move(id: Str, parent: Text?, ahead_of: Text?) {
   select(id)
   change(it => {
-    if not it.move(id, parent, before) {
+    if not it.move(id, parent, ahead_of) {
       toasts.show("Only a team can hold a stage, and nothing can hold a team.", kind: :warning)
     }
   })

@@ -7,7 +7,7 @@ const layout = Layout { lead: 0, date: 1, status: 2, order: :month_first }
 fn numbered(number: Int) -> Workspace {
   Workspace {
     source: Source { text: "paste {number / 3}", layout },
-    as_of: time.Date.from_day_number(number),
+    to: time.Date.from_day_number(number),
   }
 }
 

@@ -120,19 +120,19 @@ fn apply(edit workspace: Workspace, action: Action) {
 }
 
 fn handovers(workspace: Workspace) -> List<Text> {
-  before = workspace.baseline else return []
+  baseline = workspace.baseline else return []
   after = workspace.outline
   found = compare(
-    before,
+    baseline,
     after,
-    workspace.deadlines_under(before),
+    workspace.deadlines_under(baseline),
     workspace.deadlines_under(after),
     measure(after, [lead("Acme", trip)], earliest),
     earliest,
     workspace.week,
   )
   moved = found.moved.map(miss => {
-    from = owner(before, miss.status) else "nowhere"
+    from = owner(baseline, miss.status) else "nowhere"
     to = owner(after, miss.status) else "nowhere"
     described(miss, "{from} → {to}")
   })

@@ -32,7 +32,7 @@ test "newer histories keep the outline, add their new statuses, and drop loose o
   var workspace = arranged()
   paste(edit workspace, "C,2026-12-01,NEW\nC,2026-12-02,Demo")
   expect names(workspace) == "Marketing, New, Sales, Closed - Won, Demo"
-  expect workspace.deadlines.get("status:new") == 3600
+  expect workspace.own_deadlines.get("status:new") == 3600
 }
 
 test "putting a trial back undoes all its moves, but keeps new names and groups" {
@@ -75,8 +75,8 @@ test "a removed status that an older page left in a trial isn't held to its team
   expect workspace.move("status:called", "group:2", none)
   expect workspace.move("status:new", "group:2", none)
   workspace.outline.dissolve("status:called")
-  workspace = workspace.covering(log.read([], layout))
+  workspace = workspace.mended_for(log.read([], layout))
   workspace.set_shared_deadline("group:2", 3600)
-  expect workspace.baseline.map(before => workspace.deadlines_under(before).keys())
+  expect workspace.baseline.map(baseline => workspace.deadlines_under(baseline).keys())
     == ["status:new"]
 }

@@ -224,9 +224,9 @@ pub fn Outline.set_shared_deadline(edit self, group: Str, deadline: Int?) {
   if edit @nodes.get(group) is some(node) { node.shared_deadline = deadline }
 }
 
-// Puts a node under `parent`, ahead of the sibling `before` or else last. Returns false if it can't
-// go there, as a team can't go inside a stage.
-pub fn Outline.move(edit self, id: Str, parent: Text?, before: Text?) -> Bool {
+// Puts a node under `parent`, just above the sibling `ahead_of` or else last. Returns false if it
+// can't go there, as a team can't go inside a stage.
+pub fn Outline.move(edit self, id: Str, parent: Text?, ahead_of: Text?) -> Bool {
   claim result == (old @nodes.get(id) is some(node) and fits_under(old @nodes, node.kind, parent))
   claim if result { @parent_of(id) == parent } else { identical(self, old self) }
   claim @nodes.size == old @nodes.size
@@ -234,10 +234,10 @@ pub fn Outline.move(edit self, id: Str, parent: Text?, before: Text?) -> Bool {
     @nodes.has(other) and (other == id or @nodes.get(other) == node)
   }
 
-  // It goes just ahead of `before`, and the other rows keep their order.
+  // It goes just above that sibling, and the other rows keep their order.
   claim @order.filter(other => other != id) == old @order.filter(other => other != id)
   claim if result {
-    if before is some(next) and next != id and old @order.has(next) {
+    if ahead_of is some(next) and next != id and old @order.has(next) {
       @rank(id) + 1 == @rank(next)
     } else {
       @rank(id) == @order.size - 1
@@ -248,7 +248,7 @@ pub fn Outline.move(edit self, id: Str, parent: Text?, before: Text?) -> Bool {
   if not fits_under(@nodes, moved.kind, parent) { return false }
   @nodes[id] = moved
   @order.retain(other => other != id)
-  @order.insert(@order.find_where(other => before == other) else @order.size, id)
+  @order.insert(@order.find_where(other => ahead_of == other) else @order.size, id)
   true
 }
 

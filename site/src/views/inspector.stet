@@ -89,7 +89,7 @@ view SharedDeadlineField(group: Node) {
 }
 
 view StatusFields(status: Text) {
-  live deadline = in_hours(state.current.deadlines.get(status))
+  live deadline = in_hours(state.current.own_deadlines.get(status))
   live inherited = state.current.inherited_under(state.outline, status)
   live ending: Ending? = state.endings.get(status)
 

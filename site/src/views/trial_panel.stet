@@ -12,13 +12,13 @@ fn team_name(outline: Outline, status: Str) -> Text {
   outline.holder(status, :team)?.name else "No team"
 }
 
-fn handover(before: Outline, status: Str) -> Text {
-  "{team_name(before, status)} → {team_name(state.outline, status)}"
+fn handover(baseline: Outline, status: Str) -> Text {
+  "{team_name(baseline, status)} → {team_name(state.outline, status)}"
 }
 
 // A status with a deadline of its own is never asked about, since a move can't change that.
-fn deadline_change(before: Outline, status: Str) -> Text {
-  [before, state.outline]
+fn deadline_change(baseline: Outline, status: Str) -> Text {
+  [baseline, state.outline]
     .map(outline => {
       inherited = state.current.inherited_under(outline, status) else return "No deadline"
       words.inherited(inherited.deadline, outline.nodes[inherited.from].name)
@@ -26,13 +26,13 @@ fn deadline_change(before: Outline, status: Str) -> Text {
     .join(" → ")
 }
 
-pub view TrialPanel(before: Outline) {
+pub view TrialPanel(baseline: Outline) {
   var is_listing = false
   live comparison = compare(
-    before,
+    baseline,
     state.outline,
-    state.current.deadlines_under(before),
-    state.deadlines,
+    state.current.deadlines_under(baseline),
+    state.deadlines_in_force,
     state.branches,
     state.since,
     state.week,
@@ -50,12 +50,12 @@ pub view TrialPanel(before: Outline) {
     for status in Set.of(@moved.map(miss => miss.status)).keys() {
       <p>
         "{@moved.count(miss => miss.status == status).with_commas()} in {state.name_of(status)}: "
-        <strong>{handover(before, status)}</strong>
+        <strong>{handover(baseline, status)}</strong>
       </p>
     }
-    <Recounted before={before} misses={@comparison.dropped} fate="would no longer count"/>
-    <Recounted before={before} misses={@comparison.added} fate="would be new"/>
-    <TeamChanges before={before} earlier_misses={@comparison.earlier}/>
+    <Recounted baseline={baseline} misses={@comparison.dropped} fate="would no longer count"/>
+    <Recounted baseline={baseline} misses={@comparison.added} fate="would be new"/>
+    <TeamChanges baseline={baseline} earlier_misses={@comparison.earlier}/>
     <div class="row">
       if not @moved.is_empty() {
         <button class="small" on.click={@is_listing = true}>"See which"</button>
@@ -67,27 +67,27 @@ pub view TrialPanel(before: Outline) {
     </div>
   </section>
   if @is_listing {
-    <MovedMisses before={before} moved={@moved} on.close={@is_listing = false}/>
+    <MovedMisses baseline={baseline} moved={@moved} on.close={@is_listing = false}/>
   }
 }
 
 // These misses would come or go, since their statuses would be held to other deadlines.
-view Recounted(before: Outline, misses: List<Miss>, fate: Str) {
+view Recounted(baseline: Outline, misses: List<Miss>, fate: Str) {
   for status in Set.of(misses.map(miss => miss.status)).keys() {
     count = misses.count(miss => miss.status == status)
     <p>
       "{count.with_noun("miss", "misses")} in {state.name_of(status)} {fate}: "
-      <strong>{deadline_change(before, status)}</strong>
+      <strong>{deadline_change(baseline, status)}</strong>
     </p>
   }
 }
 
-view TeamChanges(before: Outline, earlier_misses: List<Miss>) {
-  live earlier = measure(before, state.histories, state.since)
+view TeamChanges(baseline: Outline, earlier_misses: List<Miss>) {
+  live earlier = measure(baseline, state.histories, state.since)
 
   <dl class="team-changes">
     for team in state.outline.children(none).filter(node => node.kind == :team) {
-      missed_before = misses_within(earlier_misses, before, team.id).size
+      missed_before = misses_within(earlier_misses, baseline, team.id).size
       missed = state.misses_in(team.id).size
       median_before = @earlier.get(team.id)?.summary.median
       median = state.branches.get(team.id)?.summary.median
@@ -104,10 +104,10 @@ view TeamChanges(before: Outline, earlier_misses: List<Miss>) {
   </dl>
 }
 
-view MovedMisses(before: Outline, moved: List<Miss>, on.close) {
+view MovedMisses(baseline: Outline, moved: List<Miss>, on.close) {
   live rows = moved.map(miss => VisitRow {
     ..row_for(miss.status, miss.visit, miss.late_by()),
-    outcome: handover(before, miss.status),
+    outcome: handover(baseline, miss.status),
   })
 
   <dialog.Dialog

@@ -1,12 +1,12 @@
 // Compares what a trial says of the misses with a slow model, over any run of changes.
-import ./input/sheet { Layout }
-import ./rules/comparison { compare }
-import ./rules/deadlines { Miss, owner }
-import ./rules/fixtures { Home, Status, endings, lead, pipeline }
-import ./rules/period { earliest }
-import ./rules/report { measure }
-import ./rules/workweek { hour }
-import ./workspace { Source, Workspace }
+import ../input/sheet { Layout }
+import ../rules/comparison { compare }
+import ../rules/deadlines { Miss, owner }
+import ../rules/fixtures { Home, Status, endings, lead, pipeline }
+import ../rules/period { earliest }
+import ../rules/report { measure }
+import ../rules/workweek { hour }
+import ../workspace { Source, Workspace }
 
 type Hours = Int where 1 <= it <= 4
 

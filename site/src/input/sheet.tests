@@ -1,82 +1,96 @@
-// A date and its time of day, in two columns.
 import messages
 import random
-import ./log { ChangeLog }
+import ./fixtures { expect_same_twice_over, pasted, stories }
 
-// Away from UTC, a zone that's wrongly kept or dropped moves the change.
-with Intl = messages.English { offset: -5h }
+with Intl = messages.English { offset: 0s }
 
-fn read_as(text: Str, time: Int?) -> ChangeLog {
-  rows = rows_of(text) catch e { panic("{e}") }
-  log.read(rows, Layout { lead: 0, status: 1, date: 2, time, order: :month_first })
-}
-
-type Day = Int where 1 <= it <= 31
-type Hour = Int where 0 <= it <= 25
-type DateStyle = iso | slashed | dotted | named | oracle
-type TimeStyle = plain | padded | twelve_hour | fractional | utc | zoned
-
-table date_text(day: Day, style: DateStyle) -> Text {
-  _ | :iso     => "2026-11-{day.zero_pad(2)}"
-  _ | :slashed => "11/{day}/26"
-  _ | :dotted  => "2026.11.{day}"
-  _ | :named   => "November {day} 2026"
-  _ | :oracle  => "{day}-OCT-26"
-}
-
-table time_text(hour: Hour, style: TimeStyle) -> Text {
-  _ | :plain       => "{hour}:05"
-  _ | :padded      => "{hour.zero_pad(2)}:05:09"
-  _ | :twelve_hour => "{hour}:05\u{202f}PM"
-  _ | :fractional  => "{hour.zero_pad(2)}:05:09.000250"
-  _ | :utc         => "{hour.zero_pad(2)}:05 UTC"
-  _ | :zoned       => "{hour.zero_pad(2)}:05:00+02:00"
-}
-
-test "a date and a time read the same in two columns as in one, or are left out of both" (
-  drawn: List<(Day, DateStyle, Hour, TimeStyle)>,
-) {
-  var joined = "", apart = ""
-  for i, (day, date_style, hour, time_style) in drawn {
-    (date, time) = (date_text(day, date_style), time_text(hour, time_style))
-    joined += "A,S{i % 3},{date} {time}\n"
-    apart += "A,S{i % 3},{date},{time}\n"
-  }
-
-  (one, two) = (read_as(joined, none), read_as(apart, 3))
-  expect two.leads == one.leads and two.repeats == one.repeats
-  expect two.problems.map(it => it.line) == one.problems.map(it => it.line)
-}
-
-test "a time goes with the date as it's written, whatever time that has, unless it's blank" {
-  date = each(
-    "2026-11-02",
-    "2026-11-02 00:00",
-    "2026-11-02 14",
-    "2026-11-02T24:00",
-    "2026-11-02T00:00:00.250Z",
-    "2026-11-02t00:00:00z",
-    "2026-11-02T23:30:00-08:00",
-    "20261102T233000-0800",
-    "2026-11-02 01:00:00 UTC",
-    "2026-11-02 25:00",
-    "11/2/26, 2:05\u{202f}PM",
-    "2 Nov 2026 14:05",
+test "columns are found with any separator, in any order, with or without a header" {
+  text = each(
+    "Acme,2026-11-02,New\nAcme,2026-11-03,Called",
+    "2026-11-02\tAcme\tNew\r\n\r\n2026-11-03\t Acme \tCalled\r\n",
+    "Status;When;Lead\nNew;2.11.2026;Acme\nCalled;13.11.2026;Acme",
+    "Edited By,Lead ID,Old Value,New Value,Edit Date\nAl,Acme,,New,11/2/2026 9:00 AM\nBo,Acme,New,Called,11/3/2026 9:00 AM",
   )
-  expect read_as("A,New,\"{date}\",9:30", 3) == read_as("A,New,2026-11-02 09:30", none)
-  expect read_as("A,New,\"{date}\",", 3) == read_as("A,New,\"{date}\"", none)
+  expect stories(pasted(text)) == ["Acme: New Called"] and pasted(text).problems.is_empty()
 }
 
-test "what isn't a time is reported as that" {
-  (date, time) = (each("2026-11-02 09:00", "11/2/26"), each("25:00", "9:61", "noon", "-", "2026"))
-  expect read_as("A,New,{date},{time}", 3).problems.map(it => it.reason)
-    == ["has “{time}” for a time"]
+test "the date of the change is preferred to the date that the lead was created" {
+  rows = rows_of("Created,Lead,Status,Changed\n2026-01-01,Acme,New,2026-11-02")
+  expect guess_layout(rows) == Layout { lead: 1, date: 3, status: 2, order: :month_first }
 }
 
-test "a time can't make up for a date that can't be read" {
-  (date, time) = each(("11/2", "2026"), ("2026-02-30", "9:00"), ("9:00", "9:00"))
-  expect read_as("A,New,{date},{time}", 3).problems.map(it => it.reason)
-    == ["has “{date}” for a date"]
+test "the status that a lead left isn't taken for its status, nor its owner for the lead" {
+  text = each(
+    "Lead,Date,Previous Status,Status\nA,2026-11-02,New,Queue\nA,2026-11-03,Queue,Won",
+    "Lead,Owner ID,Date,Status\nA,u1,2026-11-02,Queue\nA,u2,2026-11-03,Won",
+  )
+  expect stories(pasted(text)) == ["A: Queue Won"]
+}
+
+const lead_titles: List<Text> = ["Lead", "Lead ID", "Lead Name", "Email", "Company", "Name"]
+const status_titles: List<Text> = ["Status", "Lead Status", "Stage", "New Value", "To Stage"]
+
+const other_titles: List<Text> = [
+  "Old Status", "Previous Stage", "From Status", "Prior Status", "Old Value", "Status Reason",
+  "Status Changed By", "Owner ID", "New Owner", "Lead Owner", "Owner Email", "User ID",
+  "Lead Source", "Lead Score", "Campaign ID", "History ID", "Change ID", "Notes",
+]
+
+type Spelling = spaced | snake | camel | shouted
+
+table spell(title: Str, spelling: Spelling) -> Text {
+  _ | :spaced  => title
+  _ | :snake   => title.lower_ascii().replace(" ", "_")
+  _ | :camel   => title.replace("ID", "Id").replace(" ", "")
+  _ | :shouted => title.upper_ascii()
+}
+
+test "plainly titled columns are found among any others, in any order and spelling" (
+  lead: u8,
+  status: u8,
+  others: List<u8>,
+  spelling: Spelling,
+  seed: u8,
+) {
+  wanted = [
+    lead_titles[lead % lead_titles.size],
+    "Date",
+    status_titles[status % status_titles.size],
+  ]
+  var titles = Set.of(wanted[..] + others.map(i => other_titles[i % other_titles.size])).keys()
+  var rng = random.new(seed)
+  rng.shuffle(edit titles)
+  header = titles.map(title => spell(title, spelling)).join(",")
+  row = titles.map(title => if title == "Date" { "2026-11-02" } else { "x" }).join(",")
+  layout = guess_layout(rows_of("{header}\n{row}"))
+  expect [titles[layout.lead], titles[layout.date], titles[layout.status]] == wanted
+}
+
+test "a lead's number isn't taken for its date" {
+  lead = each("100234", "10012026", "10-1234", "2026-104")
+  text = "Lead,Date,Status\n{lead},2026-11-02,New\n{lead},2026-11-03,Called"
+  expect stories(pasted(text)) == ["{lead}: New Called"]
+}
+
+type Digits = Int where 1 <= it <= 12
+
+test "the dates are found beside any numbers, and beside a column with a stray date" (
+  numbers: List<(Digits, Digits, Digits)>,
+) {
+  (dash, year, date) = (each("", "-"), each("", "20"), each("2026-11-02", "11/2/26 9:00"))
+  rows = ([(1, 1, 1), (2, 2, 2)] + numbers).map(
+    ((a, b, c)) => ",{a.zero_pad(2)}{dash}{b.zero_pad(2)}{year}{c.zero_pad(2)},{date},New\n"
+  )
+  expect guess_layout(rows_of("2026-12-01,7,{date},New\n{rows.join("")}")).date == 2
+}
+
+test "a date with no separators is still found" {
+  expect guess_layout(rows_of("Acme,New,20261102")).date == 2
+}
+
+test "an export's columns are guessed the same twice over, whatever its length" {
+  rows = List.filled_by(each(10, 49, 50, 99, 100, 250), i => "L{i % 3},{1900 + i}-11-02,S{i % 5}\n")
+  expect_same_twice_over(rows.join(""))
 }
 
 test "the first column of times is found among others, and is never the lead or the status" (

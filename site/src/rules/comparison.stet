@@ -1,9 +1,6 @@
-// What a regrouping does to the period's misses, when it may change a status's deadline as well as
-// its team.
-import ./deadlines {
-  Miss, all_misses, changing_hands, count_by_changes, is_missed_since, misses_within, owner,
-  runs_over,
-}
+// What a trial does to the period's misses. Regrouping can hand a miss to another team, but can
+// only make it come or go if the status has no deadline of its own.
+import ./deadlines { Miss, all_misses, is_missed_since, misses_within, owner, runs_over }
 import ./outline { Kind, Outline }
 import ./report { Branch }
 import ./workweek { Time, Workweek }
@@ -16,8 +13,9 @@ pub data Comparison {
   added: List<Miss>,
 }
 
-// `was` and `now` are the deadlines in force under the two outlines. Regrouping doesn't change the
-// hours of a status's own visits, so the same `branches` do for both.
+// `before` is the trial's baseline, and `was` and `now` are the deadlines in force under the two
+// outlines. Regrouping doesn't change the hours of a status's own visits, so the same `branches` do
+// for both.
 pub fn compare(
   before: Outline,
   after: Outline,
@@ -76,6 +74,35 @@ fn stands_under(miss: Miss, deadlines: Map<Text, Int>, since: Time, week: Workwe
   deadlines.get(miss.status) is some(deadline) and runs_over(miss.visit, deadline, since, week)
 }
 
+// Returns the misses that would be someone else's if the outline were regrouped.
+fn changing_hands(misses: [Miss], before: Outline, after: Outline) -> List<Miss> {
+  claim every miss in misses {
+    result.has(miss) == (owner(before, miss.status) != owner(after, miss.status))
+  }
+
+  // None is invented, or listed twice.
+  claim every miss in result {
+    result.count(it => it == miss) == misses.count(it => it == miss)
+  }
+
+  misses.filter(miss => owner(before, miss.status) != owner(after, miss.status))
+}
+
+// Nobody is blamed or excused for a status that didn't move. This is only here to be proved.
+pub fn only_what_moved_changes_hands(
+  before: Outline,
+  moved: Str,
+  parent: Text?,
+  place: Text?,
+  status: Str,
+) -> Bool {
+  claim result
+
+  var after = copy before
+  _ = after.move(moved, parent, place)
+  before.holds(moved, status) or owner(after, status) == owner(before, status)
+}
+
 // A team's count changes by just the misses that are said to change hands, be dropped or be added.
 pub proof fn a_comparison_explains_the_change(
   before: Outline,
@@ -121,6 +148,21 @@ pub proof fn a_comparison_explains_the_change(
     count_in_two(found.earlier, before, team, miss => is_miss_under(now, miss, since, week))
     count_in_two(later, after, team, miss => is_miss_under(was, miss, since, week))
   }
+}
+
+proof fn count_by_changes(
+  misses: [Miss],
+  was: fn(Miss) -> Text?,
+  now: fn(Miss) -> Text?,
+  team: Text,
+) {
+  spec moved = misses.filter(miss => was(miss) != now(miss))
+  claim misses.count(miss => now(miss) == team)
+    == misses.count(miss => was(miss) == team)
+      - moved.count(miss => was(miss) == team)
+      + moved.count(miss => now(miss) == team)
+
+  if misses.size > 0 { count_by_changes(misses[..misses.size - 1], was, now, team) }
 }
 
 proof fn count_in_two(misses: [Miss], outline: Outline, team: Text, stands: fn(Miss) -> Bool) {

@@ -1,9 +1,22 @@
-import ./deadlines { deadlines_in_force }
+import ./deadlines { deadlines_in_force, some_misses }
 import ./fixtures { endings, pipeline }
 import ./period { Period }
 import ./report { measure }
 import ./workweek { hour }
 import ./worlds { World, date_at, days }
+
+test "misses change hands when their status changes team, or leaves every team" {
+  parents: List<Text?> = ["sales", none]
+  var after = pipeline()
+  expect after.move("queued", parents[each(0, 1)], none)
+  expect changing_hands(some_misses(), pipeline(), after) == some_misses()[1..]
+}
+
+test "nothing changes hands inside a team" {
+  var after = pipeline()
+  expect after.move("queued", "capture", none)
+  expect changing_hands(some_misses(), pipeline(), after).is_empty()
+}
 
 type Offset = Int where 0 <= it < days
 

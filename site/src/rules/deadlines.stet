@@ -1,5 +1,4 @@
-// Which deadline each status is held to, its misses, and whose they are. Regrouping can hand a miss
-// to another team, but can only make it come or go if the status has no deadline of its own.
+// Which deadline each status is held to, its misses, and whose they are.
 import ./history { Ending }
 import ./outline { Kind, Node, Outline }
 import ./report { Branch }
@@ -195,80 +194,4 @@ pub fn owner(outline: Outline, status: Str) -> Text? {
   }
 
   outline.holder(status, :team)?.id
-}
-
-// Returns the misses that would be someone else's if the outline were regrouped.
-pub fn changing_hands(misses: [Miss], before: Outline, after: Outline) -> List<Miss> {
-  claim every miss in misses {
-    result.has(miss) == (owner(before, miss.status) != owner(after, miss.status))
-  }
-
-  // None is invented, or listed twice.
-  claim every miss in result {
-    result.count(it => it == miss) == misses.count(it => it == miss)
-  }
-
-  misses.filter(miss => owner(before, miss.status) != owner(after, miss.status))
-}
-
-// While the deadlines are the same, a team's count changes by just the misses that are said to
-// change hands, so none comes or goes unexplained.
-pub proof fn handovers_explain_the_change(
-  misses: [Miss],
-  before: Outline,
-  after: Outline,
-  team: Text,
-) {
-  require before.nodes.get(team)?.kind == Kind.team and after.nodes.get(team)?.kind == Kind.team
-  require every miss in misses {
-    before.nodes.get(miss.status)?.kind == Kind.status
-      and after.nodes.get(miss.status)?.kind == Kind.status
-  }
-
-  spec moved = changing_hands(misses, before, after)
-  claim misses_within(misses, after, team).size
-    == misses_within(misses, before, team).size
-      - moved.count(miss => owner(before, miss.status) == team)
-      + moved.count(miss => owner(after, miss.status) == team)
-
-  prove misses_within(misses, before, team).size
-    == misses.count(miss => owner(before, miss.status) == team)
-  prove misses_within(misses, after, team).size
-    == misses.count(miss => owner(after, miss.status) == team)
-  count_by_changes(
-    misses,
-    miss => owner(before, miss.status),
-    miss => owner(after, miss.status),
-    team,
-  )
-}
-
-pub proof fn count_by_changes(
-  misses: [Miss],
-  was: fn(Miss) -> Text?,
-  now: fn(Miss) -> Text?,
-  team: Text,
-) {
-  spec moved = misses.filter(miss => was(miss) != now(miss))
-  claim misses.count(miss => now(miss) == team)
-    == misses.count(miss => was(miss) == team)
-      - moved.count(miss => was(miss) == team)
-      + moved.count(miss => now(miss) == team)
-
-  if misses.size > 0 { count_by_changes(misses[..misses.size - 1], was, now, team) }
-}
-
-// Nobody is blamed or excused for a status that didn't move. This is only here to be proved.
-pub fn only_what_moved_changes_hands(
-  before: Outline,
-  moved: Str,
-  parent: Text?,
-  place: Text?,
-  status: Str,
-) -> Bool {
-  claim result
-
-  var after = copy before
-  _ = after.move(moved, parent, place)
-  before.holds(moved, status) or owner(after, status) == owner(before, status)
 }

@@ -3,7 +3,8 @@ import ./period { earliest }
 import ./report { measure }
 import ./workweek { hour }
 
-fn misses() -> List<Miss> {
+// comparison.tests uses these too.
+pub fn some_misses() -> List<Miss> {
   leads = [
     lead("On the dot", "queued 0, called 4"),
     lead("Late", "new 0, queued 9, queued 12, called 15"),
@@ -19,27 +20,14 @@ fn misses() -> List<Miss> {
 }
 
 test "a deadline is missed once it has passed, and repeating a status doesn't restart it" {
-  expect misses().map(miss => "{miss.visit.lead}, {miss.status}, {miss.late_by() / hour}")
+  expect some_misses().map(miss => "{miss.visit.lead}, {miss.status}, {miss.late_by() / hour}")
     == ["Late, new, 5", "Late, queued, 2", "Overdue, queued, 6"]
 }
 
 test "a branch has the misses of the statuses inside it" {
   expect ["marketing", "capture", "queued", "sales"].map(
-    id => misses_within(misses(), pipeline(), id).size
+    id => misses_within(some_misses(), pipeline(), id).size
   ) == [3, 1, 2, 0]
-}
-
-test "misses change hands when their status changes team, or leaves every team" {
-  parents: List<Text?> = ["sales", none]
-  var after = pipeline()
-  expect after.move("queued", parents[each(0, 1)], none)
-  expect changing_hands(misses(), pipeline(), after) == misses()[1..]
-}
-
-test "nothing changes hands inside a team" {
-  var after = pipeline()
-  expect after.move("queued", "capture", none)
-  expect changing_hands(misses(), pipeline(), after).is_empty()
 }
 
 // Lists each status's deadline, and where it's from if it isn't its own.

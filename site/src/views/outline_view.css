@@ -6,15 +6,15 @@
 .cell { flex: none; position: relative; width: 4.3rem; padding-inline-end: 0.6rem; text-align: end; font-variant-numeric: tabular-nums; }
 .cell b { font-weight: inherit; }
 .cell b.nothing { color: var(--muted-foreground); font-weight: 400; }
-.missed { color: var(--destructive); }
-.now { background: color-mix(in srgb, var(--warning-mark) 12%, transparent); }
+.missed b { color: var(--destructive); }
+.waiting { background: color-mix(in srgb, var(--warning-mark) 12%, transparent); }
 .name:has(+ .loose) { margin-inline-end: 0.5rem; }
 .loose { flex: none; margin-inline-end: auto; padding-inline: 0.4rem; border: 1px dashed var(--input); border-radius: 1rem; color: var(--muted-foreground); font-size: 0.7rem; line-height: 1.4; }
 .closed { padding-inline-end: 0.6rem; color: var(--muted-foreground); }
 
 .titles { align-items: stretch; margin-top: 0.5rem; color: var(--muted-foreground); font-size: 0.75rem; line-height: 1.2; }
 .titles > span { align-content: end; height: auto; padding-block: 0.4rem; }
-.titles .now { border-radius: 0.4rem 0.4rem 0 0; }
+.titles .waiting { border-radius: 0.4rem 0.4rem 0 0; }
 
 .is-team { font-weight: 700; }
 .is-team .name { color: var(--team); }

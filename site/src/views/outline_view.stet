@@ -6,8 +6,9 @@ import extra/viewers/trees
 import widgets/toasts
 import ../rules/report { Branch, closed_in }
 import ../rules/summary { Summary }
+import ../rules/trend { Figures }
 import ../state
-import ../words { hours_or_dash, percent }
+import ./figure { Figure, explanation, is_nothing }
 
 pub view OutlineView() {
   live nodes = state.outline.below(none)
@@ -43,7 +44,9 @@ pub view OutlineView() {
     <ColumnTitles/>
     <movable.Movable tree={@tree} label="Teams, stages and statuses" on.move={drop(value)}>
       view text(row) {
-        if state.branches.get(row.id) is some(branch) { <Line branch={branch} scale={@scale}/> }
+        if state.branches.get(row.id) is some(branch) {
+          <BranchRow branch={branch} scale={@scale}/>
+        }
       }
     </movable.Movable>
   </section>
@@ -62,37 +65,31 @@ fn drop(move: movable.Move) {
 view ColumnTitles() {
   <div class="line titles" aria-hidden="true">
     <span class="name">"Working hours throughout"</span>
-    <span class="cell minor" data-tip="Visits that have ended">"Complete visits"</span>
-    <span class="cell" data-tip="The median of this row's own complete visits">"Median visit"</span>
-    <span
-      class="spread"
-      data-tip="The bar is the median. Nine in ten visits ended within the line."
-    >
-      "Median, and 9 in 10"
-    </span>
-    <span
-      class="cell minor"
-      data-tip="Complete visits that went further down the outline, or were won"
-    >
-      "Went on"
-    </span>
-    <span class="cell minor" data-tip="Complete visits that were sent back up the outline">
-      "Bounced back"
-    </span>
-    <span class="cell minor" data-tip="Visits by a lead that had been here before">"Returns"</span>
-    <span class="cell" data-tip="Response deadlines missed in this row's statuses">
-      "Missed deadlines"
-    </span>
-    <span class="cell now" data-tip="Leads that are here now. They're in no median.">
-      "Still waiting"
-    </span>
+    for figure in Figure.all {
+      <span class="cell {figure.name}" class.minor={figure.is_minor} data-tip={explanation(figure)}>
+        {figure.title}
+      </span>
+      if figure == :median {
+        <span
+          class="spread"
+          data-tip="The bar is the median. Nine in ten visits ended within the line."
+        >
+          "Median, and 9 in 10"
+        </span>
+      }
+    }
   </div>
 }
 
-view Line(branch: Branch, scale: Int) {
-  live missed = state.misses_in(branch.node.id).size
+fn figures_of(summary: Summary, missed: Int) -> Figures {
+  Summary { complete, median, onward, bounced, returns, waiting, .. } = summary
+  Figures { complete, median, onward, bounced, returns, missed, waiting }
+}
 
-  (node, figures) = (branch.node, branch.summary)
+view BranchRow(branch: Branch, scale: Int) {
+  live figures = figures_of(branch.summary, state.misses_in(branch.node.id).size)
+
+  node = branch.node
 
   <span class="line is-{node.kind.name} team-{state.color_of(node.id)}" data-name={node.name}>
     <span class="name">{node.name}</span>
@@ -102,27 +99,21 @@ view Line(branch: Branch, scale: Int) {
         "{closed_in(node.id, state.histories, state.since).with_noun("lead", "leads")} closed as {ending.name}"
       </span>
     } else {
-      <Cell class="cell minor" label="complete visits" text={figures.complete.with_commas()}/>
-      <Cell class="cell median" label="median" text={hours_or_dash(figures.median)}/>
-      <Spread figures={figures} scale={scale}/>
-      <Cell class="cell minor" label="went on" text={percent(figures.onward, figures.complete)}/>
-      <Cell class="cell minor bounced" label="bounced back" text={figures.bounced.with_commas()}/>
-      <Cell class="cell minor" label="returns" text={figures.returns.with_commas()}/>
-      <Cell class="cell missed" label="missed deadlines" text={@missed.with_commas()}/>
-      <Cell class="cell now" label="still waiting" text={figures.waiting.with_commas()}/>
+      for figure in Figure.all {
+        text = figure.text_in(@figures)
+        <span class="cell {figure.name}" class.minor={figure.is_minor}>
+          <span class="sr-only">", {figure.spoken} "</span>
+          <b class.nothing={is_nothing(text)}>{text}</b>
+        </span>
+        if figure == :median { <Spread times={branch.summary} scale={scale}/> }
+      }
     }
   </span>
 }
 
-view Cell(label: Str, text: Str, ...span) {
-  <span ...>
-    <span class="sr-only">", {label} "</span><b class.nothing={text is "0" | "–"}>{text}</b>
-  </span>
-}
-
-view Spread(figures: Summary, scale: Int) {
+view Spread(times: Summary, scale: Int) {
   <span class="spread" aria-hidden="true">
-    if figures.median is some(median) and figures.slow is some(slow) {
+    if times.median is some(median) and times.slow is some(slow) {
       <i class="whisker" style.width="{100 * slow / scale}%"></i>
       <i class="bar" style.width="{100 * median / scale}%"></i>
     }

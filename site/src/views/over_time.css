@@ -6,9 +6,9 @@ b { font-weight: inherit; }
 .bar { display: block; height: 12px; min-width: 2px; border-radius: 2px; background: var(--team); }
 .row-link { text-align: start; }
 
-/* These restyle the cells that extra/data_table draws. The fourth has the bar. */
+/* These restyle the cells that extra/data_table draws. */
 .over-time :global(td) { height: 32px; padding-block: 0; }
-.over-time :global(tr > :nth-child(4)) { width: 28%; }
+.over-time :global(.scaled) { width: 28%; }
 .over-time :global(tr:has([aria-current="true"])) { --row-background: color-mix(in srgb, var(--team) 14%, var(--card)); font-weight: 700; }
 
 /* A narrow table keeps the three figures that a narrow outline does. */
@@ -16,8 +16,8 @@ b { font-weight: inherit; }
   .over-time :global(tr > *) { padding-inline: 0.3rem; white-space: normal; }
 }
 @container (width < 40rem) {
-  .over-time :global(tr > :is(:nth-child(2), :nth-child(5), :nth-child(6), :nth-child(7))) { display: none; }
-  .over-time :global(tr > :nth-child(4)) { width: 16%; }
+  .over-time :global(.minor) { display: none; }
+  .over-time :global(.scaled) { width: 16%; }
   .over-time :global(th) { font-size: 0.75rem; }
   b { white-space: nowrap; }
 }

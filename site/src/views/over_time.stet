@@ -1,29 +1,26 @@
 // The selected branch's figures for each week or month, whatever the period.
 import fields
-import extra/data_table { column }
+import extra/data_table { Column, column }
 import ../rules/period { Period }
 import ../rules/trend { Figures, Interval, figures_for, legs_in, most_lines, periods_of }
 import ../rules/visits { Route }
 import ../rules/workweek { Time, date_of }
 import ../state
-import ../words { hours_or_dash, percent }
+import ../words
+import ./figure { Figure, is_nothing }
 
 data Line { label: Text, period: Period, figures: Figures }
 Line is fields.Fields
 
-// These are the outline's columns, in its order. The style sheet goes by their positions.
-table Cell | title: Str {
-  complete | "Complete visits"
-  median   | "Median visit"
-  bar      | "Median, to scale"
-  onward   | "Went on"
-  bounced  | "Bounced back"
-  returns  | "Returns"
-  missed   | "Missed deadlines"
-  waiting  | "Still waiting"
-}
-
 var interval = Interval.week
+
+// The style sheet goes by these classes.
+fn columns_for(figure: Figure) -> List<Column> {
+  class: HtmlName? = if figure.is_minor { "minor" } else { none }
+  own = column(figure.name, figure.title, numeric: true, cell_class: class, has_data: false)
+  if figure != :median { return [own] }
+  [own, column("bar", "Median, to scale", cell_class: "scaled", has_data: false)]
+}
 
 pub view OverTime(id: Text, first_change: Time) {
   live inside = state.outline.statuses_in(id)
@@ -49,7 +46,7 @@ pub view OverTime(id: Text, first_change: Time) {
   live scale = max(1, @lines.filter_map(line => line.figures.median).max() else 1)
   live columns = [
     column("label", if @interval == :week { "Week of" } else { "Month" }, sortable: false),
-  ] + Cell.all.map(cell => column(cell.name, cell.title, numeric: cell != :bar, has_data: false))
+  ] + Figure.all.flat_map(figure => columns_for(figure))
   live table = data_table.table(@lines, line => line.label, @columns, data_table.Query {
     page_size: most_lines,
   })
@@ -78,9 +75,18 @@ pub view OverTime(id: Text, first_change: Time) {
       </p>
     }
     <data_table.Table table={@table} label="Figures over time" cards={false}>
+      // The table's own headers don't take their columns' classes.
+      view header(_, heading) {
+        <th scope="col" class={heading.cell_class} class.numeric={heading.numeric}>
+          {heading.label}
+        </th>
+      }
       view cell(line, field) {
-        if Cell.from_name(field) is some(cell) {
-          <Figure cell={cell} figures={line.figures} scale={@scale}/>
+        if Figure.from_name(field) is some(figure) {
+          text = figure.text_in(line.figures)
+          <b class.missed={figure == :missed} class.nothing={is_nothing(text)}>{text}</b>
+        } else if field == "bar" {
+          if line.figures.median is some(median) { <Bar median={median} scale={@scale}/> }
         } else {
           <button
             class="link row-link"
@@ -96,25 +102,11 @@ pub view OverTime(id: Text, first_change: Time) {
   </section>
 }
 
-view Figure(cell: Cell, figures: Figures, scale: Int) {
-  text = match cell {
-    :complete => figures.complete.with_commas()
-    :median | :bar => hours_or_dash(figures.median)
-    :onward => percent(figures.onward, figures.complete)
-    :bounced => figures.bounced.with_commas()
-    :returns => figures.returns.with_commas()
-    :missed => figures.missed.with_commas()
-    :waiting => figures.waiting.with_commas()
-  }
-
-  if cell != :bar {
-    <b class.missed={cell == :missed} class.nothing={text is "0" | "–"}>{text}</b>
-  } else if figures.median is some(median) {
-    <i
-      class="bar"
-      role="img"
-      aria-label={text}
-      style.width="{100.0 * F64(median) / F64(scale)}%"
-    ></i>
-  }
+view Bar(median: Int, scale: Int) {
+  <i
+    class="bar"
+    role="img"
+    aria-label={words.hours(median)}
+    style.width="{100.0 * F64(median) / F64(scale)}%"
+  ></i>
 }

@@ -52,7 +52,7 @@ pub live branches = measure(@outline, @histories, @since)
 
 pub live misses = all_misses(@deadlines_in_force, @branches, @since, @week)
 
-pub live overruns: Map<Text, List<Int>> = Map.of(
+live overruns: Map<Text, List<Int>> = Map.of(
   @deadlines_in_force.keys(),
   status => (status, overruns_in(status, @deadlines_in_force[status], @whole_histories, @week)),
 )
@@ -102,6 +102,16 @@ fn histories_at(end: Time) -> List<History> {
 pub fn time_in(status: Branch) -> Int { @waits.get(status.node.id) else 0 }
 
 pub fn misses_in(branch: Str) -> List<Miss> { misses_within(@misses, @outline, branch) }
+
+// Returns when each missed deadline in these statuses ran out, over the whole paste.
+pub fn overruns_within(statuses: Set<Text>) -> List<Int> {
+  var found = List<Int>()
+  for status, its in @overruns {
+    if statuses.has(status) { found.extend(its) }
+  }
+
+  found
+}
 
 // Returns the number of the color that a node's team has, which is 0 outside every team.
 pub fn color_of(id: Str) -> Int {

@@ -25,7 +25,7 @@ fn columns_for(figure: Figure) -> List<Column> {
 pub view OverTime(id: Text, first_change: Time) {
   live inside = state.outline.statuses_in(id)
   live legs = legs_in(@inside, Route(state.outline), state.whole_histories)
-  live overruns = @inside.keys().flat_map(status => state.overruns.get(status) else [])
+  live overruns = state.overruns_within(@inside)
   live periods = periods_of(@interval, date_of(first_change), date_of(state.latest_change))
   live lines = @periods.map(period => Line {
     label: if @interval == :week {

@@ -5,6 +5,7 @@ import uploads
 import widgets/dialog
 import ../input/dates { DateOrder }
 import ../input/log { ChangeLog }
+import ../input/picks { Picks, after_picking }
 import ../input/sheet { Direction, Layout, Row }
 import ../state
 import ../words
@@ -41,9 +42,6 @@ fn column_problem(layout: Layout, found: ChangeLog) -> Text {
   "That's {found.names.size.with_commas()} different statuses, and the limit is {max_statuses}. Is the status column the right one?"
 }
 
-// A file's lines may end in a bare CR, which the text area turns into a newline at the first edit.
-fn first_line(text: Str) -> Str { text.cut('\n').0.cut('\r').0.trim() }
-
 fn device_date() -> time.Date {
   locale.local_date(Clock.now()) else panic("the device knows its own zone")
 }
@@ -56,26 +54,25 @@ pub view PasteDialog(on.close) {
     "{state.source.text.strip_suffix("\n") else state.source.text}\n"
   }
 
-  var chosen: Layout? = if state.current.is_example { none } else { state.source.layout }
+  var picked: Picks? = if state.current.is_example {
+    none
+  } else {
+    Picks(state.source.layout, state.source.text)
+  }
+
   var file_problem = ""
   var today = device_date()
   live cells = split(@text)
-  live layout: Layout = @chosen else sheet.guess_layout(@cells.rows)
+  live layout: Layout = @picked?.layout else sheet.guess_layout(@cells.rows)
   live found = log.read(@cells.rows, @layout)
   live objection = column_problem(@layout, @found)
   live future_lines = @found.lines_after(@today, @cells.rows, @layout)
 
-  // The chosen columns, order and direction hold for as long as the first line does.
   fn set_text(typed: Str) {
-    if first_line(typed) != first_line(@text) { @chosen = none }
     @text = typed
-    @chosen = @chosen?.fitted_to(@cells.rows)
+    @picked = @picked?.after_editing(typed, @cells.rows)
     @file_problem = ""
     @today = device_date()
-  }
-
-  fn choose(picked: Layout) {
-    @chosen = if picked.date == @layout.date { picked } else { picked.fitted_to(@cells.rows) }
   }
 
   action open(files: List<File>) {
@@ -127,7 +124,7 @@ pub view PasteDialog(on.close) {
           top={top}
           layout={@layout}
           direction={@found.direction}
-          on.choose={choose(value)}
+          on.choose={@picked = after_picking(value, @layout, @text, @cells.rows)}
         />
         <Preview found={@found}/>
         if not @future_lines.is_empty() { <FutureWarning lines={@future_lines}/> }

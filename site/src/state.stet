@@ -6,7 +6,7 @@ import ./example { example }
 import ./input/log { ChangeLog }
 import ./input/sheet
 import ./rules/deadlines { Miss, all_misses, misses_within }
-import ./rules/history { History }
+import ./rules/history { Ending, History }
 import ./rules/outline { Kind }
 import ./rules/period { Period, waits_since }
 import ./rules/report { Branch, measure }
@@ -16,7 +16,7 @@ import ./timeline { Timeline }
 import ./workspace { Source, Workspace }
 
 live saved =
-  storage.slot("workspace", example(), from_text: read_saved, on.outside_change: follow_other_tab())
+  storage.slot("workspace", example(), from_text: read_saved, on.outside_change: take_step(:follow_other_tab))
 
 // A tab that already has work goes on showing it, even if what's in storage can't be read.
 pub live is_saved_work_unreadable = @saved.is_unreadable and @current.is_example
@@ -82,11 +82,6 @@ fn read_saved(text: Str) -> Workspace? {
   workspace
 }
 
-fn follow_other_tab() {
-  @past.go_to(@current)
-  @unapplied = none
-}
-
 fn read_source(pasted: Source) -> ChangeLog {
   rows = sheet.rows_of(pasted.text) catch _ { panic("only text that could be read is saved") }
   log.read(rows, pasted.layout)
@@ -120,23 +115,42 @@ pub fn color_of(id: Str) -> Int {
   1 + (teams.find(team) else panic("a holder is in the outline")) % 5
 }
 
-// Every change to the workspace comes through here, and is one step for Undo.
-pub fn change(make: fn(edit Workspace)) {
+type Step = change(Workspace) | undo | redo | follow_other_tab
+
+// The workspace only ever changes through here. Any step forgets the dates that weren't applied,
+// even if it turns out to change nothing.
+fn take_step(take step: Step) {
   @unapplied = none
+  needs_saving = match take step {
+    :change(next) => @past.go_to(next)
+    :undo => @past.undo()
+    :redo => @past.redo()
+    :follow_other_tab => {
+      @past.go_to(@current)
+      false
+    }
+  }
+
+  if needs_saving { @saved.set(@past.present) }
+}
+
+// This is one step for Undo.
+pub fn change(make: fn(edit Workspace)) {
   var draft = copy @current
   make(edit draft)
-  if @past.go_to(draft) { @saved.set(draft) }
+  take_step(:change(draft))
 }
 
-pub fn step_back() {
-  @unapplied = none
-  if @past.undo() { @saved.set(@past.present) }
+// Makes a change that leaves a row selected. It may only have been selected for being the slowest,
+// which the change could alter.
+pub fn change_with_selected(id: Str, make: fn(edit Workspace)) {
+  select(id)
+  change(make)
 }
 
-pub fn step_forward() {
-  @unapplied = none
-  if @past.redo() { @saved.set(@past.present) }
-}
+pub fn step_back() { take_step(:undo) }
+
+pub fn step_forward() { take_step(:redo) }
 
 pub fn load(pasted: Source, found: ChangeLog) {
   change(it => it.load(pasted, found))
@@ -152,6 +166,15 @@ pub fn type_period(typed: Period) { @unapplied = typed }
 
 pub fn set_period(chosen: Period) { change(it => it.set_period(chosen, @latest_change)) }
 
+// Over time sets the period from one of a row's lines.
+pub fn set_period_from(id: Str, line: Period) {
+  change_with_selected(id, it => it.set_period(line, @latest_change))
+}
+
+pub fn set_ending(status: Str, ending: Ending?) {
+  change_with_selected(status, it => it.set_ending(status, ending))
+}
+
 pub fn select(id: Str) { @picked = id }
 
 pub fn open_lead(lead: Text?) { @opened_lead = lead }
@@ -162,8 +185,7 @@ pub fn hoist(id: Text?) {
 }
 
 pub fn move(id: Str, parent: Text?, ahead_of: Text?) {
-  select(id)
-  change(it => {
+  change_with_selected(id, it => {
     if not it.move(id, parent, ahead_of) {
       toasts.show("Only a team can hold a stage, and nothing can hold a team.", kind: :warning)
     }

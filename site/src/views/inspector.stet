@@ -53,8 +53,7 @@ view ParentField(node: Node) {
     if @start?.rehomed(node.id, node.parent) != state.current { @start = none }
     from = @start else state.current
     @start = from
-    state.select(node.id)
-    state.change(it => it = from.rehomed(node.id, home))
+    state.change_with_selected(node.id, it => it = from.rehomed(node.id, home))
   }
 
   <label>
@@ -93,12 +92,6 @@ view StatusFields(status: Text) {
   live inherited = state.current.inherited_under(state.outline, status)
   live ending: Ending? = state.endings.get(status)
 
-  fn set_ending(choice: Ending?) {
-    // It may only have been selected for being the slowest, which this can change.
-    state.select(status)
-    state.change(it => it.set_ending(status, choice))
-  }
-
   <div class="fields">
     <div>
       <label>
@@ -118,7 +111,7 @@ view StatusFields(status: Text) {
     </div>
     <label>
       "A lead here is"
-      <select value={@ending} on.change={set_ending(value)}>
+      <select value={@ending} on.change={state.set_ending(status, value)}>
         <option value="">"waiting"</option>
         for choice in Ending.all { <option value={choice.name}>{choice.name}</option> }
       </select>

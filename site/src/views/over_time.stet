@@ -51,12 +51,6 @@ pub view OverTime(id: Text, first_change: Time) {
     page_size: most_lines,
   })
 
-  fn pick(period: Period) {
-    // It may only have been selected for being the slowest, which this can change.
-    state.select(id)
-    state.set_period(period)
-  }
-
   <section class="over-time panel stack team-{state.color_of(id)}" aria-label="Over time">
     <header>
       <h2>"Over time"</h2>
@@ -91,7 +85,7 @@ pub view OverTime(id: Text, first_change: Time) {
           <button
             class="link row-link"
             aria-current={line.period == state.report_period}
-            on.click={pick(line.period)}
+            on.click={state.set_period_from(id, line.period)}
           >
             {line.label}
             if line.period.to is none { " " <span class="badge">"so far"</span> }

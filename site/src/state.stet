@@ -15,8 +15,12 @@ import ./rules/workweek { Time }
 import ./timeline { Timeline }
 import ./workspace { Source, Workspace }
 
-live saved =
-  storage.slot("workspace", example(), from_text: read_saved, on.outside_change: take_step(:follow_other_tab))
+live saved = storage.slot(
+  "workspace",
+  example(),
+  from_text: read_saved,
+  on.outside_change: take_step(:follow_other_tab),
+)
 
 // A tab that already has work goes on showing it, even if what's in storage can't be read.
 pub live is_saved_work_unreadable = @saved.is_unreadable and @current.is_example

@@ -5,7 +5,7 @@ import ../rules/outline { Node }
 import ../rules/workweek { hour }
 import ../state
 import ../words
-import ../workspace { Workspace }
+import ../workspace/walk { Walk }
 
 type Hours = F64 where 0.01 <= it <= 100_000.0, "Enter from 0.01 to 100,000 hours, or nothing."
 
@@ -44,21 +44,16 @@ pub view Inspector(node: Node) {
 
 view ParentField(node: Node) {
   live homes = state.outline.below(none).filter(other => other.kind.level < node.kind.level)
-
-  // The arrow keys pick each place that they pass. So until the focus leaves, or something else
-  // changes the workspace, each pick is made from how that was before the first.
-  var start: Workspace? = none
+  var walk = Walk(node.id)  // It lasts until the focus leaves.
 
   fn pick(home: Text?) {
-    if @start?.rehomed(node.id, node.parent) != state.current { @start = none }
-    from = @start else state.current
-    @start = from
-    state.change_with_selected(node.id, it => it = from.rehomed(node.id, home))
+    next = @walk.pick(home, state.current)
+    state.change_with_selected(node.id, it => it = next)
   }
 
   <label>
     "Belongs to"
-    <select value={node.parent} on.change={pick(value)} on.blur={@start = none}>
+    <select value={node.parent} on.change={pick(value)} on.blur={@walk = Walk(node.id)}>
       for home in @homes {
         <option value={home.id}>
           {state.outline.path(home.id).map(it => it.name).join(" › ")}
